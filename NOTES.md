@@ -1,0 +1,21 @@
+# Notes
+
+## Open questions
+- **How long does the work take?** The spec gives no output for a machine, so a haul takes no time.
+  Each has a first and a last day, which may be the same day. The engineer has to judge whether her
+  fleet can move that much between them.
+- **Is there an order within a cut?** The spec only orders the layers of a fill. A cut has one soil,
+  and cuts that overlap, such as topsoil over clay, can be dug in any order unless they have dates.
+- **Where may a pile go, and how large may it be?** Only in a yard that the project names. A yard
+  holds any amount, and the plan says how large each pile gets.
+
+## Rules that always hold
+1. Every cubic meter dug is placed or dumped, at once or after a stay in a pile. Nothing leaves a
+   pile before it arrives, and every pile is gone at the end.
+2. Compaction is applied once, where the soil comes to rest, and every layer gets exactly its volume.
+3. Unsuitable soil never goes into a layer that carries the road.
+4. No haul crosses a river before its bridge opens.
+5. A layer is complete before any soil goes into the one above it.
+6. No site is worked outside its dates, no pit or dump goes over its limit, and no machine hauls
+   beyond its reach.
+7. A plan is called the cheapest, or a project impossible, only if that's so.
