@@ -1,0 +1,77 @@
+// What the engineer supplies: the road's soils, and the sites where soil is dug or put.
+import time { Date }
+
+// The upper limits are far beyond any road. They keep every sum and product exact.
+pub const max_meters = 10_000_000
+pub const max_volume = 1_000_000_000
+
+pub type Meters = Int where 0 <= it <= max_meters
+
+// Soil is measured in two ways, and each has its own type so that they can't be mixed up. Dug is
+// cubic meters as they lay in the ground, to a tenth. Compacted is whole cubic meters once placed.
+pub type Dug = Decimal(1)
+pub type DugVolume = Dug where 1 <= it <= 1_000_000_000
+pub type Compacted = Int where 1 <= it <= max_volume
+
+// The compacted volume that one cubic meter dug makes. The range covers real soils, and refuses a
+// shrinkage (0.1) or a percentage (90) that was typed in place of a factor.
+pub type Ratio = Decimal(3)
+pub type Factor = Ratio where 0.5 <= it <= 2
+
+// The number of a Dug's units times a Factor's in one cubic meter.
+pub const product_scale = 10_000
+
+pub type SoilId = index of Project.soils
+pub type SiteId = index of Project.sites
+
+pub data Project { start: Date, soils: List<Soil>, sites: List<Site> }
+
+pub data Soil { name: Text, factor: Factor, is_suitable: Bool }
+
+// A stretch of the road, or a single point on it.
+pub data Stretch { from: Meters, to: Meters } where from <= to
+
+// The first and the last day on which something can be done.
+pub data Window { first: Date, last: Date }
+
+pub data Site { name: Text, stretch: Stretch, window: Window, role: Role }
+
+pub type Role = cut(Cut) | layer(Layer)
+
+pub data Cut { soil: SoilId, volume: DugVolume }
+
+// The layers of a fill are next to each other among the sites, from level 0 upward.
+pub data Layer {
+  fill: Size,
+  level: Size,
+  volume: Compacted,
+  carries_road: Bool,
+  only: List<SoilId>,  // If this is empty, the layer doesn't ask for particular soils.
+}
+
+// Stands for "no date" at either end of a window.
+pub const first_day = Date { year: 0, month: 1, day: 1 }
+pub const last_day = Date { year: 9999, month: 12, day: 31 }
+
+// What a volume makes once it's compacted, to the nearest cubic meter.
+pub fn compacted(volume: DugVolume, factor: Factor) -> Int {
+  claim 2 * (result * product_scale - volume.units * factor.units).abs() <= product_scale
+  claim result >= 1  // No cut is rounded away.
+
+  (volume.units * factor.units + product_scale / 2) / product_scale
+}
+
+test compacted {
+  1000, 0.9   => 900
+  1111, 0.9   => 1000
+  100.4, 1.25 => 126
+  1, 0.5      => 1
+}
+
+// Writes a station as kilometers and meters, as in 2+050.
+pub fn station_text(station: Meters) -> Text { "{station / 1000}+{(station % 1000).zero_pad(3)}" }
+
+test station_text {
+  0      => "0+000"
+  12_050 => "12+050"
+}

@@ -1,0 +1,174 @@
+// Reads a project file. README.md describes the format.
+import time { Date }
+import ./fields { Fields, Mistake }
+import ./project {
+  Cut, Layer, Project, Role, Site, Soil, SoilId, Stretch, Window, first_day, last_day,
+}
+
+pub data BadLine { line_number: Int, message: Text }
+
+// A fill has no site of its own. It gives its stretch and dates to each of its layers.
+data Fill { name: Text, line_number: Int, stretch: Stretch, window: Window, layer_count: Size = 0 }
+
+type Reader {
+  project: Project,
+  fills: List<Fill> = [],
+  is_in_fill: Bool = false,  // whether the line before was a fill or a layer
+  names: Set<Text> = Set(),
+}
+
+pub fn read(text: Str) -> Project {
+  var reader: Reader? = none
+  for index, line in text.trim_prefix("\u{feff}").lines() {
+    line_number = index + 1
+    words = line.cut('#').0.words().list()
+    if words.is_empty() { continue }
+
+    {
+      if edit reader is some(started) {
+        started.read_line(words, line_number)
+      } else {
+        reader = Reader { project: Project { start: read_start(words), soils: [], sites: [] } }
+      }
+    } catch e {
+      fail BadLine { line_number, message: e.message }
+    }
+  }
+
+  finished = reader else fail BadLine { line_number: 1, message: start_message }
+  if finished.fills.first_where(fill => fill.layer_count == 0) is some(fill) {
+    fail BadLine { line_number: fill.line_number, message: "{fill.name} has no layers" }
+  }
+
+  finished.project
+}
+
+const start_message = "a project begins with its first day, as in \"start 2027-03-01\""
+
+fn read_start(words: [Str]) -> Date {
+  ["start", date] = words else fail Mistake { message: start_message }
+  Date.parse(date) else fail Mistake { message: start_message }
+}
+
+type Keyword = soil | cut | fill | layer
+
+fn Reader.read_line(edit self, words: [Str], line_number: Int) {
+  keyword = Keyword.from_name(words[0]) else {
+    known = Keyword.all.map(each => each.name).join(", ")
+    fail Mistake { message: "\"{words[0]}\" isn't one of {known}" }
+  }
+
+  name = words.get(1) else fail Mistake { message: "the {keyword.name} needs a name" }
+  if name.chars.any(c => c is '=' | ',' | '/' or c.is_unsafe_to_print()) {
+    fail Mistake { message: "the {keyword.name} needs a name, with no = , / or control character" }
+  }
+
+  var fields = Fields.read(words[2..])
+  match keyword {
+    :soil => @add_soil(name, edit fields)
+    :cut => @add_cut(name, edit fields)
+    :fill => @add_fill(name, edit fields, line_number)
+    :layer => @add_layer(name, edit fields)
+  }
+
+  fields.finish()
+  @is_in_fill = keyword is :fill | :layer
+}
+
+fn Reader.add_soil(edit self, name: Str, edit fields: Fields) {
+  if @project.soils.any(soil => soil.name == name) { fail name_taken(name) }
+  @project.soils.push(Soil {
+    name,
+    factor: fields.factor("factor"),
+    is_suitable: fields.yes_or_no("suitable"),
+  })
+}
+
+fn Reader.add_cut(edit self, name: Str, edit fields: Fields) {
+  stretch = read_stretch(edit fields)
+  window = @read_window(edit fields)
+  cut = Cut { soil: @soil_named(fields.text("soil")), volume: fields.dug("volume") }
+  @add_site(Site { name, stretch, window, role: Role.cut(cut) })
+}
+
+fn Reader.add_fill(edit self, name: Str, edit fields: Fields, line_number: Int) {
+  @take_name(name)
+  stretch = read_stretch(edit fields)
+
+  // Nothing would say which of two fills in one place is the lower.
+  for other in @fills {
+    if other.stretch.from < stretch.to and stretch.from < other.stretch.to {
+      fail Mistake { message: "{name} overlaps {other.name}: make it a layer of that fill" }
+    }
+  }
+
+  @fills.push(Fill { name, line_number, stretch, window: @read_window(edit fields) })
+}
+
+fn Reader.add_layer(edit self, name: Str, edit fields: Fields) {
+  if not @is_in_fill { fail Mistake { message: "a layer has to follow its fill" } }
+  fill_number = @fills.size - 1
+  fill = @fills[fill_number]
+  carries_road = fields.yes_or_no("carries_road")
+  var only = List<SoilId>()
+  if fields.has("only") {
+    for soil_name in fields.text("only").split(',') {
+      soil = @soil_named(soil_name)
+      if carries_road and not @project.soils[soil].is_suitable {
+        fail Mistake { message: "{soil_name} is unsuitable for a layer that carries the road" }
+      }
+
+      only.push(soil)
+    }
+  }
+
+  volume = fields.compacted("volume")
+  layer = Layer { fill: fill_number, level: fill.layer_count, volume, carries_road, only }
+  @add_site(Site {
+    name: "{fill.name}/{name}",
+    stretch: fill.stretch,
+    window: fill.window,
+    role: :layer(layer),
+  })
+
+  @fills[fill_number].layer_count += 1
+}
+
+fn Reader.add_site(edit self, take site: Site) {
+  @take_name(site.name)
+  @project.sites.push(site)
+}
+
+fn Reader.take_name(edit self, name: Str) {
+  if @names.has(name) { fail name_taken(name) }
+  @names.add(name)
+}
+
+fn name_taken(name: Str) -> Mistake { Mistake { message: "the name {name} is already taken" } }
+
+fn Reader.soil_named(self, name: Str) -> SoilId {
+  index = @project.soils.find_where(soil => soil.name == name)
+    else fail Mistake { message: "no soil named \"{name}\" comes before this line" }
+  SoilId.at(@project.soils, index)
+}
+
+fn read_stretch(edit fields: Fields) -> Stretch {
+  from = fields.station("from")
+  to = fields.station("to")
+  if to <= from {
+    fail Mistake { message: "to= has to be further along than from=" }
+  }
+
+  Stretch { from, to }
+}
+
+fn Reader.read_window(self, edit fields: Fields) -> Window {
+  ready = if fields.has("ready") { fields.date("ready") } else { first_day }
+  first = max(ready, @project.start)
+  last = if fields.has("by") { fields.date("by") } else { last_day }
+  if last < first {
+    fail Mistake { message: "by={last} is before work can begin, on {first}" }
+  }
+
+  Window { first, last }
+}

@@ -1,0 +1,78 @@
+const header = """
+  start 2027-03-01
+  soil clay factor=0.9 suitable=yes
+  soil peat factor=0.7 suitable=no
+
+  """
+
+// The message for a project whose fourth and later lines are these.
+fn complaint(lines: Str) -> Text {
+  _ = read("{header}{lines}") catch e { return "{e.line_number}: {e.message}" }
+  "accepted"
+}
+
+test "reads cuts, and fills with their layers" {
+  road = read(
+    header + """
+      cut Hill from=0+000 to=400 soil=peat volume=1200.5 by=2027-04-30  # a comment
+
+      fill Flat from=0+400 to=0+900 ready=2027-05-01
+        layer core volume=900 carries_road=yes
+        layer cover volume=60 carries_road=no only=peat,clay
+      """
+  )
+  expect road.sites.map(site => site.name) == ["Hill", "Flat/core", "Flat/cover"]
+  expect road.sites[0].role is :cut(cut) and cut.volume == 1200.5 and Int(cut.soil) == 1
+  expect "{road.sites[0].window.first} {road.sites[0].window.last}" == "2027-03-01 2027-04-30"
+  expect road.sites[2].stretch == Stretch { from: 400, to: 900 }
+  expect "{road.sites[2].window.first}" == "2027-05-01" and road.sites[2].window.last == last_day
+  expect road.sites[2].role is :layer(layer)
+    and layer.level == 1
+    and not layer.carries_road
+    and layer.only.size == 2
+}
+
+test "reads a file that was saved on Windows" {
+  expect read("\u{feff}start 2027-03-01\r\nsoil clay factor=1 suitable=yes\r\n").soils.size == 1
+}
+
+test "a project begins with its start" {
+  expect read(each("", "soil clay", "start 2027-02-30", "start")) fails BadLine {
+    line_number: 1,
+    ..,
+  }
+}
+
+test "refuses a mistake in a line's fields" {
+  expect complaint("soil") == "4: the soil needs a name"
+  expect complaint("soil factor=1").starts_with("4: the soil needs a name, with no =")
+  expect complaint("soil a\u{1b}b").starts_with("4: the soil needs a name, with no =")
+  expect complaint("hill A").starts_with(`4: "hill" isn't one of soil, `)
+  expect complaint("soil sand factor=1") == "4: suitable= is missing"
+  expect complaint("soil sand factor 1") == `4: expected key=value, but found "factor"`
+  expect complaint("soil sand factor=1 factor=1") == "4: factor= is given twice"
+  expect complaint("soil sand factor=1 suitable=y") == "4: suitable=y should be yes or no"
+  expect complaint("soil sand factor=90").starts_with("4: factor=90 should be a factor from 0.5")
+  expect complaint("cut A from=0 to=9 soil=clay volume=5 bye=2027-04-01")
+    == "4: bye= doesn't belong on this line"
+  expect complaint("cut A from=0 to=9 soil=clay volume=-5").starts_with("4: volume=-5 should be")
+}
+
+test "refuses a project that contradicts itself" {
+  fill = "fill A from=0 to=100\n"
+  layer = "layer core volume=5 carries_road=yes"
+  expect complaint("soil clay factor=1 suitable=no") == "4: the name clay is already taken"
+  expect complaint("cut A from=9 to=9") == "4: to= has to be further along than from="
+  expect complaint("cut A from=0 to=9 soil=sand")
+    == `4: no soil named "sand" comes before this line`
+  expect complaint("cut A from=0 to=9 by=2027-02-28")
+    == "4: by=2027-02-28 is before work can begin, on 2027-03-01"
+  expect complaint(layer) == "4: a layer has to follow its fill"
+  expect complaint(fill) == "4: A has no layers"
+  expect complaint("{fill}{layer}\n{layer}") == "6: the name A/core is already taken"
+  expect complaint("{fill}{layer} only=clay,peat")
+    == "5: peat is unsuitable for a layer that carries the road"
+  expect complaint("{fill}{layer}\nfill B from=99 to=200")
+    == "6: B overlaps A: make it a layer of that fill"
+  expect complaint("{fill}{layer}\nfill B from=100 to=200\n{layer}") == "accepted"
+}
