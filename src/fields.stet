@@ -1,7 +1,7 @@
 // Takes one line of a project file apart. A line is a keyword, a name and some `key=value` fields.
 import decimal
 import time { Date }
-import ./project { Compacted, Dug, DugVolume, Factor, Meters, Ratio, max_meters }
+import ./project { Compacted, Dug, DugVolume, Factor, Meters, Money, Price, Ratio, max_meters }
 
 // What's wrong with a line.
 pub data Mistake { message: Text }
@@ -49,6 +49,15 @@ pub fn Fields.date(edit self, key: Str) -> Date {
 
 pub fn Fields.station(edit self, key: Str) -> Meters {
   @value(key, "a station such as 2+050 or 2050, up to 10000+000", text => parse_station(text))
+}
+
+pub fn Fields.meters(edit self, key: Str) -> Meters {
+  @value(key, "whole meters, up to 10000000", text => Meters.of(try text.parse_digits(10)))
+}
+
+pub fn Fields.price(edit self, key: Str) -> Price {
+  expected = "a price from 0 to 1000000, with at most two decimals"
+  @value(key, expected, text => Price.of(try Money.read(text)))
 }
 
 pub fn Fields.dug(edit self, key: Str) -> DugVolume {

@@ -1,4 +1,5 @@
-// What the engineer supplies: the road's soils, and the sites where soil is dug or put.
+// What the engineer supplies: the soils, the machines, the bridges, and the sites where soil is dug
+// or put.
 import time { Date }
 
 // The upper limits are far beyond any road. They keep every sum and product exact.
@@ -21,12 +22,28 @@ pub type Factor = Ratio where 0.5 <= it <= 2
 // The number of a Dug's units times a Factor's in one cubic meter.
 pub const product_scale = 10_000
 
+pub type Money = Decimal(2)
+pub type Price = Money where 0 <= it <= 1_000_000  // for each cubic meter dug
+
+pub type MachineId = index of Project.machines
 pub type SoilId = index of Project.soils
 pub type SiteId = index of Project.sites
 
-pub data Project { start: Date, soils: List<Soil>, sites: List<Site> }
+pub data Project {
+  start: Date,
+  soils: List<Soil> = [],
+  machines: List<Machine> = [],
+  bridges: List<Bridge> = [],
+  sites: List<Site> = [],
+}
 
 pub data Soil { name: Text, factor: Factor, is_suitable: Bool }
+
+// `load` is paid once for each haul, whatever its length. `reach` is the longest haul, if any is.
+pub data Machine { name: Text, load: Price, per_km: Price, reach: Meters? }
+
+// A river's crossing. It can be used on the day that it opens.
+pub data Bridge { name: Text, station: Meters, opens: Date }
 
 // A stretch of the road, or a single point on it.
 pub data Stretch { from: Meters, to: Meters } where from <= to
@@ -34,11 +51,21 @@ pub data Stretch { from: Meters, to: Meters } where from <= to
 // The first and the last day on which something can be done.
 pub data Window { first: Date, last: Date }
 
-pub data Site { name: Text, stretch: Stretch, window: Window, role: Role }
+// `offset` is the length of the track from the road to the site.
+pub data Site { name: Text, stretch: Stretch, offset: Meters = 0, window: Window, role: Role }
 
-pub type Role = cut(Cut) | layer(Layer)
+pub type Role = cut(Cut) | pit(Pit) | layer(Layer) | dump(Dump) | yard(Yard)
 
 pub data Cut { soil: SoilId, volume: DugVolume }
+
+// Where soil can be bought.
+pub data Pit { soil: SoilId, price: Price, limit: DugVolume? }
+
+// Where soil can be left for good. It's compacted there, so that's how its room is measured.
+pub data Dump { price: Price, limit: Compacted? }
+
+// Where soil can wait, in a pile for each kind.
+pub data Yard { price: Price }
 
 // The layers of a fill are next to each other among the sites, from level 0 upward.
 pub data Layer {
@@ -66,6 +93,11 @@ test compacted {
   1111, 0.9   => 1000
   100.4, 1.25 => 126
   1, 0.5      => 1
+}
+
+// Whether the river would leave it unclear which bank a site is on.
+pub fn Bridge.divides(self, stretch: Stretch) -> Bool {
+  stretch.from < @station < stretch.to or stretch.from == @station == stretch.to
 }
 
 // Writes a station as kilometers and meters, as in 2+050.

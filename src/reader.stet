@@ -2,7 +2,8 @@
 import time { Date }
 import ./fields { Fields, Mistake }
 import ./project {
-  Cut, Layer, Project, Role, Site, Soil, SoilId, Stretch, Window, first_day, last_day,
+  Bridge, Cut, Dump, Layer, Machine, Pit, Project, Role, Site, Soil, SoilId, Stretch, Window, Yard,
+  first_day, last_day,
 }
 
 pub data BadLine { line_number: Int, message: Text }
@@ -28,7 +29,7 @@ pub fn read(text: Str) -> Project {
       if edit reader is some(started) {
         started.read_line(words, line_number)
       } else {
-        reader = Reader { project: Project { start: read_start(words), soils: [], sites: [] } }
+        reader = Reader { project: Project { start: read_start(words) } }
       }
     } catch e {
       fail BadLine { line_number, message: e.message }
@@ -50,7 +51,7 @@ fn read_start(words: [Str]) -> Date {
   Date.parse(date) else fail Mistake { message: start_message }
 }
 
-type Keyword = soil | cut | fill | layer
+type Keyword = soil | machine | bridge | cut | fill | layer | pit | dump | yard
 
 fn Reader.read_line(edit self, words: [Str], line_number: Int) {
   keyword = Keyword.from_name(words[0]) else {
@@ -66,9 +67,14 @@ fn Reader.read_line(edit self, words: [Str], line_number: Int) {
   var fields = Fields.read(words[2..])
   match keyword {
     :soil => @add_soil(name, edit fields)
+    :machine => @add_machine(name, edit fields)
+    :bridge => @add_bridge(name, edit fields)
     :cut => @add_cut(name, edit fields)
     :fill => @add_fill(name, edit fields, line_number)
     :layer => @add_layer(name, edit fields)
+    :pit => @add_roadside(name, :pit(@read_pit(edit fields)), edit fields)
+    :dump => @add_roadside(name, :dump(read_dump(edit fields)), edit fields)
+    :yard => @add_roadside(name, :yard(Yard { price: fields.price("price") }), edit fields)
   }
 
   fields.finish()
@@ -82,6 +88,23 @@ fn Reader.add_soil(edit self, name: Str, edit fields: Fields) {
     factor: fields.factor("factor"),
     is_suitable: fields.yes_or_no("suitable"),
   })
+}
+
+fn Reader.add_machine(edit self, name: Str, edit fields: Fields) {
+  if @project.machines.any(machine => machine.name == name) { fail name_taken(name) }
+  @project.machines.push(Machine {
+    name,
+    load: fields.price("load"),
+    per_km: fields.price("per_km"),
+    reach: if fields.has("reach") { fields.meters("reach") } else { none },
+  })
+}
+
+fn Reader.add_bridge(edit self, name: Str, edit fields: Fields) {
+  if @project.bridges.any(bridge => bridge.name == name) { fail name_taken(name) }
+  bridge = Bridge { name, station: fields.station("at"), opens: fields.date("opens") }
+  for site in @project.sites { check_bank(site, bridge) }
+  @project.bridges.push(bridge)
 }
 
 fn Reader.add_cut(edit self, name: Str, edit fields: Fields) {
@@ -134,9 +157,43 @@ fn Reader.add_layer(edit self, name: Str, edit fields: Fields) {
   @fills[fill_number].layer_count += 1
 }
 
+fn Reader.read_pit(self, edit fields: Fields) -> Pit {
+  Pit {
+    soil: @soil_named(fields.text("soil")),
+    price: fields.price("price"),
+    limit: if fields.has("limit") { fields.dug("limit") } else { none },
+  }
+}
+
+fn read_dump(edit fields: Fields) -> Dump {
+  Dump {
+    price: fields.price("price"),
+    limit: if fields.has("limit") { fields.compacted("limit") } else { none },
+  }
+}
+
+// Adds a pit, a dump or a yard, which is reached from one point on the road.
+fn Reader.add_roadside(edit self, name: Str, take role: Role, edit fields: Fields) {
+  station = fields.station("at")
+  @add_site(Site {
+    name,
+    stretch: Stretch { from: station, to: station },
+    offset: if fields.has("off") { fields.meters("off") } else { 0 },
+    window: @read_window(edit fields),
+    role,
+  })
+}
+
 fn Reader.add_site(edit self, take site: Site) {
   @take_name(site.name)
+  for bridge in @project.bridges { check_bank(site, bridge) }
   @project.sites.push(site)
+}
+
+fn check_bank(site: Site, bridge: Bridge) {
+  if bridge.divides(site.stretch) {
+    fail Mistake { message: "{site.name} has to be on one side of the bridge {bridge.name}" }
+  }
 }
 
 fn Reader.take_name(edit self, name: Str) {

@@ -76,3 +76,32 @@ test "refuses a project that contradicts itself" {
     == "6: B overlaps A: make it a layer of that fill"
   expect complaint("{fill}{layer}\nfill B from=100 to=200\n{layer}") == "accepted"
 }
+
+test "reads machines, bridges, pits, dumps and yards" {
+  road = read(
+    header + """
+      machine dozer load=0.90 per_km=14 reach=120
+      machine truck load=3 per_km=0.75
+      bridge Mill at=2+400 opens=2027-06-14
+      pit Quarry at=3+000 off=1500 soil=clay price=9.50 limit=5000
+      dump Tip at=100 price=3 ready=2027-04-01
+      yard Depot at=200 price=0.60
+      """
+  )
+  expect road.machines[0] == Machine { name: "dozer", load: 0.9, per_km: 14, reach: 120 }
+  expect road.machines[1].reach is none
+  expect road.bridges[0].station == 2400 and "{road.bridges[0].opens}" == "2027-06-14"
+  expect road.sites.map(site => site.offset) == [1500, 0, 0]
+  expect road.sites[0].role is :pit(pit) and pit.price == 9.5 and pit.limit == 5000
+  expect road.sites[1].role == :dump(Dump { price: 3, limit: none })
+  expect road.sites[2].role == :yard(Yard { price: 0.6 })
+  expect complaint("yard A at=0 price=-1").starts_with("4: price=-1 should be a price from 0")
+}
+
+test "every site is on one bank of each river, whichever line comes first" {
+  bridge = "bridge Mill at=100 opens=2027-06-14"
+  site = each("cut A from=99 to=101 soil=clay volume=5", "dump A at=100 price=1")
+  expect complaint(each("{bridge}\n{site}", "{site}\n{bridge}"))
+    == "5: A has to be on one side of the bridge Mill"
+  expect complaint("{bridge}\ncut A from=100 to=101 soil=clay volume=5") == "accepted"
+}
