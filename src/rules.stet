@@ -1,0 +1,182 @@
+// The rules that a haul list has to keep. The planner proposes a list, and this module decides
+// whether it's a plan. It shares no logic with the planner, so that one slip can't fool both.
+import time { Date }
+import ./project { Dug, MachineId, Project, SiteId, SoilId, product_scale }
+
+// Moves one soil with one kind of machine.
+pub data Haul {
+  from: SiteId,
+  to: SiteId,
+  soil: SoilId,
+  machine: MachineId,
+  day: Date,
+  dug: Dug,
+  placed: Int,  // the compacted volume, which is 0 on the way to a pile
+}
+
+// The hauls are in the order in which they're to be done.
+pub type Plan { pub readonly road: Project, pub readonly hauls: List<Haul> }
+  claim every rule in Rule.all { rule.holds(@road, @hauls) }
+
+pub type Rule =
+  | all_soil_is_accounted_for
+  | piles_are_temporary
+  | compaction_is_applied_once
+  | layers_are_full
+  | soil_suits_its_layer
+  | bridges_are_open
+  | lower_layers_come_first
+  | dates_are_kept
+  | limits_are_kept
+  | machines_can_reach
+
+// The only way to make a Plan. It fails with the first rule that the hauls break.
+pub fn Plan.checked(road: Project, take hauls: List<Haul>) -> Plan fails Rule {
+  claim succeeds == Rule.all.all(rule => rule.holds(road, old hauls))
+  claim if succeeds { result.road == road and result.hauls == old hauls }
+
+  if Rule.all.first_where(rule => not rule.holds(road, hauls)) is some(broken) { fail broken }
+  Plan { road, hauls }
+}
+
+fn Rule.holds(self, road: Project, hauls: [Haul]) -> Bool {
+  match self {
+    :all_soil_is_accounted_for => {
+      hauls.all(haul => has_proper_ends(road, haul)) and are_cuts_emptied(road, hauls)
+    }
+    :piles_are_temporary => are_piles_temporary(road, hauls)
+    :compaction_is_applied_once => hauls.all(haul => is_compacted_once(road, haul))
+    :layers_are_full => are_layers_full(road, hauls)
+    :soil_suits_its_layer => hauls.all(haul => is_soil_suited(road, haul))
+    :bridges_are_open => hauls.all(haul => are_bridges_open(road, haul))
+    :lower_layers_come_first => are_layers_in_order(road, hauls)
+    :dates_are_kept => are_dates_kept(road, hauls)
+    :limits_are_kept => are_limits_kept(road, hauls)
+    :machines_can_reach => hauls.all(haul => is_within_reach(road, haul))
+  }
+}
+
+fn dug_from(hauls: [Haul], site: SiteId) -> Dug {
+  hauls.sum(haul => if haul.from == site { haul.dug } else { Dug(0) })
+}
+
+fn placed_in(hauls: [Haul], site: SiteId) -> Int {
+  hauls.sum(haul => if haul.to == site { haul.placed } else { 0 })
+}
+
+// How much of a soil is in a yard after these hauls.
+fn pile_size(hauls: [Haul], yard: SiteId, soil: SoilId) -> Dug {
+  arrived = hauls.sum(haul => if haul.to == yard and haul.soil == soil { haul.dug } else { Dug(0) })
+  left = hauls.sum(haul => if haul.from == yard and haul.soil == soil { haul.dug } else { Dug(0) })
+  arrived - left
+}
+
+// Whether a haul takes some soil from where it's found to where it can be left.
+fn has_proper_ends(road: Project, haul: Haul) -> Bool {
+  is_found_there = match road.sites[haul.from].role {
+    :cut(cut) => cut.soil == haul.soil
+    :pit(pit) => pit.soil == haul.soil
+    :yard(_) => true
+    :layer(_) | :dump(_) => false
+  }
+
+  haul.dug > 0 and is_found_there and road.sites[haul.to].role is :layer(_) | :dump(_) | :yard(_)
+}
+
+fn are_cuts_emptied(road: Project, hauls: [Haul]) -> Bool {
+  for id: SiteId, site in road.sites {
+    if site.role is :cut(cut) and dug_from(hauls, id) != cut.volume { return false }
+  }
+
+  true
+}
+
+fn are_piles_temporary(road: Project, hauls: [Haul]) -> Bool {
+  for at, haul in hauls {
+    is_overdrawn = road.sites[haul.from].role is :yard(_)
+      and pile_size(hauls[..at], haul.from, haul.soil) < haul.dug
+    is_left_behind =
+      road.sites[haul.to].role is :yard(_) and pile_size(hauls, haul.to, haul.soil) != 0
+    if is_overdrawn or is_left_behind { return false }
+  }
+
+  true
+}
+
+// The placed volume is rounded, so it may be off by less than a cubic meter.
+fn is_compacted_once(road: Project, haul: Haul) -> Bool {
+  if road.sites[haul.to].role is :yard(_) { return haul.placed == 0 }
+  exact = haul.dug.units * road.soils[haul.soil].factor.units
+  (haul.placed * product_scale - exact).abs() < product_scale
+}
+
+fn are_layers_full(road: Project, hauls: [Haul]) -> Bool {
+  for id: SiteId, site in road.sites {
+    if site.role is :layer(layer) and placed_in(hauls, id) != layer.volume { return false }
+  }
+
+  true
+}
+
+fn is_soil_suited(road: Project, haul: Haul) -> Bool {
+  :layer(layer) = road.sites[haul.to].role else return true
+  if layer.carries_road and not road.soils[haul.soil].is_suitable { return false }
+  layer.only.is_empty() or layer.only.has(haul.soil)
+}
+
+fn are_bridges_open(road: Project, haul: Haul) -> Bool {
+  origin = road.sites[haul.from].stretch
+  target = road.sites[haul.to].stretch
+  low = min(origin.from, target.from)
+  high = max(origin.to, target.to)
+  not road.bridges.any(bridge => low < bridge.station < high and haul.day < bridge.opens)
+}
+
+fn are_layers_in_order(road: Project, hauls: [Haul]) -> Bool {
+  var top_levels = Map<Int, Int>()  // the highest level that each fill has reached
+  for haul in hauls {
+    :layer(layer) = road.sites[haul.to].role else continue
+    if top_levels.get(layer.fill) is some(top) and layer.level < top { return false }
+    top_levels[layer.fill] = layer.level
+  }
+
+  true
+}
+
+// The list has to be in order of its days too, since other rules go by its order.
+fn are_dates_kept(road: Project, hauls: [Haul]) -> Bool {
+  var today = road.start
+  for haul in hauls {
+    windows = [road.sites[haul.from].window, road.sites[haul.to].window]
+    if haul.day < today or windows.any(window => not window.first <= haul.day <= window.last) {
+      return false
+    }
+
+    today = haul.day
+  }
+
+  true
+}
+
+fn are_limits_kept(road: Project, hauls: [Haul]) -> Bool {
+  for id: SiteId, site in road.sites {
+    if site.role is :pit(pit) and pit.limit is some(limit) and dug_from(hauls, id) > limit {
+      return false
+    }
+
+    if site.role is :dump(dump) and dump.limit is some(limit) and placed_in(hauls, id) > limit {
+      return false
+    }
+  }
+
+  true
+}
+
+fn is_within_reach(road: Project, haul: Haul) -> Bool {
+  reach = road.machines[haul.machine].reach else return true
+  origin = road.sites[haul.from]
+  target = road.sites[haul.to]
+  along =
+    (origin.stretch.from + origin.stretch.to) / 2 - (target.stretch.from + target.stretch.to) / 2
+  origin.offset + along.abs() + target.offset <= reach
+}

@@ -1,0 +1,117 @@
+import ./reader
+
+const road_text = """
+  start 2027-03-01
+  soil clay factor=0.9 suitable=yes
+  soil peat factor=0.9 suitable=no
+  machine truck load=3 per_km=1
+  machine dozer load=1 per_km=9 reach=100
+  bridge Mill at=500 opens=2027-06-01
+  cut Hill from=0 to=100 soil=clay volume=200
+  cut Bog from=100 to=200 soil=peat volume=100 by=2027-04-01
+  fill Flat from=600 to=700
+    layer core volume=90 carries_road=yes
+    layer cover volume=90 carries_road=no
+  yard Depot at=250 price=1
+  dump Tip at=0 price=1 limit=90
+  pit Quarry at=900 soil=clay price=5 limit=50
+  """
+
+const march = Date { year: 2027, month: 3, day: 1 }
+const june = Date { year: 2027, month: 6, day: 1 }
+
+fn site(road: Project, name: Str) -> SiteId {
+  SiteId.at(road.sites, road.sites.find_where(each => each.name == name) else panic("no such site"))
+}
+
+// A haul by truck.
+fn haul(road: Project, from: Str, to: Str, soil: Size, day: Date, dug: Dug, placed: Int) -> Haul {
+  Haul {
+    from: site(road, from),
+    to: site(road, to),
+    soil: SoilId.at(road.soils, soil),
+    machine: MachineId.at(road.machines, 0),
+    day,
+    dug,
+    placed,
+  }
+}
+
+// The rules that a sound plan breaks once it has been changed.
+fn broken_by(change: fn(edit Project, edit List<Haul>)) -> List<Rule> {
+  var road = reader.read(road_text) catch e { panic("the sample is valid: {e.message}") }
+  var hauls: List<Haul> = [
+    haul(road, "Bog", "Depot", 1, march, 100, 0),
+    haul(road, "Hill", "Tip", 0, march, 100, 90),
+    haul(road, "Hill", "Flat/core", 0, june, 100, 90),
+    haul(road, "Depot", "Flat/cover", 1, june, 100, 90),
+  ]
+  change(edit road, edit hauls)
+  Rule.all.filter(rule => not rule.holds(road, hauls))
+}
+
+test "a sound plan is accepted, and no hauls at all are not" {
+  expect broken_by((_, _) => {}) == []
+  expect Plan.checked(reader.read(road_text), []) fails :all_soil_is_accounted_for
+}
+
+test "soil can't vanish, appear or change its kind" {
+  expect broken_by((_, hauls) => _ = hauls.remove(1)) == [:all_soil_is_accounted_for]
+  expect broken_by((_, hauls) => hauls[1].dug += 0.1) == [:all_soil_is_accounted_for]
+  expect broken_by((_, hauls) => hauls[1].soil = hauls[0].soil) == [:all_soil_is_accounted_for]
+  expect broken_by((_, hauls) => hauls[1].to = hauls[0].from) == [:all_soil_is_accounted_for]
+}
+
+test "a pile can't be left behind, or used before it's made" {
+  expect broken_by((_, hauls) => hauls[3].dug -= 0.1) == [:piles_are_temporary]
+  expect broken_by((_, hauls) => hauls.push(hauls.remove(0))).has(:piles_are_temporary)
+}
+
+test "compaction can't be skipped, doubled or applied in a pile" {
+  expect broken_by((_, hauls) => hauls[1].placed = 100).has(:compaction_is_applied_once)
+  expect broken_by((_, hauls) => hauls[1].placed = each(81, 89)) == [:compaction_is_applied_once]
+  expect broken_by((_, hauls) => hauls[0].placed = 90) == [:compaction_is_applied_once]
+}
+
+test "a layer can't be short or overfull" {
+  expect broken_by((_, hauls) => hauls[2].placed += each(-1, 1)).has(:layers_are_full)
+}
+
+test "peat can't carry the road, even by way of a pile" {
+  expect broken_by((_, hauls) => {
+    core = hauls[2].to
+    hauls[2].to = hauls[3].to
+    hauls[3].to = core
+    hauls.swap(2, 3)
+  }) == [:soil_suits_its_layer]
+}
+
+test "a layer that asks for a soil gets no other" {
+  expect broken_by((road, hauls) => {
+    if edit road.sites[hauls[3].to].role is :layer(cover) { cover.only.push(hauls[1].soil) }
+  }) == [:soil_suits_its_layer]
+}
+
+test "a river can't be crossed a day early, in either direction" {
+  eve = Date { year: 2027, month: 5, day: 31 }
+  expect broken_by((_, hauls) => hauls[2].day = eve) == [:bridges_are_open]
+  expect broken_by((road, hauls) => hauls.insert(2, haul(road, "Quarry", "Tip", 0, eve, 1, 1)))
+    .has(:bridges_are_open)
+}
+
+test "an upper layer can't come first" {
+  expect broken_by((_, hauls) => hauls.swap(2, 3)) == [:lower_layers_come_first]
+}
+
+test "dates, limits and reaches have to be kept" {
+  expect broken_by((_, hauls) => for edit each in hauls { each.day = june }) == [:dates_are_kept]
+  expect broken_by((_, hauls) => hauls.swap(1, 2)) == [:dates_are_kept]
+  expect broken_by((road, hauls) => road.sites[hauls[1].to].window.first = june)
+    == [:dates_are_kept]
+  expect broken_by((road, hauls) => hauls.push(haul(road, "Quarry", "Tip", 0, june, 1, 1)))
+    == [:limits_are_kept]
+  expect broken_by((road, hauls) => hauls[2].from = site(road, "Quarry")).has(:limits_are_kept)
+  expect broken_by((road, hauls) => hauls[0].machine = MachineId.at(road.machines, 1)) == []
+  expect broken_by((road, hauls) => hauls[2].machine = MachineId.at(road.machines, 1))
+    == [:machines_can_reach]
+}
