@@ -25,6 +25,12 @@ pub const product_scale = 10_000
 pub type Money = Decimal(2)
 pub type Price = Money where 0 <= it <= 1_000_000  // for each cubic meter dug
 
+// A rate is in thousandths of a cent for each cubic meter dug, so a price per km is exact per
+// meter.
+pub const rate_per_cent = 1000
+
+pub type Distance = Int where 0 <= it <= 3 * max_meters
+
 pub type MachineId = index of Project.machines
 pub type SoilId = index of Project.soils
 pub type SiteId = index of Project.sites
@@ -93,6 +99,23 @@ test compacted {
   1111, 0.9   => 1000
   100.4, 1.25 => 126
   1, 0.5      => 1
+}
+
+pub fn Machine.rate(self, meters: Distance) -> Int {
+  @load.units * rate_per_cent + @per_km.units * meters
+}
+
+pub fn Machine.can_reach(self, meters: Distance) -> Bool { meters <= (@reach else meters) }
+
+pub fn Layer.accepts(self, id: SoilId, soil: Soil) -> Bool {
+  claim if result and @carries_road { soil.is_suitable }
+  claim if soil.is_suitable and @only.is_empty() { result }
+
+  (soil.is_suitable or not @carries_road) and (@only.is_empty() or @only.has(id))
+}
+
+pub fn Window.overlaps(self, other: Window) -> Bool {
+  @first <= other.last and other.first <= @last
 }
 
 // Whether the river would leave it unclear which bank a site is on.
