@@ -1,0 +1,125 @@
+// Turns moves, which say what goes where, into a haul list with days, an order and dug volumes.
+import time { Date }
+import ./project { Dug, Factor, Project, SiteId, compacted, product_scale }
+import ./routes { Leg, Route }
+import ./rules { Haul }
+
+// Soil on its way from a cut or a pit to a layer or a dump. `placed` is its compacted volume.
+pub data Move { source: SiteId, sink: SiteId, placed: Int, route: Route }
+
+// Soil for this layer has to arrive by `deadline`, but the layers below aren't complete by then.
+pub data Clash { layer: SiteId, deadline: Date }
+
+// Gives each move the first day that its route and the layers below it allow.
+pub fn delivery_days(road: Project, moves: [Move]) -> List<Date> fails Clash {
+  var days = moves.map(move => move.route.delivery.window.first)
+  var complete_on = Map<Int, Date>()  // for each fill, the day of its latest delivery so far
+  by_sink = List.filled_by(moves.size, at => at).sorted_by(at => Int(moves[at].sink))
+  for deliveries in by_sink.chunks_by(at => Int(moves[at].sink)) {
+    sink = moves[deliveries[0]].sink
+    :layer(layer) = road.sites[sink].role else continue
+    edit latest = complete_on.get_or_insert(layer.fill, road.start)
+    floor = copy latest
+    for at in deliveries {
+      deadline = moves[at].route.delivery.window.last
+      if deadline < floor { fail Clash { layer: sink, deadline } }
+      days[at] = max(days[at], floor)
+      latest = max(latest, days[at])
+    }
+  }
+
+  days
+}
+
+// Each cut's moves have to add up to its compacted volume.
+pub fn hauls(road: Project, moves: [Move], days: [Date]) -> List<Haul> {
+  var list = List<Haul>()
+  by_source = List.filled_by(moves.size, at => at).sorted_by(at => Int(moves[at].source))
+  for group in by_source.chunks_by(at => Int(moves[at].source)) {
+    source = moves[group[0]].source
+    soil = routes.soil_of(road.sites[source])
+    factor = road.soils[soil].factor
+    volumes = group.map(at => moves[at].placed)
+    total: Dug = if road.sites[source].role is :cut(cut) {
+      cut.volume
+    } else {
+      dug_for(volumes.sum(), factor)
+    }
+
+    var to_piles = List<Haul>()
+    for position, dug in share_out(total, volumes, factor) {
+      Move { sink, placed, route, .. } = moves[group[position]]
+      day = days[group[position]]
+      from = route.detour?.yard else source
+      list.push(Haul { from, to: sink, soil, machine: route.delivery.machine, day, dug, placed })
+
+      // Soil that goes from one source to one yard is a single haul, wherever it goes next.
+      detour = route.detour else continue
+      if edit to_piles.first_where(haul => haul.to == detour.yard) is some(haul) {
+        haul.dug += dug
+      } else {
+        Leg { machine, window, .. } = detour.leg
+        to_piles.push(Haul {
+          from: source,
+          to: detour.yard,
+          soil,
+          machine,
+          day: window.first,
+          dug,
+          placed: 0,
+        })
+      }
+    }
+
+    list.append(to_piles)
+  }
+
+  list.sort_by(haul => place_in_order(road, haul))
+  list
+}
+
+// On each day, piles are made and waste is cleared first. Then the fills are built along the road,
+// each from the bottom up, which is the order of its sites.
+fn place_in_order(road: Project, haul: Haul) -> (Date, Int, Int, Int) {
+  target = road.sites[haul.to]
+  phase = if target.role is :yard(_) { 0 } else if target.role is :dump(_) { 1 } else { 2 }
+  (haul.day, phase, target.stretch.from, Int(haul.to))
+}
+
+// What has to be dug to make a compacted volume, to the nearest tenth.
+fn dug_for(placed: Int, factor: Factor) -> Dug {
+  require placed >= 0
+  claim 2 * (result.units * factor.units - placed * product_scale).abs() <= factor.units
+
+  Dug.units((2 * placed * product_scale + factor.units) / (2 * factor.units))
+}
+
+// Divides what's dug from a source among its moves. It rounds the running total, and not each
+// share, so that the errors don't add up.
+fn share_out(total: Dug, volumes: [Int], factor: Factor) -> List<Dug> {
+  require not volumes.is_empty(), volumes.all(volume => volume >= 1)
+  require 2 * (total.units * factor.units - volumes.sum() * product_scale).abs() <= product_scale
+
+  // Rounding loses no soil, and leaves each haul within a cubic meter of its exact volume.
+  claim result.size == volumes.size and result.sum() == total
+  claim every at, share in result { makes(share, volumes[at], factor) }
+
+  var shares = List<Dug>(), placed = 0, dug = Dug(0)
+  for done, volume in volumes[..volumes.size - 1] {
+    invariant placed == volumes[..done].sum() and shares.size == done
+    invariant 2 * (dug.units * factor.units - placed * product_scale).abs() <= factor.units
+    invariant every at, share in shares { makes(share, volumes[at], factor) }
+
+    placed += volume
+    next = dug_for(placed, factor)
+    shares.push(next - dug)
+    dug = next
+  }
+
+  shares.push(total - dug)
+  shares
+}
+
+spec fn makes(dug: Dug, placed: Int, factor: Factor) -> Bool {
+  dug > 0 and (dug.units * factor.units - placed * product_scale).abs() < product_scale
+}
