@@ -1,0 +1,103 @@
+import ./reader
+
+const header = """
+  start 2027-03-01
+  soil clay factor=0.9 suitable=yes
+  soil loam factor=0.8 suitable=no
+  machine truck load=3 per_km=1
+
+  """
+
+// The hauls of the cheapest plan, or the obstacle and its gaps.
+fn planned(lines: Str, max_tries: Size = 100) -> List<Text> {
+  road = reader.read("{header}{lines}") catch e { panic("line {e.line_number}: {e.message}") }
+  outcome = plan(road, max_tries) catch e {
+    return e.gaps.map(gap => "{e.obstacle.name}: {road.sites[gap.site].name} {gap.volume}")
+  }
+
+  outcome.plan.hauls.map(haul => {
+    "{haul.day} {road.sites[haul.from].name} {road.sites[haul.to].name} {haul.dug} {haul.placed}"
+  })
+}
+
+const hill_and_flat = """
+  cut Hill from=0 to=100 soil=clay volume=1000
+  fill Flat from=2000 to=2100
+    layer core volume=900 carries_road=yes
+
+  """
+
+test "a road with no earthwork has no hauls" { expect planned("") == [] }
+
+test "soil that's needed further on isn't dumped, unless that and buying more cost less" {
+  sites = hill_and_flat + "dump Tip at=50 price=0\npit Quarry at=2050 soil=clay price=0 "
+  expect planned(sites) == ["2027-03-01 Hill Flat/core 1000.0 900"]
+  expect planned(sites.replace("from=2000 to=2100", "from=9000 to=9100").replace("2050", "9050"))
+    == ["2027-03-01 Hill Tip 1000.0 900", "2027-03-01 Quarry Flat/core 1000.0 900"]
+}
+
+test "unsuitable soil is dumped, and the cheapest pit is used up to its limit" {
+  sites = hill_and_flat.replace("clay", "loam") + """
+    dump Tip at=50 price=1
+    pit Cheap at=2000 soil=clay price=1 limit=501
+    pit Dear at=2000 soil=clay price=9
+    """
+  expect planned(sites) == [
+    "2027-03-01 Hill Tip 1000.0 800",
+    "2027-03-01 Cheap Flat/core 500.0 450",
+    "2027-03-01 Dear Flat/core 500.0 450",
+  ]
+}
+
+test "a project with no plan says what's left over and what's short" {
+  expect planned(hill_and_flat.replace("=1000", "=1100")) == ["soil: Hill 90"]
+  expect planned(hill_and_flat.replace("clay", "loam")) == ["soil: Hill 800", "soil: Flat/core 900"]
+}
+
+// The topsoil has to be stripped before the bridge opens, but the core under it can't be built yet.
+const stripped_early = """
+  bridge Mill at=1000 opens=2027-06-01
+  cut Hill from=0 to=100 soil=clay volume=1000
+  cut Strip from=2100 to=2200 soil=loam volume=100 by=2027-04-01
+  fill Flat from=2000 to=2100
+    layer core volume=900 carries_road=yes
+    layer cover volume=80 carries_road=no
+
+  """
+
+test "topsoil waits in a pile for the layer below it" {
+  expect planned(stripped_early + "yard Depot at=2300 price=1") == [
+    "2027-03-01 Strip Depot 100.0 0",
+    "2027-06-01 Hill Flat/core 1000.0 900",
+    "2027-06-01 Depot Flat/cover 100.0 80",
+  ]
+}
+
+test "the lower layer is bought early instead, if that's cheaper than a pile" {
+  sites = """
+    yard Depot at=2300 price=90
+    dump Tip at=50 price=0
+    pit Quarry at=2000 soil=clay price=1
+    """
+  expect planned(stripped_early + sites) == [
+    "2027-03-01 Hill Tip 1000.0 900",
+    "2027-03-01 Quarry Flat/core 1000.0 900",
+    "2027-03-01 Strip Flat/cover 100.0 80",
+  ]
+}
+
+test "with no yard, the order of the layers can rule out every plan" {
+  expect planned(stripped_early) == ["layer_order: Strip 80", "layer_order: Flat/cover 80"]
+}
+
+test "the largest volumes, prices and distances don't overflow" {
+  sites = """
+    soil fluff factor=0.5 suitable=yes
+    bridge Mill at=5000+000 opens=9999-12-31
+    cut Hill from=0 to=1 soil=fluff volume=1000000000 by=9999-12-30
+    yard Depot at=0 off=10000000 price=1000000
+    dump Tip at=10000+000 off=10000000 price=1000000
+    """
+  road = reader.read(header.replace("load=3 per_km=1", "load=1000000 per_km=1000000") + sites)
+  expect plan(road, 0).plan.hauls.map(haul => haul.placed) == [0, 500_000_000]
+}
