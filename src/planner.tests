@@ -80,9 +80,9 @@ test "the lower layer is bought early instead, if that's cheaper than a pile" {
     pit Quarry at=2000 soil=clay price=1
     """
   expect planned(stripped_early + sites) == [
-    "2027-03-01 Hill Tip 1000.0 900",
     "2027-03-01 Quarry Flat/core 1000.0 900",
     "2027-03-01 Strip Flat/cover 100.0 80",
+    "2027-03-01 Hill Tip 1000.0 900",
   ]
 }
 

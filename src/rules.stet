@@ -9,7 +9,8 @@ pub data Haul {
   to: SiteId,
   soil: SoilId,
   machine: MachineId,
-  day: Date,
+  day: Date,  // the first day on which it can be done
+  due: Date,  // and the last
   dug: Dug,
   placed: Int,  // the compacted volume, which is 0 on the way to a pile
 }
@@ -148,10 +149,8 @@ fn are_dates_kept(road: Project, hauls: [Haul]) -> Bool {
   var today = road.start
   for haul in hauls {
     windows = [road.sites[haul.from].window, road.sites[haul.to].window]
-    if haul.day < today or windows.any(window => not window.first <= haul.day <= window.last) {
-      return false
-    }
-
+    is_in_time = windows.all(window => window.first <= haul.day <= haul.due <= window.last)
+    if haul.day < today or not is_in_time { return false }
     today = haul.day
   }
 

@@ -32,6 +32,7 @@ fn haul(road: Project, from: Str, to: Str, soil: Size, day: Date, dug: Dug, plac
     soil: SoilId.at(road.soils, soil),
     machine: MachineId.at(road.machines, 0),
     day,
+    due: day,
     dug,
     placed,
   }
@@ -105,6 +106,7 @@ test "an upper layer can't come first" {
 
 test "dates, limits and reaches have to be kept" {
   expect broken_by((_, hauls) => for edit each in hauls { each.day = june }) == [:dates_are_kept]
+  expect broken_by((_, hauls) => hauls[0].due = june) == [:dates_are_kept]
   expect broken_by((_, hauls) => hauls.swap(1, 2)) == [:dates_are_kept]
   expect broken_by((road, hauls) => road.sites[hauls[1].to].window.first = june)
     == [:dates_are_kept]

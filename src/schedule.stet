@@ -1,6 +1,6 @@
 // Turns moves, which say what goes where, into a haul list with days, an order and dug volumes.
 import time { Date }
-import ./project { Dug, Factor, Project, SiteId, compacted, product_scale }
+import ./project { Dug, Factor, Project, SiteId, SoilId, last_day, product_scale }
 import ./routes { Leg, Route }
 import ./rules { Haul }
 
@@ -51,7 +51,9 @@ pub fn hauls(road: Project, moves: [Move], days: [Date]) -> List<Haul> {
       Move { sink, placed, route, .. } = moves[group[position]]
       day = days[group[position]]
       from = route.detour?.yard else source
-      list.push(Haul { from, to: sink, soil, machine: route.delivery.machine, day, dug, placed })
+      delivery = route.delivery
+      due = delivery.window.last
+      list.push(Haul { from, to: sink, soil, machine: delivery.machine, day, due, dug, placed })
 
       // Soil that goes from one source to one yard is a single haul, wherever it goes next.
       detour = route.detour else continue
@@ -65,6 +67,7 @@ pub fn hauls(road: Project, moves: [Move], days: [Date]) -> List<Haul> {
           soil,
           machine,
           day: window.first,
+          due: window.last,
           dug,
           placed: 0,
         })
@@ -75,7 +78,35 @@ pub fn hauls(road: Project, moves: [Move], days: [Date]) -> List<Haul> {
   }
 
   list.sort_by(haul => place_in_order(road, haul))
+  pass_deadlines_back(road, edit list)
+
+  // No haul is due after one that depends on it, so putting urgent ones first keeps those in order.
+  list.sort_by(haul => (haul.day, haul.due))
   list
+}
+
+// Makes each haul due no later than those that wait for it: the hauls to the layers above, or from
+// the pile that it adds to.
+fn pass_deadlines_back(road: Project, edit list: List<Haul>) {
+  var layers_due = Map<Int, Map<Int, Date>>()  // by fill, and then by level
+  var piles_due = Map<(SiteId, SoilId), Date>()
+  for at in reverse 0..list.size {
+    edit haul = list[at]
+    if road.sites[haul.to].role is :layer(layer) {
+      edit levels = layers_due.get_or_insert(layer.fill, Map())
+      for level, due in levels {
+        if level > layer.level { haul.due = min(haul.due, due) }
+      }
+
+      levels[layer.level] = min(haul.due, levels.get(layer.level) else last_day)
+    }
+
+    if piles_due.get((haul.to, haul.soil)) is some(due) { haul.due = min(haul.due, due) }
+    if road.sites[haul.from].role is :yard(_) {
+      pile = (haul.from, haul.soil)
+      piles_due[pile] = min(haul.due, piles_due.get(pile) else last_day)
+    }
+  }
 }
 
 // On each day, piles are made and waste is cleared first. Then the fills are built along the road,

@@ -1,4 +1,4 @@
-import ./project { Window, first_day, last_day }
+import ./project { MachineId, Window, first_day }
 import ./reader
 import ./rules { Plan }
 
@@ -34,7 +34,8 @@ fn describe(text: Str) -> List<Text> {
 
   plan = Plan.checked(road, hauls(road, moves, delivery_days(road, moves)))
   plan.hauls.map(haul => {
-    "{haul.day} {road.sites[haul.from].name} {road.sites[haul.to].name} {haul.dug} {haul.placed}"
+    due = if haul.due == last_day { "" } else { " by {haul.due}" }
+    "{haul.day}{due} {road.sites[haul.from].name} {road.sites[haul.to].name} {haul.dug} {haul.placed}"
   })
 }
 
@@ -55,11 +56,39 @@ test "soil for two places goes to its pile in one haul" {
     .replace("soil=loam", "soil=loam by=2027-05-31")
     .replace("to=1100\n", "to=1100 ready=2027-07-01\n")
   expect describe(text) == [
-    "2027-03-01 Strip Depot 100.0 0",
+    "2027-03-01 by 2027-05-31 Strip Depot 100.0 0",
     "2027-06-01 Depot Tip 37.5 30",
     "2027-07-01 Hill Flat/core 100.0 90",
     "2027-07-01 Depot Flat/cover 62.5 50",
   ]
+}
+
+test "a haul is due as soon as one that waits for it, and urgent hauls come first" {
+  expect describe(road_text.replace("soil=loam", "soil=loam by=2027-08-01"))[1]
+    == "2027-06-01 by 2027-08-01 Hill Flat/core 100.0 90"
+
+  text = road_text.replace("to=1100\n", "to=1100 by=2027-08-01\n")
+  expect describe(text)[2] == "2027-06-01 Strip Tip 37.5 30"
+}
+
+test "a pile is due as soon as the soil that's taken from it" {
+  road = reader.read(road_text.replace("to=1100\n", "to=1100 by=2027-08-01\n"))
+  [strip, cover, depot] = [1, 3, 5].map(at => SiteId.at(road.sites, at)) else panic("three ids")
+  inward = Haul {
+    from: strip,
+    to: depot,
+    soil: SoilId.at(road.soils, 1),
+    machine: MachineId.at(road.machines, 0),
+    day: road.start,
+    due: last_day,
+    dug: 10,
+    placed: 0,
+  }
+
+  due = road.sites[cover].window.last
+  var list: List<Haul> = [inward, Haul { ..inward, from: depot, to: cover, due, placed: 8 }]
+  pass_deadlines_back(road, edit list)
+  expect list[0].due == due
 }
 
 test share_out {
