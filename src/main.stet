@@ -1,17 +1,23 @@
-// masshaul PROJECT
+// masshaul [--tries N] PROJECT
 //
 // Reads a road's project file, and prints a plan for moving its earth. Only this module uses ports.
 import cli
 import io
+import ./planner
 import ./reader
+import ./report
 
 // Plans where the soil that's dug from a road's hills should go.
 data Options {
   project: cli.FileOrDash,  // the project file, or - for standard input
+  tries: Tries = 2000,      // how long to search for a cheaper order of work
 }
 
-Options is cli.Cli { project as "PROJECT" }
+type Tries = Int where 0 <= it <= 1_000_000_000
 
+Options is cli.Cli { project as "PROJECT", tries as "--tries N" }
+
+const exit_no_plan: u8 = 1
 const exit_bad_input: u8 = 2
 const exit_output_lost: u8 = 3
 
@@ -31,7 +37,11 @@ fn main() -> u8 {
     return complain(exit_bad_input, "line {e.line_number}: {e.message}")
   }
 
-  output = "The project has {road.sites.size.with_noun("site", "sites")}.\n"
+  outcome = planner.plan(road, options.tries) catch e {
+    return complain(exit_no_plan, report.no_plan_text(road, e))
+  }
+
+  output = report.plan_text(outcome)
   io.with_stdout(add => add(output)) catch e {
     return complain(exit_output_lost, "the output is incomplete: {e}")
   }

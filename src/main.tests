@@ -4,7 +4,10 @@ import server/scenarios { CommandResult, run_command }
 const small_road = """
   start 2027-03-01
   soil clay factor=0.9 suitable=yes
+  machine truck load=3 per_km=1
   cut Hill from=0+000 to=0+200 soil=clay volume=1000
+  fill Flat from=1+000 to=1+200
+    layer core volume=900 carries_road=yes
   """
 
 fn with_tool(scene: fn()) {
@@ -13,8 +16,24 @@ fn with_tool(scene: fn()) {
 
 test "reads a file or standard input" with scenarios {
   with_tool(() => {
-    expect run_command("small.road") == CommandResult { stdout: "The project has 1 site.\n" }
-    expect run_command("-", input: small_road) == run_command("small.road")
+    run = run_command("small.road")
+    expect run.exit_code == 0 and run.stderr == ""
+    expect run.stdout.contains("  1  Hill  Flat/core  clay  1,000.0        900   1,000  ahead")
+    expect run_command("- --tries 0", input: small_road) == run
+  })
+}
+
+test "a project with no plan exits with 1, and prints no hauls" with scenarios {
+  with_tool(() => {
+    expect run_command("-", input: small_road.replace("=900", "=2000")) == CommandResult {
+      exit_code: 1,
+      stderr: """
+        masshaul: no plan is possible. At best:
+          Flat/core is short of 1,100 m³ (compacted)
+        Add a dump, a pit, a yard or a machine that reaches further, or ease a limit or a date.
+
+        """,
+    }
   })
 }
 

@@ -1,0 +1,75 @@
+import ./planner { Gap }
+import ./reader
+
+// Every figure below was worked out by hand from this.
+const road_text = """
+  start 2027-03-01
+  soil clay factor=0.9 suitable=yes
+  soil loam factor=0.8 suitable=no
+  machine dozer load=1 per_km=10 reach=150
+  machine truck load=3 per_km=1
+  bridge Mill at=1000 opens=2027-06-01
+  cut Hill from=0 to=100 soil=clay volume=1000
+  cut Strip from=2100 to=2200 soil=loam volume=150 by=2027-04-01
+  fill Flat from=2000 to=2100 ready=2027-06-01
+    layer core volume=990 carries_road=yes
+    layer cover volume=80 carries_road=no only=loam
+  pit Quarry at=2050 off=500 soil=clay price=10
+  dump Tip at=2250 price=2
+  yard Depot at=2100 price=0.50
+  """
+
+fn outcome_of(text: Str) -> Outcome { planner.plan(reader.read(text), 100) }
+
+test "the haul list" {
+  expect haul_list(outcome_of(road_text).plan) == """
+    HAUL LIST
+    No.  From    To          Soil   Dug m³  Placed m³  Haul m  Way     Machine  Finish by       Cost
+
+    From 2027-03-01, when work starts:
+      1  Strip   Depot       loam    100.0      piled      50  back    dozer    2027-04-01    200.00
+      2  Strip   Tip         loam     50.0         40     100  ahead   dozer    2027-04-01    200.00
+
+    From 2027-06-01, when the Mill bridge opens and Flat is ready:
+      3  Hill    Flat/core   clay  1,000.0        900   2,000  ahead   truck    -           5,000.00
+      4  Quarry  Flat/core   clay    100.0         90     500  across  truck    -           1,350.00
+      5  Depot   Flat/cover  loam    100.0         80      50  back    dozer    -             150.00
+
+    """
+}
+
+test "the piles and the costs" {
+  outcome = outcome_of(road_text)
+  expect piles(outcome.plan) == """
+    PILES
+    Yard   Soil  Largest, dug m³  Begun by  Cleared by
+    Depot  loam            100.0  haul 1    haul 5
+
+    """
+  expect cost_summary(outcome) == """
+    COSTS
+    Item                 Dug m³      Cost
+    Hauling by dozer      250.0    400.00
+    Hauling by truck    1,100.0  5,350.00
+    Buying from Quarry    100.0  1,000.00
+    Dumping at Tip         50.0    100.00
+    Piling at Depot       100.0     50.00
+    Total                        6,900.00
+    No plan is cheaper, apart from rounding.
+
+    """
+}
+
+test "a search that was cut short says how much it might have missed" {
+  expect verdict(Outcome { ..outcome_of(road_text), possible_saving: 123_456_001 })
+    == "Another plan might save up to 1,234.57. To search further, raise --tries."
+}
+
+test "a search that gave up doesn't call the project impossible" {
+  road = reader.read(road_text)
+  gaps: List<Gap> = [Gap { site: SiteId.at(road.sites, 1), volume: 80 }]
+  expect no_plan_text(road, NoPlan { obstacle: :out_of_tries, gaps }).lines()[..2] == [
+    "no plan was found, but raising --tries might find one. The nearest attempt:",
+    "  Strip has 80 m³ (compacted) of loam with nowhere to go",
+  ]
+}
