@@ -2,6 +2,7 @@
 import decimal
 import time { Date }
 import unicode { Align }
+import ./chart
 import ./costs
 import ./planner { NoPlan, Outcome }
 import ./project { Dug, Project, SiteId, SoilId, last_day, rate_per_cent }
@@ -9,7 +10,12 @@ import ./routes
 import ./rules { Haul, Plan }
 
 pub fn plan_text(outcome: Outcome) -> Text {
-  sections = [haul_list(outcome.plan), piles(outcome.plan), cost_summary(outcome)]
+  sections = [
+    haul_list(outcome.plan),
+    piles(outcome.plan),
+    cost_summary(outcome),
+    chart.draw(outcome.plan),
+  ]
   sections.filter(section => not section.is_empty()).join("\n")
 }
 
