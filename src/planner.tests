@@ -1,3 +1,5 @@
+import ./costs
+import ./model { World }
 import ./reader
 
 const header = """
@@ -100,4 +102,47 @@ test "the largest volumes, prices and distances don't overflow" {
     """
   road = reader.read(header.replace("load=3 per_km=1", "load=1000000 per_km=1000000") + sites)
   expect plan(road, 0).plan.hauls.map(haul => haul.placed) == [0, 500_000_000]
+}
+
+fn total_cents(outcome: Outcome) -> i128 {
+  outcome.plan.hauls.sum(haul => costs.charges(outcome.plan.road, haul).total())
+}
+
+// Plans a world with a full search, and then with only its first line. Returns how the second did.
+fn compare_with_model(seed: u64) -> Text {
+  world = World.random(seed)
+  road = reader.read(world.project_file()) catch e { panic("line {e.line_number}: {e.message}") }
+  least = world.least_cost() else {
+    expect plan(road, 1_000_000) fails NoPlan { obstacle: :soil | :layer_order, .. }
+    _ = plan(road, 0) catch e { return "no plan: {e.obstacle.name}" }
+    panic("a short search found a plan where there's none")
+  }
+
+  full = plan(road, 1_000_000)
+  expect total_cents(full) == least and full.possible_saving == 0
+
+  hasty = plan(road, 0) catch e {
+    expect e.obstacle == :out_of_tries
+    return "missed"
+  }
+
+  expect 0 <= (total_cents(hasty) - least) * 1000 <= hasty.possible_saving
+  if total_cents(hasty) > least { "dearer" } else { "cheapest" }
+}
+
+test "finds the same least cost as trying everything, and no plan only if there's none" (
+  seed: u64,
+) {
+  _ = compare_with_model(seed)
+}
+
+// Few seeds make the search go back on a choice, so these were picked from 40,000.
+test "worlds in which the first line of search isn't the last word" {
+  expect compare_with_model(each(438, 649, 1159, 1545)) == "dearer"
+  expect compare_with_model(each(14_934, 15_528)) == "missed"
+}
+
+test "worlds in which only the order of the layers rules out a plan" {
+  expect compare_with_model(each(79, 303)) == "no plan: layer_order"
+  expect compare_with_model(each(1943, 4139)) == "no plan: out_of_tries"
 }
