@@ -1,0 +1,136 @@
+#!/usr/bin/env python3
+"""Plans a long, made-up road with the built program, and audits the haul list as it's printed.
+
+The audit knows only the rules in NOTES.md. An argument sets the length in km.
+"""
+import os
+import random
+import subprocess
+import sys
+from collections import Counter
+from datetime import date, timedelta
+from fractions import Fraction
+
+START = date(2027, 3, 1)
+SOILS = {"clay": "0.9", "sand": "0.937", "rock": "1.25", "loam": "0.85", "peat": "0.6"}
+UNSUITABLE = {"loam", "peat"}
+MACHINES = {"dozer": ("0.9", "7", 150), "scraper": ("1.8", "2.4", 1500), "truck": ("3.4", "0.85", 10**6)}
+
+
+def make_road(km, rng):
+    """Returns the project's lines, its bridges and its sites. It has a section every 50 m."""
+    lines, bridges, sites = [f"start {START}"], [], {}
+
+    def some_day(days=200):
+        return START + timedelta(rng.randrange(days))
+
+    def add(name, kind, low, high, words, **facts):
+        sites[name] = {"kind": kind, "low": low, "high": high, "off": 0, "price": 0, **facts}
+        fields = "".join(f" {key}={value}" for key, value in facts.items())
+        lines.append(f"{kind} {name.split('/')[-1]} {words}{fields}")
+
+    for name, factor in SOILS.items():
+        lines.append(f"soil {name} factor={factor} suitable={'no' if name in UNSUITABLE else 'yes'}")
+    for name, (load, per_km, reach) in MACHINES.items():
+        lines.append(f"machine {name} load={load} per_km={per_km} reach={reach}")
+    for at in range(4000, km * 1000, 4000):
+        bridges.append((at, some_day()))
+        lines.append(f"bridge b{at} at={at} opens={bridges[-1][1]}")
+    for at in range(2000, km * 1000, 4000):
+        add(f"yard{at}", "yard", at, at, f"at={at}", off=40, price="0.6")
+        add(f"dump{at}", "dump", at, at, f"at={at}", off=900, price=4, limit=60000)
+        add(f"pit{at}", "pit", at, at, f"at={at}", off=1500, price=9, limit=60000, soil="sand")
+        add(f"farm{at}", "pit", at, at, f"at={at}", off=3000, price=25, soil="loam")
+
+    is_hill = True
+    for low in range(0, km * 1000, 50):
+        is_hill ^= rng.random() < 0.12
+        high, stretch = low + 50, f"from={low} to={low + 50}"
+        if is_hill:
+            add(f"strip{low}", "cut", low, high, stretch, soil="loam", volume=rng.randint(40, 100), by=some_day(60))
+            dates = {"by": some_day()} if rng.random() < 0.5 else {}
+            soil = rng.choice(["clay", "clay", "sand", "rock", "peat"])
+            add(f"cut{low}", "cut", low, high, stretch, soil=soil, volume=rng.randint(1000, 30000) / 10, **dates)
+        else:
+            ready = some_day(40)
+            lines.append(f"fill fill{low} {stretch} ready={ready}")
+            add(f"fill{low}/core", "layer", low, high, "", volume=rng.randint(100, 2000), carries_road="yes")
+            add(f"fill{low}/cap", "layer", low, high, "", volume=150, carries_road="yes", only="sand,rock")
+            add(f"fill{low}/cover", "layer", low, high, "", volume=60, carries_road="no", only="loam")
+            sites[f"fill{low}/core"]["ready"] = ready
+    return lines, bridges, sites
+
+
+def number(text):
+    return Fraction(str(text).replace(",", ""))
+
+
+def audit(output, bridges, sites):
+    dug_from, placed_in, piles = Counter(), Counter(), Counter()
+    today, total, count = START, 0, 0
+    assert "\nPILES\n" in output, "this road is meant to need piles"
+    for line in output[: output.index("\nPILES\n")].splitlines()[2:]:
+        if line.startswith("From "):
+            day = date.fromisoformat(line[5:15])
+            assert day >= today, line
+            today = day
+        if not line.strip()[:1].isdigit():
+            continue
+
+        _, source, sink, soil, dug, placed, meters, way, machine, due, cost = line.split()
+        origin, target, dug = sites[source], sites[sink], number(dug)
+        due = date.max if due == "-" else date.fromisoformat(due)
+        assert target.get("ready", START) <= today <= due <= origin.get("by", date.max), line
+        here, there = ((site["low"] + site["high"]) // 2 for site in (origin, target))
+        assert all(today >= opens for at, opens in bridges if (here < at) != (there < at)), line
+        assert way == ("ahead" if there > here else "back" if there < here else "across"), line
+
+        if origin["kind"] == "yard":
+            piles[source, soil] -= dug
+            assert piles[source, soil] >= 0, line
+        else:
+            assert origin["soil"] == soil, line
+            dug_from[source] += dug
+
+        if target["kind"] == "yard":
+            piles[sink, soil] += dug
+        else:
+            assert abs(number(placed) - dug * number(SOILS[soil])) < 1, line
+            placed_in[sink] += number(placed)
+
+        if target["kind"] == "layer":
+            assert soil not in UNSUITABLE or target["carries_road"] == "no", line
+            assert soil in target.get("only", soil).split(","), line
+            fill, layer = sink.split("/")
+            below = {"cap": f"{fill}/core", "cover": f"{fill}/cap"}.get(layer)
+            assert below is None or placed_in[below] == sites[below]["volume"], line
+
+        load, per_km, reach = MACHINES[machine]
+        length = origin["off"] + abs(here - there) + target["off"]
+        assert length == number(meters) <= reach, line
+        rate = number(load) + number(per_km) * length / 1000 + number(target["price"])
+        rate += origin["price"] if origin["kind"] == "pit" else 0
+        assert abs(number(cost) - dug * rate) <= Fraction(3, 200), line  # three roundings
+        total += number(cost)
+        count += 1
+
+    assert not any(piles.values())
+    for name, site in sites.items():
+        moved = dug_from[name] + placed_in[name]
+        assert moved == number(site.get("volume", moved)) <= site.get("limit", moved), name
+    [total_line] = [line for line in output.splitlines() if line.startswith("Total ")]
+    assert number(total_line.split()[1]) == total
+    print(f"{len(sites)} sites, {count} hauls: {total_line.split()[1]}")
+
+
+def main():
+    km = int(sys.argv[1]) if len(sys.argv) > 1 else 20
+    lines, bridges, sites = make_road(km, random.Random(km))
+    with open("long.road", "w") as project:
+        project.write("\n".join(lines))
+    run = subprocess.run([os.environ["PROGRAM"], "long.road"], capture_output=True, encoding="utf-8")
+    assert run.returncode == 0, run.stderr
+    audit(run.stdout, bridges, sites)
+
+
+main()
