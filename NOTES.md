@@ -6,6 +6,7 @@
   fleet can move that much between them.
 - **Is there an order within a cut?** The spec only orders the layers of a fill. A cut has one soil,
   and cuts that overlap, such as topsoil over clay, can be dug in any order unless they have dates.
+  Nor does a fill wait for a cut in the same stretch, which might be beside it or beneath it.
 - **Where may a pile go, and how large may it be?** Only in a yard that the project names. A yard
   holds any amount, and the plan says how large each pile gets.
 
@@ -19,3 +20,18 @@
 6. No site is worked outside its dates, no pit or dump goes over its limit, and no machine hauls
    beyond its reach.
 7. A plan is called the cheapest, or a project impossible, only if that's so.
+
+## Other rules
+- A cut's compacted volume is rounded once, to the nearest cubic meter. A pit's limit is rounded down.
+- Each charge on a haul (machine, purchase, fee) is rounded to the nearest cent.
+- Every haul gets the earliest day that it can. On one day, those that are due soonest come first.
+- If two machines cost the same, the first in the file is used. If a pile costs the same as going
+  direct, the soil goes direct.
+- A pile is also used as a relay, if two short hauls cost less than one long one or nothing else reaches.
+- Bought soil is never dumped.
+- Fills may touch but not overlap. A cut or a fill may end at a bridge but not span it, and a pit, a
+  dump or a yard can't be exactly at one.
+- An unknown or repeated field is refused, and so is `only=` with an unsuitable soil in a layer that
+  carries the road.
+- Volumes are from 1 to 1,000,000,000 m³, stations and distances up to 10,000 km, and prices up to
+  1,000,000.

@@ -10,6 +10,9 @@ const small_road = """
     layer core volume=900 carries_road=yes
   """
 
+const example: [u8] = embed "../examples/mill-valley.road"
+const example_plan: [u8] = embed "../examples/mill-valley.plan"
+
 fn with_tool(scene: fn()) {
   scenarios.run(main, autostart: false, files: [("small.road", small_road)], scene)
 }
@@ -46,5 +49,11 @@ test "input that can't be read exits with 2" with scenarios {
     expect run_command("-", input: "start 2027-03-01\nsoil clay")
       == CommandResult { exit_code: 2, stderr: "masshaul: line 2: factor= is missing\n" }
     expect run_command("").exit_code == 2
+  })
+}
+
+test "the example gives the plan that's kept beside it" with scenarios {
+  with_tool(() => {
+    expect run_command("-", input: example) == CommandResult { stdout: example_plan.utf8_lossy() }
   })
 }

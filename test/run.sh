@@ -18,6 +18,14 @@ expect_text() {
   grep -qF -- "$2" "$1" || { echo "expected '$2' in $1, but got: $(cat "$1")"; exit 1; }
 }
 
+cat > short.road <<END
+start 2027-03-01
+fill Flat from=0+000 to=0+100
+  layer core volume=900 carries_road=yes
+END
+expect_exit 1 "$PROGRAM" short.road
+expect_text err 'Flat/core is short of 900'
+
 expect_exit 2 "$PROGRAM" missing
 expect_text err 'no such file or folder'
 
