@@ -95,6 +95,8 @@ test "reads machines, bridges, pits, dumps and yards" {
   expect road.sites[0].role is :pit(pit) and pit.price == 9.5 and pit.limit == 5000
   expect road.sites[1].role == :dump(Dump { price: 3, limit: none })
   expect road.sites[2].role == :yard(Yard { price: 0.6 })
+  twice = each("machine A load=1 per_km=1\n", "bridge A at=0 opens=2027-06-14\n").repeat(2)
+  expect complaint(twice) == "5: the name A is already taken"
   expect complaint("yard A at=0 price=-1").starts_with("4: price=-1 should be a price from 0")
 }
 

@@ -1,4 +1,5 @@
 import ./planner { Gap }
+import ./project { Factor }
 import ./reader
 
 // Every figure below was worked out by hand from this.
@@ -72,4 +73,44 @@ test "a search that gave up doesn't call the project impossible" {
     "no plan was found, but raising --tries might find one. The nearest attempt:",
     "  Strip has 80 m³ (compacted) of loam with nowhere to go",
   ]
+}
+
+test "a project that fails on the order of its layers says so" {
+  expect no_plan_text(reader.read(road_text), NoPlan { obstacle: :layer_order, gaps: [] })
+    .starts_with("no plan can fill lower layers first")
+}
+
+type Tiny = Int where 1 <= it <= 12
+type Few = List<Tiny> where it.size <= 5
+
+// Rounding matters most at these sizes. The planner panics if it breaks a rule.
+test "tiny volumes with any factor get a plan" (
+  factor: Factor,
+  cuts: Few,
+  layers: Few,
+  limit: Tiny,
+) {
+  var text = """
+    start 2027-03-01
+    soil clay factor={factor} suitable=yes
+    machine truck load=1 per_km=1
+    bridge Mill at=100 opens=2027-06-01
+    yard Depot at=50 price=0
+    pit Cheap at=200 soil=clay price=1 limit={limit}.{limit % 10}
+    pit Dear at=200 soil=clay price=9
+    dump Small at=200 price=0 limit={limit}
+    dump Large at=200 price=9
+
+    """
+  for at, size in cuts {
+    text.add("cut c{at} from={at} to=9 soil=clay volume={size}.{at * 2} by=2027-0{at + 3}-01\n")
+  }
+
+  for at, size in layers {
+    text.add(
+      "fill f{at} from={100 + at} to={101 + at}\nlayer core volume={size} carries_road=yes\n"
+    )
+  }
+
+  expect plan_text(outcome_of(text)).contains("No plan is cheaper")
 }

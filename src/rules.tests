@@ -63,6 +63,11 @@ test "soil can't vanish, appear or change its kind" {
   expect broken_by((_, hauls) => hauls[1].to = hauls[0].from) == [:all_soil_is_accounted_for]
 }
 
+test "soil that has been dumped can't be dug up again" {
+  expect broken_by((road, hauls) => hauls.push(haul(road, "Tip", "Flat/cover", 0, june, 1, 1)))
+    .has(:all_soil_is_accounted_for)
+}
+
 test "a pile can't be left behind, or used before it's made" {
   expect broken_by((_, hauls) => hauls[3].dug -= 0.1) == [:piles_are_temporary]
   expect broken_by((_, hauls) => hauls.push(hauls.remove(0))).has(:piles_are_temporary)
