@@ -1,5 +1,7 @@
 // The rules that a haul list has to keep. The planner proposes a list, and this module decides
 // whether it's a plan. It shares no logic with the planner, so that one slip can't fool both.
+part promises
+
 import time { Date }
 import ./project { Dug, MachineId, Project, Site, SiteId, Soil, SoilId, product_scale }
 
@@ -18,28 +20,6 @@ pub data Haul {
 // The hauls are in the order in which they're to be done.
 pub type Plan { pub readonly road: Project, pub readonly hauls: List<Haul> }
   claim every rule in Rule.all { rule.holds(@road, @hauls) }
-
-// These say what must never happen without using the rules, so they'd catch a rule that's too lax.
-pub proof fn does_no_harm(plan: Plan, haul: Haul, origin: Site, target: Site, soil: Soil) {
-  require plan.hauls.has(haul)
-  require plan.road.sites.get(Int(haul.from)) == origin, plan.road.sites.get(Int(haul.to)) == target
-  require plan.road.soils.get(Int(haul.soil)) == soil
-
-  // The road never rests on unsuitable soil, and that soil can't be passed off as another.
-  claim if target.role is :layer(layer) and layer.carries_road { soil.is_suitable }
-  claim if origin.role is :cut(cut) { cut.soil == haul.soil }
-
-  // While a bridge is closed, a haul's two ends are on the same bank.
-  claim every bridge in plan.road.bridges {
-    if haul.day < bridge.opens {
-      (origin.stretch.to <= bridge.station and target.stretch.to <= bridge.station)
-        or (origin.stretch.from >= bridge.station and target.stretch.from >= bridge.station)
-    }
-  }
-
-  // Soil that has been compacted is never dug up again.
-  claim origin.role is not :layer(_) | :dump(_)
-}
 
 pub type Rule =
   | all_soil_is_accounted_for

@@ -63,6 +63,20 @@ test "soil can't vanish, appear or change its kind" {
   expect broken_by((_, hauls) => hauls[1].to = hauls[0].from) == [:all_soil_is_accounted_for]
 }
 
+test "a pit's peat can't pass as clay" {
+  broken = broken_by((road, hauls) => {
+    hauls[1].dug += 10
+    hauls[1].placed += 9
+    hauls[2].dug -= 10
+    hauls[2].placed -= 9
+    hauls.insert(3, haul(road, "Quarry", "Flat/core", 0, june, 10, 9))
+    if edit road.sites[hauls[1].to].role is :dump(tip) { tip.limit = none }
+    if edit road.sites[hauls[3].from].role is :pit(pit) { pit.soil = hauls[0].soil }
+  })
+
+  expect broken == [:all_soil_is_accounted_for]
+}
+
 test "soil that has been dumped can't be dug up again" {
   expect broken_by((road, hauls) => hauls.push(haul(road, "Tip", "Flat/cover", 0, june, 1, 1)))
     .has(:all_soil_is_accounted_for)
