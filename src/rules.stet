@@ -3,7 +3,7 @@
 part promises
 
 import time { Date }
-import ./project { Dug, MachineId, Project, Site, SiteId, Soil, SoilId, product_scale }
+import ./project { Dug, MachineId, Project, Role, Site, SiteId, Soil, SoilId, product_scale }
 
 // Moves one soil with one kind of machine.
 pub data Haul {
@@ -114,6 +114,12 @@ fn is_compacted_once(road: Project, haul: Haul) -> Bool {
 }
 
 fn are_layers_full(road: Project, hauls: [Haul]) -> Bool {
+  claim if result {
+    every id: SiteId {
+      if role_of(road, id) is :layer(layer) { received(hauls, id) == layer.volume }
+    }
+  }
+
   for id: SiteId, site in road.sites {
     if site.role is :layer(layer) and placed_in(hauls, id) != layer.volume { return false }
   }
@@ -136,8 +142,17 @@ fn are_bridges_open(road: Project, haul: Haul) -> Bool {
 }
 
 fn are_layers_in_order(road: Project, hauls: [Haul]) -> Bool {
+  claim if result { is_bottom_up(road, hauls) }
+
   var top_levels = Map<Int, Int>()  // the highest level that each fill has reached
-  for haul in hauls {
+  for at, haul in hauls {
+    invariant is_bottom_up(road, hauls[..at])
+    invariant every done in hauls[..at] {
+      if role_of(road, done.to) is :layer(laid) {
+        top_levels.get(laid.fill) is some(top) and laid.level <= top
+      }
+    }
+
     :layer(layer) = road.sites[haul.to].role else continue
     if top_levels.get(layer.fill) is some(top) and layer.level < top { return false }
     top_levels[layer.fill] = layer.level
@@ -148,8 +163,12 @@ fn are_layers_in_order(road: Project, hauls: [Haul]) -> Bool {
 
 // The list has to be in order of its days too, since other rules go by its order.
 fn are_dates_kept(road: Project, hauls: [Haul]) -> Bool {
+  claim if result { is_in_order_of_days(hauls) }
+
   var today = road.start
-  for haul in hauls {
+  for at, haul in hauls {
+    invariant is_in_order_of_days(hauls[..at]) and every done in hauls[..at] { done.day <= today }
+
     windows = [road.sites[haul.from].window, road.sites[haul.to].window]
     is_in_time = windows.all(window => window.first <= haul.day <= haul.due <= window.last)
     if haul.day < today or not is_in_time { return false }

@@ -123,6 +123,31 @@ test "an upper layer can't come first" {
   expect broken_by((_, hauls) => hauls.swap(2, 3)) == [:lower_layers_come_first]
 }
 
+const two_fills = """
+  start 2027-03-01
+  soil clay factor=1 suitable=yes
+  machine truck load=3 per_km=1
+  pit Quarry at=0 soil=clay price=5
+  fill A from=0 to=100
+    layer 1 volume=1 carries_road=yes
+    layer 2 volume=1 carries_road=yes
+    layer 3 volume=1 carries_road=no
+  fill B from=100 to=200
+    layer 1 volume=1 carries_road=yes
+  """
+
+test "three layers can only be laid from the bottom up, whenever another fill is built" {
+  road = reader.read(two_fills)
+  order = each("123", "132", "213", "231", "312", "321")
+  var hauls = order.char_list().map(level => haul(road, "Quarry", "A/{level}", 0, march, 1, 1))
+  hauls.insert(each(0..4), haul(road, "Quarry", "B/1", 0, march, 1, 1))
+  if order == "123" {
+    expect Plan.checked(road, hauls) succeeds
+  } else {
+    expect Plan.checked(road, hauls) fails :lower_layers_come_first
+  }
+}
+
 test "dates, limits and reaches have to be kept" {
   expect broken_by((_, hauls) => for edit each in hauls { each.day = june }) == [:dates_are_kept]
   expect broken_by((_, hauls) => hauls[0].due = june) == [:dates_are_kept]
