@@ -76,3 +76,55 @@ pub proof fn lower_layers_come_first(plan: Plan, at: Size, below: SiteId) {
   prove received(plan.hauls, below)
     == received(plan.hauls[..at], below) + received(plan.hauls[at..], below)
 }
+
+// The volume, as it lay in the ground, that some hauls take from a site.
+spec fn given(hauls: [Haul], site: SiteId) -> Int {
+  hauls.sum(haul => if haul.from == site { haul.dug.units } else { 0 })
+}
+
+spec fn is_on_open_days(road: Project, haul: Haul) -> Bool {
+  road.sites.get(Int(haul.from)) is some(origin)
+    and road.sites.get(Int(haul.to)) is some(target)
+    and road.start <= haul.day <= haul.due
+    and origin.window.first <= haul.day
+    and haul.due <= origin.window.last
+    and target.window.first <= haul.day
+    and haul.due <= target.window.last
+}
+
+spec fn midpoint(site: Site) -> Int { (site.stretch.from + site.stretch.to) / 2 }
+
+pub proof fn dates_and_reaches_are_kept(plan: Plan, haul: Haul, origin: Site, target: Site) {
+  require plan.hauls.has(haul)
+  require plan.road.sites.get(Int(haul.from)) == origin, plan.road.sites.get(Int(haul.to)) == target
+
+  // A haul has a day, and whichever the crew chooses, work has started and both sites are open.
+  claim haul.day <= haul.due
+  claim every day: Date {
+    if haul.day <= day <= haul.due {
+      plan.road.start <= day
+        and origin.window.first <= day <= origin.window.last
+        and target.window.first <= day <= target.window.last
+    }
+  }
+
+  // What's left of a machine's reach after both tracks covers the road between them, either way.
+  claim if plan.road.machines.get(Int(haul.machine))?.reach is some(reach) {
+    left = reach - origin.offset - target.offset
+    midpoint(origin) - left <= midpoint(target) <= midpoint(origin) + left
+  }
+
+  prove Rule.dates_are_kept.holds(plan.road, plan.hauls)
+  prove is_on_open_days(plan.road, haul)
+}
+
+// No pit sells more than it has, and no dump gets more than it has room for.
+pub proof fn limits_are_kept(plan: Plan, site: SiteId) {
+  claim if role_of(plan.road, site) is :pit(pit) and pit.limit is some(limit) {
+    given(plan.hauls, site) <= limit.units
+  }
+
+  claim if role_of(plan.road, site) is :dump(dump) and dump.limit is some(limit) {
+    received(plan.hauls, site) <= limit
+  }
+}

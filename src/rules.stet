@@ -164,10 +164,14 @@ fn are_layers_in_order(road: Project, hauls: [Haul]) -> Bool {
 // The list has to be in order of its days too, since other rules go by its order.
 fn are_dates_kept(road: Project, hauls: [Haul]) -> Bool {
   claim if result { is_in_order_of_days(hauls) }
+  claim if result {
+    every haul in hauls { is_on_open_days(road, haul) }
+  }
 
   var today = road.start
   for at, haul in hauls {
     invariant is_in_order_of_days(hauls[..at]) and every done in hauls[..at] { done.day <= today }
+    invariant road.start <= today and every done in hauls[..at] { is_on_open_days(road, done) }
 
     windows = [road.sites[haul.from].window, road.sites[haul.to].window]
     is_in_time = windows.all(window => window.first <= haul.day <= haul.due <= window.last)

@@ -161,3 +161,11 @@ test "dates, limits and reaches have to be kept" {
   expect broken_by((road, hauls) => hauls[2].machine = MachineId.at(road.machines, 1))
     == [:machines_can_reach]
 }
+
+// The bog's middle is 100 m from the depot, which is all of the dozer's reach.
+test "the track at either end counts against a machine's reach" {
+  expect broken_by((road, hauls) => {
+    hauls[0].machine = MachineId.at(road.machines, 1)
+    road.sites[each(hauls[0].from, hauls[0].to)].offset = 1
+  }) == [:machines_can_reach]
+}
