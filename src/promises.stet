@@ -128,3 +128,79 @@ pub proof fn limits_are_kept(plan: Plan, site: SiteId) {
     received(plan.hauls, site) <= limit
   }
 }
+
+// What a haul adds to one pile, which is negative if it takes from it.
+spec fn change_to_pile(haul: Haul, yard: SiteId, soil: SoilId) -> Int {
+  (if haul.to == yard and haul.soil == soil { haul.dug.units } else { 0 })
+    - (if haul.from == yard and haul.soil == soil { haul.dug.units } else { 0 })
+}
+
+spec fn piled(hauls: [Haul], yard: SiteId, soil: SoilId) -> Int {
+  hauls.sum(haul => change_to_pile(haul, yard, soil))
+}
+
+// A cut is dug to exactly its volume, and no haul is empty or negative.
+pub proof fn cuts_are_emptied(plan: Plan, site: SiteId) {
+  claim if role_of(plan.road, site) is :cut(cut) { given(plan.hauls, site) == cut.volume.units }
+  claim every haul in plan.hauls { haul.dug > 0 }
+}
+
+// At no point in the list has more left a pile than has come to it, and at the end it's gone.
+pub proof fn piles_are_temporary(plan: Plan, yard: SiteId, soil: SoilId) {
+  require role_of(plan.road, yard) is :yard(_)
+
+  claim every done in 0..=plan.hauls.size { piled(plan.hauls[..done], yard, soil) >= 0 }
+  claim piled(plan.hauls, yard, soil) == 0
+
+  prove Rule.piles_are_temporary.holds(plan.road, plan.hauls)
+  prove every haul in plan.hauls { haul.dug > 0 }
+  prove every at in 0..plan.hauls.size { keeps_piles(plan.road, plan.hauls, at) }
+  prove every done in 0..=plan.hauls.size { piled(plan.hauls[..done], yard, soil) >= 0 } by {
+    never_overdrawn(plan.road, plan.hauls, yard, soil, done)
+  }
+
+  if not plan.hauls.any(haul => haul.to == yard and haul.soil == soil) {
+    prove every haul in plan.hauls { change_to_pile(haul, yard, soil) <= 0 }
+    prove piled(plan.hauls, yard, soil) <= 0
+    prove piled(plan.hauls[..plan.hauls.size], yard, soil) >= 0
+  }
+}
+
+// A pile that this haul takes from has enough by then, and one that it adds to ends up empty.
+spec fn keeps_piles(road: Project, hauls: [Haul], at: Int) -> Bool {
+  Haul { from, to, soil, dug, .. } = hauls.get(at) else return true
+  (role_of(road, from) is not :yard(_) or piled(hauls[..at], from, soil) >= dug.units)
+    and (role_of(road, to) is not :yard(_) or piled(hauls, to, soil) == 0)
+}
+
+// How much of a soil some sites have in their cuts.
+spec fn in_cuts(sites: [Site], soil: SoilId) -> Int {
+  sites.sum(site => if site.role is :cut(cut) and cut.soil == soil { cut.volume.units } else { 0 })
+}
+
+// This goes by what the pit has, and not by what the haul is said to carry.
+spec fn bought(road: Project, haul: Haul, soil: SoilId) -> Int {
+  if role_of(road, haul.from) is :pit(pit) and pit.soil == soil { haul.dug.units } else { 0 }
+}
+
+spec fn comes_to_rest(road: Project, haul: Haul, soil: SoilId) -> Bool {
+  haul.soil == soil and role_of(road, haul.to) is :layer(_) | :dump(_)
+}
+
+spec fn delivered(road: Project, haul: Haul, soil: SoilId) -> Int {
+  if comes_to_rest(road, haul, soil) { haul.dug.units } else { 0 }
+}
+
+// Of each soil, exactly what the cuts hold and the pits sell ends up in layers and dumps.
+pub proof fn every_cubic_meter_is_accounted_for(plan: Plan, soil: SoilId) {
+  claim in_cuts(plan.road.sites, soil) + plan.hauls.sum(haul => bought(plan.road, haul, soil))
+    == plan.hauls.sum(haul => delivered(plan.road, haul, soil))
+
+  prove Rule.all_soil_is_accounted_for.holds(plan.road, plan.hauls)
+
+  sites_are_cleared(plan, soil, plan.road.sites.size)
+  prove every haul in plan.hauls {
+    outflow(plan.road, haul, soil, plan.road.sites.size) + bought(plan.road, haul, soil)
+      == delivered(plan.road, haul, soil)
+  }
+}

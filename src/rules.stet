@@ -1,6 +1,6 @@
 // The rules that a haul list has to keep. The planner proposes a list, and this module decides
 // whether it's a plan. It shares no logic with the planner, so that one slip can't fool both.
-part promises
+part promises, lemmas
 
 import time { Date }
 import ./project { Dug, MachineId, Project, Role, Site, SiteId, Soil, SoilId, product_scale }
@@ -69,6 +69,8 @@ fn placed_in(hauls: [Haul], site: SiteId) -> Int {
 
 // How much of a soil is in a yard after these hauls.
 fn pile_size(hauls: [Haul], yard: SiteId, soil: SoilId) -> Dug {
+  claim result.units == piled(hauls, yard, soil)
+
   arrived = hauls.sum(haul => if haul.to == yard and haul.soil == soil { haul.dug } else { Dug(0) })
   left = hauls.sum(haul => if haul.from == yard and haul.soil == soil { haul.dug } else { Dug(0) })
   arrived - left
@@ -95,7 +97,13 @@ fn are_cuts_emptied(road: Project, hauls: [Haul]) -> Bool {
 }
 
 fn are_piles_temporary(road: Project, hauls: [Haul]) -> Bool {
+  claim if result {
+    every at in 0..hauls.size { keeps_piles(road, hauls, at) }
+  }
+
   for at, haul in hauls {
+    invariant every done in 0..at { keeps_piles(road, hauls, done) }
+
     is_overdrawn = road.sites[haul.from].role is :yard(_)
       and pile_size(hauls[..at], haul.from, haul.soil) < haul.dug
     is_left_behind =

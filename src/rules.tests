@@ -87,6 +87,10 @@ test "a pile can't be left behind, or used before it's made" {
   expect broken_by((_, hauls) => hauls.push(hauls.remove(0))).has(:piles_are_temporary)
 }
 
+test "peat can't go into a pile and come out as clay" {
+  expect broken_by((_, hauls) => hauls[3].soil = hauls[1].soil) == [:piles_are_temporary]
+}
+
 test "compaction can't be skipped, doubled or applied in a pile" {
   expect broken_by((_, hauls) => hauls[1].placed = 100).has(:compaction_is_applied_once)
   expect broken_by((_, hauls) => hauls[1].placed = each(81, 89)) == [:compaction_is_applied_once]

@@ -1,0 +1,95 @@
+// Steps in the proofs of promises.stet. Nothing here is needed to understand what's promised.
+part of rules
+
+proof fn never_overdrawn(road: Project, hauls: [Haul], yard: SiteId, soil: SoilId, done: Int) {
+  require 0 <= done <= hauls.size and role_of(road, yard) is :yard(_)
+  require every at, haul in hauls { haul.dug > 0 and keeps_piles(road, hauls, at) }
+  claim piled(hauls[..done], yard, soil) >= 0
+
+  if done > 0 {
+    never_overdrawn(road, hauls, yard, soil, done - 1)
+    prove keeps_piles(road, hauls, done - 1)
+  }
+}
+
+// What a haul takes from the cuts and yards among the first `count` sites, less what it brings.
+spec fn outflow(road: Project, haul: Haul, soil: SoilId, count: Int) -> Int {
+  leaves = Int(haul.from) < count and role_of(road, haul.from) is :cut(_) | :yard(_)
+  arrives = Int(haul.to) < count and role_of(road, haul.to) is :yard(_)
+  if haul.soil != soil or leaves == arrives {
+    0
+  } else if leaves {
+    haul.dug.units
+  } else {
+    -haul.dug.units
+  }
+}
+
+// Adds up the cuts and the yards one site at a time.
+proof fn sites_are_cleared(plan: Plan, soil: SoilId, count: Int) {
+  require 0 <= count <= plan.road.sites.size
+  claim plan.hauls.sum(haul => outflow(plan.road, haul, soil, count))
+    == in_cuts(plan.road.sites[..count], soil)
+
+  if count > 0 {
+    sites_are_cleared(plan, soil, count - 1)
+    prove Rule.all_soil_is_accounted_for.holds(plan.road, plan.hauls)
+    prove plan.road.sites.size <= 1 << 32
+    site = SiteId(count - 1)
+    road = plan.road
+    before = plan.hauls.sum(haul => outflow(road, haul, soil, count - 1))
+    after = plan.hauls.sum(haul => outflow(road, haul, soil, count))
+    prove every haul in plan.hauls {
+      if role_of(road, haul.from) is :cut(cut) { cut.soil == haul.soil }
+    }
+
+    prove in_cuts(road.sites[..count], soil)
+      == in_cuts(road.sites[..count - 1], soil)
+        + if road.sites[count - 1].role is :cut(cut) and cut.soil == soil {
+          cut.volume.units
+        } else {
+          0
+        }
+
+    if role_of(road, site) is :yard(_) {
+      piles_are_temporary(plan, site, soil)
+      prove every haul in plan.hauls {
+        outflow(road, haul, soil, count)
+          == outflow(road, haul, soil, count - 1) - change_to_pile(haul, site, soil)
+      }
+
+      sum_of_parts(
+        plan.hauls,
+        haul => outflow(road, haul, soil, count - 1),
+        haul => outflow(road, haul, soil, count),
+        haul => change_to_pile(haul, site, soil),
+      )
+      prove after == before - piled(plan.hauls, site, soil)
+    } else if role_of(road, site) is :cut(cut) and cut.soil == soil {
+      cuts_are_emptied(plan, site)
+      prove every haul in plan.hauls {
+        outflow(road, haul, soil, count)
+          == outflow(road, haul, soil, count - 1)
+            + if haul.from == site { haul.dug.units } else { 0 }
+      }
+
+      prove after == before + given(plan.hauls, site)
+    } else {
+      prove every haul in plan.hauls {
+        outflow(road, haul, soil, count) == outflow(road, haul, soil, count - 1)
+      }
+
+      prove after == before
+    }
+  }
+}
+
+proof fn sum_of_parts(
+  hauls: [Haul],
+  whole: fn(Haul) -> Int,
+  a: fn(Haul) -> Int,
+  b: fn(Haul) -> Int,
+) {
+  require every haul in hauls { whole(haul) == a(haul) + b(haul) }
+  claim hauls.sum(whole) == hauls.sum(a) + hauls.sum(b)
+}
