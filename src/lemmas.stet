@@ -93,3 +93,22 @@ proof fn sum_of_parts(
   require every haul in hauls { whole(haul) == a(haul) + b(haul) }
   claim hauls.sum(whole) == hauls.sum(a) + hauls.sum(b)
 }
+
+proof fn roundings_add_up(road: Project, hauls: [Haul], soil: SoilId, factor: Int) {
+  require every haul in hauls {
+    if comes_to_rest(road, haul, soil) {
+      (haul.placed - 1) * 10_000 < haul.dug.units * factor < (haul.placed + 1) * 10_000
+    } else {
+      haul.soil != soil or haul.placed == 0
+    }
+  }
+
+  spec dug = hauls.sum(haul => delivered(road, haul, soil))
+  spec placed = hauls.sum(haul => if haul.soil == soil { haul.placed } else { 0 })
+  spec deliveries = hauls.count(haul => comes_to_rest(road, haul, soil))
+  claim (placed - deliveries) * 10_000 <= dug * factor <= (placed + deliveries) * 10_000
+
+  if hauls.size > 0 {
+    roundings_add_up(road, hauls[..hauls.size - 1], soil, factor)
+  }
+}

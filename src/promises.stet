@@ -204,3 +204,39 @@ pub proof fn every_cubic_meter_is_accounted_for(plan: Plan, soil: SoilId) {
       == delivered(plan.road, haul, soil)
   }
 }
+
+// These volumes are in ten-thousandths of a cubic meter, so that a product with a factor is exact.
+pub proof fn compaction_is_applied_once(plan: Plan, id: SoilId, soil: Soil) {
+  require plan.road.soils.get(Int(id)) == soil
+
+  // Soil isn't compacted in a pile. Where it comes to rest it's compacted by its own factor, and
+  // then rounded up or down to a whole cubic meter.
+  claim every haul in plan.hauls {
+    if role_of(plan.road, haul.to) is :yard(_) { haul.placed == 0 }
+  }
+
+  claim every haul in plan.hauls {
+    if comes_to_rest(plan.road, haul, id) {
+      (haul.placed - 1) * 10_000 < haul.dug.units * soil.factor.units < (haul.placed + 1) * 10_000
+    }
+  }
+
+  // So however the soil travels, all that's placed is all that's dug times the factor, to within
+  // that rounding.
+  spec dug = in_cuts(plan.road.sites, id) + plan.hauls.sum(haul => bought(plan.road, haul, id))
+  spec placed = plan.hauls.sum(haul => if haul.soil == id { haul.placed } else { 0 })
+  spec deliveries = plan.hauls.count(haul => comes_to_rest(plan.road, haul, id))
+  claim (placed - deliveries) * 10_000 <= dug * soil.factor.units <= (placed + deliveries) * 10_000
+
+  prove Rule.compaction_is_applied_once.holds(plan.road, plan.hauls)
+  prove Rule.all_soil_is_accounted_for.holds(plan.road, plan.hauls)
+  every_cubic_meter_is_accounted_for(plan, id)
+  roundings_add_up(plan.road, plan.hauls, id, soil.factor.units)
+}
+
+// Every layer ends up with exactly its volume.
+pub proof fn layers_are_full(plan: Plan, site: SiteId) {
+  claim if role_of(plan.road, site) is :layer(layer) { received(plan.hauls, site) == layer.volume }
+
+  prove Rule.layers_are_full.holds(plan.road, plan.hauls)
+}
