@@ -19,7 +19,9 @@
 5. A layer is complete before any soil goes into the one above it.
 6. No site is worked outside its dates, no pit or dump goes over its limit, and no machine hauls
    beyond its reach.
-7. A plan is called the cheapest, or a project impossible, only if that's so.
+7. A haul's "Finish by" date leaves time for the hauls that wait for it: those to a higher layer of
+   its fill, and later ones from the pile that it adds to.
+8. A plan is called the cheapest, or a project impossible, only if that's so.
 
 ## Other rules
 - A cut's compacted volume is rounded once, to the nearest cubic meter. A pit's limit is rounded down.

@@ -112,3 +112,40 @@ proof fn roundings_add_up(road: Project, hauls: [Haul], soil: SoilId, factor: In
     roundings_add_up(road, hauls[..hauls.size - 1], soil, factor)
   }
 }
+
+// While every haul to a pile is done, leaving out hauls from it only makes it larger.
+proof fn pile_lasts(hauls: [Haul], is_done: [Bool], yard: SiteId, soil: SoilId, count: Int) {
+  require 0 <= count <= hauls.size == is_done.size
+  require every haul in hauls { haul.dug > 0 }
+  require every end in 0..=hauls.size { piled(hauls[..end], yard, soil) >= 0 }
+  require every later in 0..hauls.size {
+    every earlier in 0..later {
+      if is_done[later]
+          and hauls[later].from == yard
+          and hauls[later].soil == soil
+          and hauls[earlier].to == yard
+          and hauls[earlier].soil == soil {
+        is_done[earlier]
+      }
+    }
+  }
+
+  spec size = piled(finished(hauls, is_done, count), yard, soil)
+  claim size >= 0
+  claim size >= piled(hauls[..count], yard, soil) or any at in 0..count {
+    not is_done[at] and hauls[at].to == yard and hauls[at].soil == soil
+  }
+
+  if count > 0 { pile_lasts(hauls, is_done, yard, soil, count - 1) }
+}
+
+proof fn all_has_arrived(hauls: [Haul], is_done: [Bool], site: SiteId, count: Int) {
+  require 0 <= count <= hauls.size == is_done.size
+  require every at, haul in hauls {
+    if haul.to == site { is_done[at] }
+  }
+
+  claim received(finished(hauls, is_done, count), site) == received(hauls[..count], site)
+
+  if count > 0 { all_has_arrived(hauls, is_done, site, count - 1) }
+}

@@ -240,3 +240,81 @@ pub proof fn layers_are_full(plan: Plan, site: SiteId) {
 
   prove Rule.layers_are_full.holds(plan.road, plan.hauls)
 }
+
+// A haul waits for those listed before it that fill a layer below its own, or add to the pile that
+// it takes from. `order_is_safe` shows that it needn't wait for any other.
+pub spec fn waits_for(road: Project, later: Haul, earlier: Haul) -> Bool {
+  is_beneath(road, earlier.to, later.to)
+    or (role_of(road, later.from) is :yard(_)
+      and earlier.to == later.from
+      and earlier.soil == later.soil)
+}
+
+// Whichever of their days a crew has chosen for the hauls so far, it has a day for the next that's
+// no sooner than any that it waits for.
+pub proof fn deadlines_leave_time(plan: Plan, days: [Date], next: Haul) {
+  require plan.hauls.get(days.size) == next
+  require every at, day in days { plan.hauls[at].day <= day <= plan.hauls[at].due }
+
+  claim any day: Date {
+    next.day <= day <= next.due and every at, chosen in days {
+      if waits_for(plan.road, next, plan.hauls[at]) { chosen <= day }
+    }
+  }
+
+  prove Rule.deadlines_leave_time.holds(plan.road, plan.hauls)
+  prove Rule.dates_are_kept.holds(plan.road, plan.hauls)
+  prove next.day <= next.due
+  prove every at, chosen in days {
+    if waits_for(plan.road, next, plan.hauls[at]) { chosen <= next.due }
+  }
+}
+
+// The hauls among the first `count` that a crew has done.
+spec fn finished(hauls: [Haul], is_done: [Bool], count: Int) -> [Haul] {
+  if count <= 0 { return [] }
+  before = finished(hauls, is_done, count - 1)
+  if is_done.get(count - 1) == true and hauls.get(count - 1) is some(haul) {
+    before + [haul]
+  } else {
+    before
+  }
+}
+
+// A crew may work in any order, so long as no haul is done before those that it waits for.
+pub proof fn order_is_safe(plan: Plan, is_done: [Bool], site: SiteId, soil: SoilId) {
+  require is_done.size == plan.hauls.size
+  require every later in 0..is_done.size {
+    every earlier in 0..later {
+      if is_done[later] and waits_for(plan.road, plan.hauls[later], plan.hauls[earlier]) {
+        is_done[earlier]
+      }
+    }
+  }
+
+  spec done = finished(plan.hauls, is_done, is_done.size)
+
+  // No pile is overdrawn, and a layer is complete if one above it has been begun.
+  claim if role_of(plan.road, site) is :yard(_) { piled(done, site, soil) >= 0 }
+  claim every at, haul in plan.hauls {
+    if is_done[at] and is_beneath(plan.road, site, haul.to) {
+      role_of(plan.road, site) is :layer(lower) and received(done, site) == lower.volume
+    }
+  }
+
+  if role_of(plan.road, site) is :yard(_) {
+    piles_are_temporary(plan, site, soil)
+    cuts_are_emptied(plan, site)
+    pile_lasts(plan.hauls, is_done, site, soil, is_done.size)
+  }
+
+  prove every at, haul in plan.hauls {
+    if is_done[at] and is_beneath(plan.road, site, haul.to) {
+      role_of(plan.road, site) is :layer(lower) and received(done, site) == lower.volume
+    }
+  } by {
+    lower_layers_come_first(plan, at, site)
+    layers_are_full(plan, site)
+    all_has_arrived(plan.hauls, is_done, site, is_done.size)
+  }
+}

@@ -30,6 +30,7 @@ pub type Rule =
   | bridges_are_open
   | lower_layers_come_first
   | dates_are_kept
+  | deadlines_leave_time
   | limits_are_kept
   | machines_can_reach
 
@@ -54,6 +55,7 @@ fn Rule.holds(self, road: Project, hauls: [Haul]) -> Bool {
     :bridges_are_open => hauls.all(haul => are_bridges_open(road, haul))
     :lower_layers_come_first => are_layers_in_order(road, hauls)
     :dates_are_kept => are_dates_kept(road, hauls)
+    :deadlines_leave_time => do_deadlines_leave_time(road, hauls)
     :limits_are_kept => are_limits_kept(road, hauls)
     :machines_can_reach => hauls.all(haul => is_within_reach(road, haul))
   }
@@ -188,6 +190,23 @@ fn are_dates_kept(road: Project, hauls: [Haul]) -> Bool {
   }
 
   true
+}
+
+// A haul may be left until it's due, so it can't be due after one that waits for it.
+fn do_deadlines_leave_time(road: Project, hauls: [Haul]) -> Bool {
+  every at, later in hauls {
+    hauls[..at].all(earlier => earlier.due <= later.due or not must_follow(road, later, earlier))
+  }
+}
+
+fn must_follow(road: Project, later: Haul, earlier: Haul) -> Bool {
+  match road.sites[earlier.to].role {
+    :yard(_) => later.from == earlier.to and later.soil == earlier.soil
+    :layer(lower) => road.sites[later.to].role is :layer(upper)
+      and upper.fill == lower.fill
+      and upper.level > lower.level
+    :cut(_) | :pit(_) | :dump(_) => false
+  }
 }
 
 fn are_limits_kept(road: Project, hauls: [Haul]) -> Bool {

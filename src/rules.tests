@@ -152,6 +152,29 @@ test "three layers can only be laid from the bottom up, whenever another fill is
   }
 }
 
+const july = Date { year: 2027, month: 7, day: 1 }
+
+test "a layer can't be due after the one above it" {
+  expect broken_by((_, hauls) => hauls[2].due = july) == [:deadlines_leave_time]
+  expect broken_by((_, hauls) => hauls[3].due = july) == []
+}
+
+test "a pile can't be due after a haul that takes from it" {
+  expect broken_by((road, hauls) => {
+    road.sites[hauls[0].from].window.last = july
+    hauls[0].due = july
+  }) == [:deadlines_leave_time]
+}
+
+test "a haul can be due after those that don't wait for it" {
+  expect broken_by((_, hauls) => hauls[1].due = july) == []
+
+  road = reader.read(two_fills)
+  var hauls = ["B/1", "A/1", "A/2", "A/3"].map(to => haul(road, "Quarry", to, 0, march, 1, 1))
+  hauls[0].due = july
+  expect Plan.checked(road, hauls) succeeds
+}
+
 test "dates, limits and reaches have to be kept" {
   expect broken_by((_, hauls) => for edit each in hauls { each.day = june }) == [:dates_are_kept]
   expect broken_by((_, hauls) => hauls[0].due = june) == [:dates_are_kept]

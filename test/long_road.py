@@ -67,6 +67,7 @@ def number(text):
 
 def audit(output, bridges, sites):
     dug_from, placed_in, piles = Counter(), Counter(), Counter()
+    last_due = {}  # for each pile and layer, the latest "Finish by" of the hauls into it so far
     today, total, count = START, 0, 0
     assert "\nPILES\n" in output, "this road is meant to need piles"
     for line in output[: output.index("\nPILES\n")].splitlines()[2:]:
@@ -87,13 +88,14 @@ def audit(output, bridges, sites):
 
         if origin["kind"] == "yard":
             piles[source, soil] -= dug
-            assert piles[source, soil] >= 0, line
+            assert piles[source, soil] >= 0 and last_due[source, soil] <= due, line
         else:
             assert origin["soil"] == soil, line
             dug_from[source] += dug
 
         if target["kind"] == "yard":
             piles[sink, soil] += dug
+            last_due[sink, soil] = max(due, last_due.get((sink, soil), due))
         else:
             assert abs(number(placed) - dug * number(SOILS[soil])) < 1, line
             placed_in[sink] += number(placed)
@@ -104,6 +106,8 @@ def audit(output, bridges, sites):
             fill, layer = sink.split("/")
             below = {"cap": f"{fill}/core", "cover": f"{fill}/cap"}.get(layer)
             assert below is None or placed_in[below] == sites[below]["volume"], line
+            assert below is None or last_due[below] <= due, line
+            last_due[sink] = max(due, last_due.get(sink, due))
 
         load, per_km, reach = MACHINES[machine]
         length = origin["off"] + abs(here - there) + target["off"]
