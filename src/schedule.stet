@@ -88,25 +88,89 @@ pub fn hauls(road: Project, moves: [Move], days: [Date]) -> List<Haul> {
 // Makes each haul due no later than those that wait for it: the hauls to the layers above, or from
 // the pile that it adds to.
 fn pass_deadlines_back(road: Project, edit list: List<Haul>) {
-  var layers_due = Map<Int, Map<Int, Date>>()  // by fill, and then by level
-  var piles_due = Map<(SiteId, SoilId), Date>()
+  claim leaves_time_from(road, list, 0)
+  claim is_only_sooner(list, old list)
+
+  var deadlines = Deadlines {}
   for at in reverse 0..list.size {
-    edit haul = list[at]
-    if road.sites[haul.to].role is :layer(layer) {
-      edit levels = layers_due.get_or_insert(layer.fill, Map())
-      for level, due in levels {
-        if level > layer.level { haul.due = min(haul.due, due) }
-      }
+    invariant is_only_sooner(list, old list)
+    invariant leaves_time_from(road, list, at)
+    invariant every later in at..list.size { deadlines.covers(road, list[later]) }
 
-      levels[layer.level] = min(haul.due, levels.get(layer.level) else last_day)
-    }
+    list[at].due = deadlines.due_for(road, list[at])
+    deadlines.add(road, list[at])
+  }
+}
 
-    if piles_due.get((haul.to, haul.soil)) is some(due) { haul.due = min(haul.due, due) }
-    if road.sites[haul.from].role is :yard(_) {
-      pile = (haul.from, haul.soil)
-      piles_due[pile] = min(haul.due, piles_due.get(pile) else last_day)
+spec fn leaves_time_from(road: Project, list: [Haul], start: Size) -> Bool {
+  every earlier in start..list.size {
+    every later in earlier + 1..list.size {
+      if rules.waits_for(road, list[later], list[earlier]) { list[earlier].due <= list[later].due }
     }
   }
+}
+
+// Whether the hauls are the same, except that some may be due sooner.
+spec fn is_only_sooner(list: [Haul], before: [Haul]) -> Bool {
+  list.size == before.size and every at, haul in list {
+    haul == Haul { ..before[at], due: haul.due } and haul.due <= before[at].due
+  }
+}
+
+// The soonest that any of some hauls is due, for each layer that they fill and each pile that they
+// take from.
+type Deadlines {
+  layers: Map<Int, Map<Int, Date>> = Map(),  // by fill, and then by level
+  piles: Map<(SiteId, SoilId), Date> = Map(),
+}
+
+spec fn Deadlines.covers(self, road: Project, haul: Haul) -> Bool {
+  (road.sites.get(Int(haul.to))?.role is not :layer(layer)
+      or (@layers.get(layer.fill) is some(levels)
+        and levels.get(layer.level) is some(due)
+        and due <= haul.due))
+    and (road.sites.get(Int(haul.from))?.role is not :yard(_)
+      or (@piles.get((haul.from, haul.soil)) is some(pile_due) and pile_due <= haul.due))
+}
+
+fn Deadlines.add(edit self, road: Project, haul: Haul) {
+  claim @covers(road, haul)
+  claim every other: Haul {
+    if (old self).covers(road, other) { @covers(road, other) }
+  }
+
+  if road.sites[haul.to].role is :layer(layer) {
+    edit levels = @layers.get_or_insert(layer.fill, Map())
+    levels[layer.level] = min(haul.due, levels.get(layer.level) else last_day)
+  }
+
+  if road.sites[haul.from].role is :yard(_) {
+    pile = (haul.from, haul.soil)
+    @piles[pile] = min(haul.due, @piles.get(pile) else last_day)
+  }
+}
+
+// When a haul is due, if it's listed before all of those hauls.
+fn Deadlines.due_for(self, road: Project, haul: Haul) -> Date {
+  claim result <= haul.due
+  claim every later: Haul {
+    if @covers(road, later) and rules.waits_for(road, later, haul) { result <= later.due }
+  }
+
+  var soonest = haul.due
+  if @piles.get((haul.to, haul.soil)) is some(due) { soonest = min(soonest, due) }
+  if road.sites[haul.to].role is :layer(layer) and @layers.get(layer.fill) is some(levels) {
+    for level, due in levels {
+      invariant soonest <= haul.due
+      invariant every seen, date in levels {
+        if seen > layer.level and not _rest.has(seen) { soonest <= date }
+      }
+
+      if level > layer.level { soonest = min(soonest, due) }
+    }
+  }
+
+  soonest
 }
 
 // On each day, piles are made and waste is cleared first. Then the fills are built along the road,
