@@ -21,6 +21,15 @@ const exit_no_plan: u8 = 1
 const exit_bad_input: u8 = 2
 const exit_output_lost: u8 = 3
 
+// Nothing goes to standard output but the help, and a checked plan for the project that was read.
+claim never uses Stdout except [cli.read, cli.report, print_plan]
+claim before print_plan(outcome) { last reader.read returned road and outcome.plan.road == road }
+
+fn print_plan(outcome: planner.Outcome) {
+  output = report.plan_text(outcome)
+  io.with_stdout(add => add(output))
+}
+
 fn complain(exit_code: u8, message: Str) -> u8 {
   io.print_error("masshaul: {message}")
   exit_code
@@ -41,8 +50,7 @@ fn main() -> u8 {
     return complain(exit_no_plan, report.no_plan_text(road, e))
   }
 
-  output = report.plan_text(outcome)
-  io.with_stdout(add => add(output)) catch e {
+  print_plan(outcome) catch e {
     return complain(exit_output_lost, "the output is incomplete: {e}")
   }
 

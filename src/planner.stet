@@ -50,6 +50,8 @@ type Search {
 // Each try solves the transportation problem once more. A line of search that has begun is followed
 // to its end, so there may be more than `max_tries`.
 pub fn plan(road: Project, max_tries: Size) -> Outcome fails NoPlan {
+  claim if succeeds { result.plan.road == road }
+
   problem = Problem.of(road)
   root = problem.first_attempt()
   if shortfall(root.solution) > 0 { fail problem.no_plan(:soil, root.solution) }

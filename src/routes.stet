@@ -114,6 +114,9 @@ pub fn cheapest(
   sink: Site,
   allowed: Window,
 ) -> Route? {
+  // Bought soil is never dumped, with or without a stay in a pile.
+  claim if source.role is :pit(_) and sink.role is :dump(_) { result is none }
+
   soil = soil_of(source)
   if sink.role is :layer(layer) and not layer.accepts(soil, road.soils[soil]) { return none }
   if source.role is :pit(_) and sink.role is :dump(_) { return none }

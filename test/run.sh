@@ -31,3 +31,10 @@ expect_text err 'no such file or folder'
 
 expect_exit 0 "$PROGRAM" --help
 expect_text out usage
+
+# A plan that couldn't be written mustn't look like a success.
+echo 'start 2027-03-01' > empty.road
+if [ -w /dev/full ]; then
+  expect_exit 3 sh -c '"$PROGRAM" empty.road > /dev/full'
+  expect_text err 'the output is incomplete'
+fi
