@@ -92,6 +92,24 @@ test "with no yard, the order of the layers can rule out every plan" {
   expect planned(stripped_early) == ["layer_order: Strip 80", "layer_order: Flat/cover 80"]
 }
 
+test "a pile is a relay if nothing else reaches, even for a fill that's due before its cut" {
+  sites = hill_and_flat.replace("to=2100", "to=2100 by=2027-04-01") + "yard Depot at=1050 price=0"
+  road = reader.read(header.replace("per_km=1", "per_km=1 reach=1000") + sites)
+  expect plan(road, 0).plan.hauls.map(haul => "{road.sites[haul.to].name} {haul.day} {haul.due}")
+    == ["Depot 2027-03-01 2027-04-01", "Flat/core 2027-03-01 2027-04-01"]
+}
+
+test "a cut and a fill that both touch a bridge, on one bank, don't wait for it" {
+  stretch = each("from=900 to=1000", "from=1000 to=1100")
+  expect planned("""
+    bridge Mill at=1000 opens=2027-06-01
+    cut Hill {stretch} soil=clay volume=1000
+    fill Flat {stretch}
+      layer core volume=900 carries_road=yes
+    """)
+    == ["2027-03-01 Hill Flat/core 1000.0 900"]
+}
+
 test "the largest volumes, prices and distances don't overflow" {
   sites = """
     soil fluff factor=0.5 suitable=yes

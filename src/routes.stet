@@ -44,6 +44,13 @@ fn cheapest_machine(machines: [Machine], meters: Distance) -> Size? {
     }
   }
 
+  // Of two that cost the same, it's the first.
+  claim if result is some(at) {
+    every other in machines[..at] {
+      if other.can_reach(meters) { machines[at].rate(meters) < other.rate(meters) }
+    }
+  }
+
   var best: Size? = none
   for at, machine in machines {
     if not machine.can_reach(meters) { continue }
@@ -66,6 +73,11 @@ fn open_days(bridges: [Bridge], origin: Site, target: Site) -> Window {
     }
   }
 
+  // And no day is left out on which the trip could be made.
+  claim every day: Date {
+    if can_travel(bridges, origin, target, day) { result.first <= day <= result.last }
+  }
+
   var first = max(origin.window.first, target.window.first)
   for bridge in bridges {
     is_between = origin.stretch.to <= bridge.station <= target.stretch.from
@@ -76,8 +88,50 @@ fn open_days(bridges: [Bridge], origin: Site, target: Site) -> Window {
   Window { first, last: min(origin.window.last, target.window.last) }
 }
 
+// Whether both sites are open on a day, and both are clear of every river that has no bridge yet,
+// on the same side of it.
+spec fn can_travel(bridges: [Bridge], origin: Site, target: Site, day: Date) -> Bool {
+  origin.window.first <= day <= origin.window.last
+    and target.window.first <= day <= target.window.last
+    and every bridge in bridges {
+      bridge.opens <= day
+        or (is_before(origin, bridge) and is_before(target, bridge))
+        or (is_past(origin, bridge) and is_past(target, bridge))
+    }
+}
+
+spec fn is_before(site: Site, bridge: Bridge) -> Bool {
+  site.stretch.from < bridge.station and site.stretch.to <= bridge.station
+}
+
+spec fn is_past(site: Site, bridge: Bridge) -> Bool {
+  site.stretch.from >= bridge.station and site.stretch.to > bridge.station
+}
+
+// Any machine on any day, which the claims compare with the one that was chosen.
+spec data Trip { machine: Machine, day: Date }
+
+spec fn Trip.is_possible(self, road: Project, origin: Site, target: Site) -> Bool {
+  road.machines.has(@machine)
+    and @machine.can_reach(distance(origin, target))
+    and road.start <= @day
+    and can_travel(road.bridges, origin, target, @day)
+}
+
+spec fn Trip.rate(self, origin: Site, target: Site) -> Int {
+  @machine.rate(distance(origin, target))
+}
+
 // The cheapest trip that can be made on or after `earliest`.
 fn leg(road: Project, origin: Site, target: Site, earliest: Date) -> Leg? {
+  claim every trip: Trip {
+    if trip.is_possible(road, origin, target) and earliest <= trip.day {
+      result is some(found)
+        and found.window.first <= trip.day <= found.window.last
+        and found.rate <= trip.rate(origin, target)
+    }
+  }
+
   open = open_days(road.bridges, origin, target)
   window = Window { ..open, first: max(open.first, earliest) }
   if window.last < window.first { return none }
@@ -117,6 +171,22 @@ pub fn cheapest(
   // Bought soil is never dumped, with or without a stay in a pile.
   claim if source.role is :pit(_) and sink.role is :dump(_) { result is none }
 
+  // No machine on any day goes direct for less, and a pile is only used if it saves something.
+  claim every trip: Trip {
+    if may_supply(road, source, sink)
+        and trip.is_possible(road, source, sink)
+        and allowed.first <= trip.day <= allowed.last {
+      direct = site_rate(source) + trip.rate(source, sink) + site_rate(sink)
+      result is some(route)
+        and (route.rate < direct or (route.rate == direct and route.detour is none))
+    }
+  }
+
+  // Nor is there a cheaper way through any of the yards.
+  claim if may_supply(road, source, sink) {
+    every id in yard_ids { beats_yard(result, road, source, id, sink, allowed) }
+  }
+
   soil = soil_of(source)
   if sink.role is :layer(layer) and not layer.accepts(soil, road.soils[soil]) { return none }
   if source.role is :pit(_) and sink.role is :dump(_) { return none }
@@ -127,7 +197,13 @@ pub fn cheapest(
     best = Route { detour: none, delivery: direct, rate: charges + direct.rate }
   }
 
-  for id in yard_ids {
+  spec without_pile = best
+  for at, id in yard_ids {
+    invariant without_pile is not some(first)
+      or best == first
+      or (best is some(route) and route.rate < first.rate)
+    invariant every tried in yard_ids[..at] { beats_yard(best, road, source, tried, sink, allowed) }
+
     yard = road.sites[id]
     inward = leg(road, source, yard, road.start) else continue
     delivery = leg(road, yard, sink, inward.window.first) else continue
@@ -139,4 +215,39 @@ pub fn cheapest(
   }
 
   best
+}
+
+// Whether a source's soil is allowed to end up in a sink.
+spec fn may_supply(road: Project, source: Site, sink: Site) -> Bool {
+  match sink.role {
+    :layer(layer) => layer.accepts(soil_of(source), road.soils[soil_of(source)])
+    else => source.role is :cut(_)
+  }
+}
+
+spec fn beats_yard(
+  best: Route?,
+  road: Project,
+  source: Site,
+  id: SiteId,
+  sink: Site,
+  allowed: Window,
+) -> Bool {
+  yard = road.sites.get(Int(id)) else return true
+  every inward: Trip {
+    every outward: Trip {
+      if inward.is_possible(road, source, yard)
+          and outward.is_possible(road, yard, sink)
+          and inward.day <= outward.day
+          and allowed.first <= outward.day <= allowed.last {
+        best is some(route)
+          and route.rate
+            <= site_rate(source)
+              + inward.rate(source, yard)
+              + site_rate(yard)
+              + outward.rate(yard, sink)
+              + site_rate(sink)
+      }
+    }
+  }
 }
