@@ -164,3 +164,16 @@ test "worlds in which only the order of the layers rules out a plan" {
   expect compare_with_model(each(79, 303)) == "no plan: layer_order"
   expect compare_with_model(each(1943, 4139)) == "no plan: out_of_tries"
 }
+
+// This world needs several more lines of search after the first.
+test "the search stops when its tries are used up, and more of them narrow the doubt" {
+  road = reader.read(World.random(5261).project_file())
+  expect [6, 7, 12].map(tries => plan(road, tries).possible_saving) == [2_100_000, 1_100_000, 0]
+  _ = compare_with_model(5261)
+}
+
+test "with no plan, a longer search reports a nearer attempt if it finds one" {
+  road = reader.read(World.random(23_629).project_file())
+  expect plan(road, 0) fails NoPlan { gaps: first, .. } and first.sum(gap => gap.volume) == 20
+  expect plan(road, 1000) fails NoPlan { gaps: best, .. } and best.sum(gap => gap.volume) == 10
+}

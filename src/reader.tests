@@ -77,6 +77,41 @@ test "refuses a project that contradicts itself" {
   expect complaint("{fill}{layer}\nfill B from=100 to=200\n{layer}") == "accepted"
 }
 
+test "two fills are refused just if they share some of the road" {
+  (a, b) = (each(0..4), each(0..4))
+  (a_end, b_end) = (each(a + 1..5), each(b + 1..5))
+  layer = "layer core volume=5 carries_road=yes"
+  is_shared = [0, 1, 2, 3].any(meter => a <= meter < a_end and b <= meter < b_end)
+  expect complaint("fill A from={a} to={a_end}\n{layer}\nfill B from={b} to={b_end}\n{layer}")
+    == if is_shared { "6: B overlaps A: make it a layer of that fill" } else { "accepted" }
+}
+
+test "a fill can't have the name of another site" {
+  expect complaint("dump A at=0 price=1\nfill A from=0 to=9") == "5: the name A is already taken"
+}
+
+// The check on a plan goes by these numbers, so it can't notice if they're wrong.
+test "each layer knows its fill, its level and whether it carries the road" {
+  road = read(
+    header + """
+      fill A from=100 to=200
+        layer core volume=1000000000 carries_road=yes
+        layer cap volume=2 carries_road=yes
+        layer cover volume=3 carries_road=no
+      fill B from=0 to=100
+        layer core volume=4 carries_road=yes
+        layer cover volume=5 carries_road=no
+      """
+  )
+  expect road.soils.map(soil => soil.is_suitable) == [true, false]
+  layers = road.sites.map(site => {
+    :layer(layer) = site.role else panic("there are only layers")
+    "{layer.fill} {layer.level} {layer.volume} {layer.carries_road}"
+  })
+
+  expect layers == ["0 0 1000000000 true", "0 1 2 true", "0 2 3 false", "1 0 4 true", "1 1 5 false"]
+}
+
 test "reads machines, bridges, pits, dumps and yards" {
   road = read(
     header + """

@@ -168,6 +168,12 @@ test "a pile can't be due after a haul that takes from it" {
 
 test "a haul can be due after those that don't wait for it" {
   expect broken_by((_, hauls) => hauls[1].due = july) == []
+  expect broken_by((road, hauls) => {
+    hauls[1].to = hauls[0].to
+    hauls[1].placed = 0
+    hauls[1].due = july
+    hauls.push(haul(road, "Depot", "Tip", 0, july, 100, 90))
+  }) == []
 
   road = reader.read(two_fills)
   var hauls = ["B/1", "A/1", "A/2", "A/3"].map(to => haul(road, "Quarry", to, 0, march, 1, 1))
