@@ -40,6 +40,29 @@ test "the surplus rises through a cut and falls through a fill" {
       """
 }
 
+test "a road that doesn't begin at 0+000 has the same chart, apart from its stations" {
+  [near, far] = [0, 50_000].map(origin => chart_of("""
+    bridge Mill at={origin + 315} opens=2027-03-01
+    cut Hill from={origin} to={origin + 180} soil=clay volume=10
+    fill Flat from={origin + 400} to={origin + 630}
+      layer core volume=15 carries_road=yes
+    """))
+    else panic("there are two charts")
+  expect far.lines()[..11] == near.lines()[..11]
+  expect far.lines()[11].words().list() == ["50+000", "50+200", "50+400", "50+600"]
+}
+
+test "the bridges on the chart are listed along the road, and those beyond it are left out" {
+  chart = chart_of("""
+    bridge Beyond at=201 opens=2027-03-01
+    bridge End at=200 opens=2027-03-01
+    bridge Start at=100 opens=2027-03-01
+    bridge Before at=99 opens=2027-03-01
+    cut Hill from=100 to=200 soil=clay volume=10
+    """)
+  expect chart.lines().has("Bridges (┊): Start at 0+100, End at 0+200.")
+}
+
 test "a road with no earthwork has no chart" { expect chart_of("") == "" }
 
 test "a cut and a fill that cancel out leave just the axis" {
@@ -61,6 +84,17 @@ test "a peak that's narrower than a column still shows" {
     """)
   expect chart.lines()[2] == "  +900 ┤   █"
   expect chart.contains("Highest: +901 at 5+001.")
+}
+
+test "a shortage that's narrower than a column still shows" {
+  chart = chart_of("""
+    cut Start from=0 to=1 soil=clay volume=1
+    fill Hole from=5000 to=5001
+      layer core volume=901 carries_road=yes
+    cut Spike from=5001 to=5002 soil=clay volume=1000
+    cut End from=99000 to=99001 soil=clay volume=1
+    """)
+  expect chart.lines().has("-900 ┤   █")
 }
 
 test "the largest volume over the longest road doesn't overflow" {

@@ -61,6 +61,38 @@ test "the piles and the costs" {
     """
 }
 
+// The pile holds 100, 150, 30, 100 and then nothing.
+test "a pile's largest size follows what comes and goes" {
+  outcome = outcome_of("""
+    start 2027-03-01
+    soil clay factor=1 suitable=yes
+    machine truck load=1 per_km=1
+    bridge Mill at=1000 opens=2027-06-01
+    yard Depot at=50 price=0
+    cut A from=0 to=10 soil=clay volume=100 by=2027-03-01
+    cut B from=10 to=20 soil=clay volume=50 by=2027-03-01
+    cut C from=20 to=30 soil=clay volume=70 ready=2027-07-01 by=2027-07-01
+    fill Near from=1000 to=1100 by=2027-06-01
+      layer core volume=120 carries_road=yes
+    fill Far from=1100 to=1200 ready=2027-08-01
+      layer core volume=100 carries_road=yes
+    """)
+  expect piles(outcome.plan).lines()[2] == "Depot  clay            150.0  haul 1    haul 7"
+}
+
+test "a road with no earthwork has no piles and no chart" {
+  expect plan_text(outcome_of("start 2027-03-01")) == """
+    HAUL LIST
+    There's nothing to haul.
+
+    COSTS
+    Item   Dug m³  Cost
+    Total          0.00
+    No plan is cheaper, apart from rounding.
+
+    """
+}
+
 test "a search that was cut short says how much it might have missed" {
   expect verdict(Outcome { ..outcome_of(road_text), possible_saving: 123_456_001 })
     == "Another plan might save up to 1,234.57. To search further, raise --tries."
