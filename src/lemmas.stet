@@ -1,15 +1,34 @@
-// Steps in the proofs of promises.stet. Nothing here is needed to understand what's promised.
+// What lies between the checks in rules.stet and the claims in promises.stet. Nothing here is
+// needed to understand what's promised.
 part of rules
 
-proof fn never_overdrawn(road: Project, hauls: [Haul], yard: SiteId, soil: SoilId, done: Int) {
-  require 0 <= done <= hauls.size and role_of(road, yard) is :yard(_)
-  require every at, haul in hauls { haul.dug > 0 and keeps_piles(road, hauls, at) }
-  claim piled(hauls[..done], yard, soil) >= 0
-
-  if done > 0 {
-    never_overdrawn(road, hauls, yard, soil, done - 1)
-    prove keeps_piles(road, hauls, done - 1)
+spec fn is_bottom_up(road: Project, hauls: [Haul]) -> Bool {
+  every later in 0..hauls.size {
+    every earlier in 0..later { not is_beneath(road, hauls[later].to, hauls[earlier].to) }
   }
+}
+
+spec fn is_in_order_of_days(hauls: [Haul]) -> Bool {
+  every later in 0..hauls.size {
+    every earlier in 0..later { hauls[earlier].day <= hauls[later].day }
+  }
+}
+
+spec fn is_on_open_days(road: Project, haul: Haul) -> Bool {
+  road.sites.get(Int(haul.from)) is some(origin)
+    and road.sites.get(Int(haul.to)) is some(target)
+    and road.start <= haul.day <= haul.due
+    and origin.window.first <= haul.day
+    and haul.due <= origin.window.last
+    and target.window.first <= haul.day
+    and haul.due <= target.window.last
+}
+
+// A pile that this haul takes from has enough by then, and one that it adds to ends up empty.
+spec fn keeps_piles(road: Project, hauls: [Haul], at: Int) -> Bool {
+  Haul { from, to, soil, dug, .. } = hauls.get(at) else return true
+  (role_of(road, from) is not :yard(_) or piled(hauls[..at], from, soil) >= dug.units)
+    and (role_of(road, to) is not :yard(_) or piled(hauls, to, soil) == 0)
 }
 
 // What a haul takes from the cuts and yards among the first `count` sites, less what it brings.
@@ -33,30 +52,11 @@ proof fn sites_are_cleared(plan: Plan, soil: SoilId, count: Int) {
 
   if count > 0 {
     sites_are_cleared(plan, soil, count - 1)
-    prove Rule.all_soil_is_accounted_for.holds(plan.road, plan.hauls)
-    prove plan.road.sites.size <= 1 << 32
     site = SiteId(count - 1)
     road = plan.road
-    before = plan.hauls.sum(haul => outflow(road, haul, soil, count - 1))
-    after = plan.hauls.sum(haul => outflow(road, haul, soil, count))
-    prove every haul in plan.hauls {
-      if role_of(road, haul.from) is :cut(cut) { cut.soil == haul.soil }
-    }
-
-    prove in_cuts(road.sites[..count], soil)
-      == in_cuts(road.sites[..count - 1], soil)
-        + if road.sites[count - 1].role is :cut(cut) and cut.soil == soil {
-          cut.volume.units
-        } else {
-          0
-        }
 
     if role_of(road, site) is :yard(_) {
       piles_are_temporary(plan, site, soil)
-      prove every haul in plan.hauls {
-        outflow(road, haul, soil, count)
-          == outflow(road, haul, soil, count - 1) - change_to_pile(haul, site, soil)
-      }
 
       sum_of_parts(
         plan.hauls,
@@ -64,7 +64,6 @@ proof fn sites_are_cleared(plan: Plan, soil: SoilId, count: Int) {
         haul => outflow(road, haul, soil, count),
         haul => change_to_pile(haul, site, soil),
       )
-      prove after == before - piled(plan.hauls, site, soil)
     } else if role_of(road, site) is :cut(cut) and cut.soil == soil {
       cuts_are_emptied(plan, site)
       prove every haul in plan.hauls {
@@ -72,14 +71,6 @@ proof fn sites_are_cleared(plan: Plan, soil: SoilId, count: Int) {
           == outflow(road, haul, soil, count - 1)
             + if haul.from == site { haul.dug.units } else { 0 }
       }
-
-      prove after == before + given(plan.hauls, site)
-    } else {
-      prove every haul in plan.hauls {
-        outflow(road, haul, soil, count) == outflow(road, haul, soil, count - 1)
-      }
-
-      prove after == before
     }
   }
 }

@@ -42,18 +42,6 @@ spec fn is_beneath(road: Project, site: SiteId, other: SiteId) -> Bool {
     and lower.level < upper.level
 }
 
-spec fn is_bottom_up(road: Project, hauls: [Haul]) -> Bool {
-  every later in 0..hauls.size {
-    every earlier in 0..later { not is_beneath(road, hauls[later].to, hauls[earlier].to) }
-  }
-}
-
-spec fn is_in_order_of_days(hauls: [Haul]) -> Bool {
-  every later in 0..hauls.size {
-    every earlier in 0..later { hauls[earlier].day <= hauls[later].day }
-  }
-}
-
 pub proof fn lower_layers_come_first(plan: Plan, at: Size, below: SiteId) {
   require at < plan.hauls.size and is_beneath(plan.road, below, plan.hauls[at].to)
 
@@ -67,29 +55,12 @@ pub proof fn lower_layers_come_first(plan: Plan, at: Size, below: SiteId) {
   }
 
   prove Rule.lower_layers_come_first.holds(plan.road, plan.hauls)
-  prove Rule.layers_are_full.holds(plan.road, plan.hauls)
-  prove Rule.dates_are_kept.holds(plan.road, plan.hauls)
-  prove is_bottom_up(plan.road, plan.hauls)
-  prove is_in_order_of_days(plan.hauls)
   prove every haul in plan.hauls[at..] { haul.to != below }
-  prove received(plan.hauls[at..], below) == 0
-  prove received(plan.hauls, below)
-    == received(plan.hauls[..at], below) + received(plan.hauls[at..], below)
 }
 
-// The volume, as it lay in the ground, that some hauls take from a site.
+// What some hauls take from a site. Dug volumes are in tenths of a cubic meter, here and below.
 spec fn given(hauls: [Haul], site: SiteId) -> Int {
   hauls.sum(haul => if haul.from == site { haul.dug.units } else { 0 })
-}
-
-spec fn is_on_open_days(road: Project, haul: Haul) -> Bool {
-  road.sites.get(Int(haul.from)) is some(origin)
-    and road.sites.get(Int(haul.to)) is some(target)
-    and road.start <= haul.day <= haul.due
-    and origin.window.first <= haul.day
-    and haul.due <= origin.window.last
-    and target.window.first <= haul.day
-    and haul.due <= target.window.last
 }
 
 spec fn midpoint(site: Site) -> Int { (site.stretch.from + site.stretch.to) / 2 }
@@ -113,9 +84,6 @@ pub proof fn dates_and_reaches_are_kept(plan: Plan, haul: Haul, origin: Site, ta
     left = reach - origin.offset - target.offset
     midpoint(origin) - left <= midpoint(target) <= midpoint(origin) + left
   }
-
-  prove Rule.dates_are_kept.holds(plan.road, plan.hauls)
-  prove is_on_open_days(plan.road, haul)
 }
 
 // No pit sells more than it has, and no dump gets more than it has room for.
@@ -153,24 +121,6 @@ pub proof fn piles_are_temporary(plan: Plan, yard: SiteId, soil: SoilId) {
   claim piled(plan.hauls, yard, soil) == 0
 
   prove Rule.piles_are_temporary.holds(plan.road, plan.hauls)
-  prove every haul in plan.hauls { haul.dug > 0 }
-  prove every at in 0..plan.hauls.size { keeps_piles(plan.road, plan.hauls, at) }
-  prove every done in 0..=plan.hauls.size { piled(plan.hauls[..done], yard, soil) >= 0 } by {
-    never_overdrawn(plan.road, plan.hauls, yard, soil, done)
-  }
-
-  if not plan.hauls.any(haul => haul.to == yard and haul.soil == soil) {
-    prove every haul in plan.hauls { change_to_pile(haul, yard, soil) <= 0 }
-    prove piled(plan.hauls, yard, soil) <= 0
-    prove piled(plan.hauls[..plan.hauls.size], yard, soil) >= 0
-  }
-}
-
-// A pile that this haul takes from has enough by then, and one that it adds to ends up empty.
-spec fn keeps_piles(road: Project, hauls: [Haul], at: Int) -> Bool {
-  Haul { from, to, soil, dug, .. } = hauls.get(at) else return true
-  (role_of(road, from) is not :yard(_) or piled(hauls[..at], from, soil) >= dug.units)
-    and (role_of(road, to) is not :yard(_) or piled(hauls, to, soil) == 0)
 }
 
 // How much of a soil some sites have in their cuts.
@@ -196,13 +146,7 @@ pub proof fn every_cubic_meter_is_accounted_for(plan: Plan, soil: SoilId) {
   claim in_cuts(plan.road.sites, soil) + plan.hauls.sum(haul => bought(plan.road, haul, soil))
     == plan.hauls.sum(haul => delivered(plan.road, haul, soil))
 
-  prove Rule.all_soil_is_accounted_for.holds(plan.road, plan.hauls)
-
   sites_are_cleared(plan, soil, plan.road.sites.size)
-  prove every haul in plan.hauls {
-    outflow(plan.road, haul, soil, plan.road.sites.size) + bought(plan.road, haul, soil)
-      == delivered(plan.road, haul, soil)
-  }
 }
 
 // These volumes are in ten-thousandths of a cubic meter, so that a product with a factor is exact.
@@ -229,7 +173,6 @@ pub proof fn compaction_is_applied_once(plan: Plan, id: SoilId, soil: Soil) {
   claim (placed - deliveries) * 10_000 <= dug * soil.factor.units <= (placed + deliveries) * 10_000
 
   prove Rule.compaction_is_applied_once.holds(plan.road, plan.hauls)
-  prove Rule.all_soil_is_accounted_for.holds(plan.road, plan.hauls)
   every_cubic_meter_is_accounted_for(plan, id)
   roundings_add_up(plan.road, plan.hauls, id, soil.factor.units)
 }
@@ -263,8 +206,6 @@ pub proof fn deadlines_leave_time(plan: Plan, days: [Date], next: Haul) {
   }
 
   prove Rule.deadlines_leave_time.holds(plan.road, plan.hauls)
-  prove Rule.dates_are_kept.holds(plan.road, plan.hauls)
-  prove next.day <= next.due
   prove every at, chosen in days {
     if waits_for(plan.road, next, plan.hauls[at]) { chosen <= next.due }
   }

@@ -104,8 +104,6 @@ fn are_piles_temporary(road: Project, hauls: [Haul]) -> Bool {
   }
 
   for at, haul in hauls {
-    invariant every done in 0..at { keeps_piles(road, hauls, done) }
-
     is_overdrawn = road.sites[haul.from].role is :yard(_)
       and pile_size(hauls[..at], haul.from, haul.soil) < haul.dug
     is_left_behind =
@@ -156,7 +154,6 @@ fn are_layers_in_order(road: Project, hauls: [Haul]) -> Bool {
 
   var top_levels = Map<Int, Int>()  // the highest level that each fill has reached
   for at, haul in hauls {
-    invariant is_bottom_up(road, hauls[..at])
     invariant every done in hauls[..at] {
       if role_of(road, done.to) is :layer(laid) {
         top_levels.get(laid.fill) is some(top) and laid.level <= top
@@ -181,7 +178,6 @@ fn are_dates_kept(road: Project, hauls: [Haul]) -> Bool {
   var today = road.start
   for at, haul in hauls {
     invariant is_in_order_of_days(hauls[..at]) and every done in hauls[..at] { done.day <= today }
-    invariant road.start <= today and every done in hauls[..at] { is_on_open_days(road, done) }
 
     windows = [road.sites[haul.from].window, road.sites[haul.to].window]
     is_in_time = windows.all(window => window.first <= haul.day <= haul.due <= window.last)

@@ -93,7 +93,7 @@ fn pass_deadlines_back(road: Project, edit list: List<Haul>) {
 
   var deadlines = Deadlines {}
   for at in reverse 0..list.size {
-    invariant is_only_sooner(list, old list)
+    // The hauls from `at` on are settled, and `deadlines` has taken in each of them.
     invariant leaves_time_from(road, list, at)
     invariant every later in at..list.size { deadlines.covers(road, list[later]) }
 
@@ -161,7 +161,6 @@ fn Deadlines.due_for(self, road: Project, haul: Haul) -> Date {
   if @piles.get((haul.to, haul.soil)) is some(due) { soonest = min(soonest, due) }
   if road.sites[haul.to].role is :layer(layer) and @layers.get(layer.fill) is some(levels) {
     for level, due in levels {
-      invariant soonest <= haul.due
       invariant every seen, date in levels {
         if seen > layer.level and not _rest.has(seen) { soonest <= date }
       }
