@@ -111,6 +111,11 @@ pub fn Layer.accepts(self, id: SoilId, soil: Soil) -> Bool {
   claim if result and @carries_road { soil.is_suitable }
   claim if soil.is_suitable and @only.is_empty() { result }
 
+  // It only refuses a soil for one of two reasons.
+  claim if not result {
+    (@carries_road and not soil.is_suitable) or (@only.size > 0 and not @only.has(id))
+  }
+
   (soil.is_suitable or not @carries_road) and (@only.is_empty() or @only.has(id))
 }
 

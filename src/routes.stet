@@ -151,6 +151,10 @@ pub fn soil_of(source: Site) -> SoilId {
 }
 
 pub fn yards(road: Project) -> List<SiteId> {
+  claim every id: SiteId {
+    result.has(id) == (road.sites.get(Int(id))?.role is :yard(_))
+  }
+
   var found = List<SiteId>()
   for id: SiteId, site in road.sites {
     if site.role is :yard(_) { found.push(id) }
