@@ -92,6 +92,46 @@ test "with no yard, the order of the layers can rule out every plan" {
   expect planned(stripped_early) == ["layer_order: Strip 80", "layer_order: Flat/cover 80"]
 }
 
+// The strip can only go to a cover, and only West's core can be built in time, with dear rock.
+const one_way_out = """
+  soil rock factor=1 suitable=yes
+  cut Strip from=0 to=100 soil=loam volume=100 by=2027-04-01
+  fill West from=100 to=200
+    layer core volume=900 carries_road=yes
+    layer cover volume=80 carries_road=no
+  fill East from=200 to=300
+    layer core volume=900 carries_road=yes only=clay
+    layer cover volume=80 carries_road=no only=loam
+  cut Verge from=300 to=400 soil=loam volume=100
+  cut Hill from=300 to=400 soil=clay volume=2000 ready=2027-06-01
+  pit Quarry at=0 soil=rock price=90
+  dump Tip at=400 price=1 ready=2027-06-01
+
+  """
+
+// Either its core or its cover has to be bought, and it doesn't matter much which.
+fn easy_section(km: Int) -> Text {
+  """
+    cut Strip{km} from={km}+000 to={km}+100 soil=loam volume=100 by=2027-04-01
+    cut Hill{km} from={km}+000 to={km}+100 soil=clay volume=1000 ready=2027-06-01
+    fill Flat{km} from={km}+100 to={km}+200
+      layer core volume=900 carries_road=yes
+      layer cover volume=80 carries_road=no only=loam
+    pit Quarry{km} at={km}+100 soil=clay price=1
+    pit Farm{km} at={km}+100 soil=loam price=5
+    dump Tip{km} at={km}+100 price=1
+
+    """
+}
+
+test "easy sections elsewhere don't hide the plan for a hard one" {
+  easy = List.filled_by(20, n => easy_section(n + 1)).join("")
+  road = reader.read(header.replace("per_km=1", "per_km=1 reach=500") + easy + one_way_out)
+  expect plan(road, 2000).plan.hauls.any(haul => {
+    road.sites[haul.from].name == "Quarry" and road.sites[haul.to].name == "West/core"
+  })
+}
+
 test "a pile is a relay if nothing else reaches, even for a fill that's due before its cut" {
   sites = hill_and_flat.replace("to=2100", "to=2100 by=2027-04-01") + "yard Depot at=1050 price=0"
   road = reader.read(header.replace("per_km=1", "per_km=1 reach=1000") + sites)
