@@ -97,6 +97,29 @@ pub fn World.random(seed: u64) -> World {
   }
 }
 
+pub fn World.with_vehicles_of(self, other: World) -> World {
+  World { ..self, vehicles: other.vehicles }
+}
+
+// Adds a world further along the road than any vehicle reaches, so neither affects the other.
+pub fn World.add_section(edit self, section: World) {
+  require section.vehicles == @vehicles
+
+  shift = 40 + (@supplies.map(each => each.spot.at).max() else 0)
+  for each in section.rivers { @rivers.push(River { ..each, after: each.after + shift }) }
+  for each in section.supplies {
+    @supplies.push(Supply { ..each, spot: each.spot.moved(shift) })
+  }
+
+  for each in section.banks { @banks.push(Bank { ..each, spot: each.spot.moved(shift) }) }
+  for each in section.wastes { @wastes.push(Waste { ..each, spot: each.spot.moved(shift) }) }
+  for each in section.yards { @yards.push(each.moved(shift)) }
+}
+
+fn Spot.moved(self, shift: Int) -> Spot {
+  Spot { ..self, name: "{@name}+{shift}", at: @at + shift }
+}
+
 fn yes_or_no(is_so: Bool) -> Str {
   if is_so { "yes" } else { "no" }
 }

@@ -1,3 +1,4 @@
+import random
 import ./costs
 import ./model { World }
 import ./reader
@@ -216,4 +217,40 @@ test "with no plan, a longer search reports a nearer attempt if it finds one" {
   road = reader.read(World.random(23_629).project_file())
   expect plan(road, 0) fails NoPlan { gaps: first, .. } and first.sum(gap => gap.volume) == 20
   expect plan(road, 1000) fails NoPlan { gaps: best, .. } and best.sum(gap => gap.volume) == 10
+}
+
+// The cost of a world's cheapest plan, by a search that's never cut short.
+fn cents_alone(world: World) -> i128? {
+  total_cents(plan(reader.read(world.project_file()), 1_000_000) catch _ { return none })
+}
+
+// A world that has a plan, and in which the search has a choice to make.
+fn world_with_a_choice(edit rng: random.Rng, neighbor: World) -> World {
+  loop {
+    world = World.random(u64(rng.below(1 << 40))).with_vehicles_of(neighbor)
+    road = reader.read(world.project_file())
+    problem = Problem.of(road)
+    has_clash = problem.clash(problem.first_attempt()) is not none
+    if has_clash and cents_alone(world) is not none { return world }
+  }
+}
+
+// The hard worlds are those above whose first line of search fails. Two of them have a plan.
+test "easy sections don't keep the search from finding a plan, or that there's none" (seed: u64) {
+  var rng = random.new(seed)
+  hard = World.random(each(14_934, 15_528, 79, 303, 1943, 4139))
+  var sections = List.filled_by(16, _ => world_with_a_choice(edit rng, hard))
+  sections.insert(rng.between(0, sections.size), hard)
+  var whole = copy sections[0]
+  for section in sections[1..] { whole.add_section(section) }
+
+  road = reader.read(whole.project_file())
+  if hard.least_cost() is none {
+    expect plan(road, 300) fails NoPlan { obstacle: :layer_order, .. }
+    return
+  }
+
+  outcome = plan(road, 300)
+  least = sections.sum(section => cents_alone(section) else panic("each section has a plan"))
+  expect 0 <= (total_cents(outcome) - least) * 1000 <= outcome.possible_saving
 }
