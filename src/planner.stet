@@ -4,6 +4,10 @@
 // meters. So that's solved first. If its answer has soil that must reach a layer before the one
 // below is complete, then either the lower layers must finish sooner or the upper ones must start
 // later. A branch-and-bound search tries both.
+//
+// A clash that can't be settled either way is a dead end. Few of the choices that led to it are to
+// blame, and going back over all of them would take time that doubles with each. So until it has a
+// plan, the search begins again after each new dead end, and settles those clashes first.
 import ./project { Project, Site, SiteId, Window, compacted, first_day, last_day, product_scale }
 import ./routes { Route }
 import ./rules { Plan }
@@ -44,6 +48,7 @@ type Search {
   branches: Heap<Branch>,
   best: Attempt? = none,
   nearest_miss: Solution? = none,
+  dead_ends: List<Clash> = [],
   tries: Int = 0,
 }
 
@@ -84,11 +89,12 @@ pub fn plan(road: Project, max_tries: Size) -> Outcome fails NoPlan {
 fn Search.dive(edit self, problem: Problem, start: Attempt) {
   var attempt = start
   while @is_promising(attempt.solution) {
-    clash = problem.clash(attempt) else {
+    found = problem.clash(attempt) else {
       @best = attempt
       return
     }
 
+    clash = @unsettled_dead_end(attempt) else found
     var better = problem.narrowed(attempt, [:finish_below(clash)])
     var worse = problem.narrowed(attempt, [:start_after(clash)])
     @tries += 2
@@ -97,11 +103,26 @@ fn Search.dive(edit self, problem: Problem, start: Attempt) {
       @branches.push(Branch { choices: worse.choices, cost: worse.solution.cost }, is_cheaper)
     }
 
+    if shortfall(better.solution) > 0 { @note_dead_end(clash, better.solution) }
     attempt = better
   }
+}
 
-  is_nearest = @nearest_miss.map(miss => rank(attempt.solution) < rank(miss)) else true
-  if shortfall(attempt.solution) > 0 and is_nearest { @nearest_miss = attempt.solution }
+// The latest dead end that an attempt has made no choice about, while there's no plan.
+fn Search.unsettled_dead_end(self, attempt: Attempt) -> Clash? {
+  if @best is not none { return none }
+  @dead_ends.last_where(clash => not attempt.choices.any(choice => choice.clash() == clash))
+}
+
+fn Search.note_dead_end(edit self, clash: Clash, miss: Solution) {
+  if @best is not none { return }
+  if @nearest_miss.map(nearest => rank(miss) < rank(nearest)) else true { @nearest_miss = miss }
+
+  // With no branch left the search is over. Otherwise one with no choices stands for them all.
+  if @branches.is_empty() or @dead_ends.has(clash) { return }
+  @dead_ends.push(clash)
+  @branches = Heap()
+  @branches.push(Branch { choices: [], cost: 0 }, is_cheaper)
 }
 
 fn Search.is_promising(self, solution: Solution) -> Bool {
@@ -183,12 +204,15 @@ fn Problem.narrowed(self, parent: Attempt, choices: [Choice]) -> Attempt {
   attempt
 }
 
-// Every plan keeps one of a clash's two choices, and each rules out a route that clashed.
-fn Choice.narrow(self, road: Project, sink: SiteId, allowed: Window) -> Window {
-  clash = match self {
+fn Choice.clash(self) -> Clash {
+  match self {
     :finish_below(each) | :start_after(each) => each
   }
+}
 
+// Every plan keeps one of a clash's two choices, and each rules out a route that clashed.
+fn Choice.narrow(self, road: Project, sink: SiteId, allowed: Window) -> Window {
+  clash = @clash()
   :layer(pivot) = road.sites[clash.layer].role else panic("only a layer has a clash")
   :layer(layer) = road.sites[sink].role else return allowed
   if layer.fill != pivot.fill { return allowed }
