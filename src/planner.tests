@@ -18,9 +18,11 @@ fn planned(lines: Str, max_tries: Size = 100) -> List<Text> {
     return e.gaps.map(gap => "{e.obstacle.name}: {road.sites[gap.site].name} {gap.volume}")
   }
 
-  outcome.plan.hauls.map(haul => {
-    "{haul.day} {road.sites[haul.from].name} {road.sites[haul.to].name} {haul.dug} {haul.placed}"
-  })
+  outcome.plan.hauls.map(haul => describe(road, haul))
+}
+
+fn describe(road: Project, haul: rules.Haul) -> Text {
+  "{haul.day} {road.sites[haul.from].name} {road.sites[haul.to].name} {haul.dug} {haul.placed}"
 }
 
 const hill_and_flat = """
@@ -131,6 +133,35 @@ test "easy sections elsewhere don't hide the plan for a hard one" {
   expect plan(road, 2000).plan.hauls.any(haul => {
     road.sites[haul.from].name == "Quarry" and road.sites[haul.to].name == "West/core"
   })
+}
+
+// The search first has the strip wait for the hill. Then East needs the hill, so West's core comes
+// from the knoll, and there's nothing to wait for.
+test "soil isn't piled to wait for a layer that's built early after all" {
+  // With no charge for loading, the pile costs the same.
+  (load, max_tries) = each((3, 0), (0, 100))
+  road = reader.read(
+    header.replace("load=3", "load={load}") + """
+      soil rock factor=1 suitable=yes
+      cut Strip from=0 to=100 soil=loam volume=100 by=2027-04-01
+      yard Depot at=100 price=0
+      fill West from=100 to=200
+        layer core volume=900 carries_road=yes
+        layer cover volume=80 carries_road=no
+      cut Hill from=200 to=300 soil=clay volume=1000 ready=2027-06-01
+      cut Knoll from=900 to=1000 soil=clay volume=1000 by=2027-04-01
+      fill East from=1000 to=1100
+        layer core volume=500 carries_road=yes only=rock
+        layer cap volume=900 carries_road=yes
+      cut Crag from=1100 to=1200 soil=rock volume=500 ready=2027-06-01
+      """
+  )
+  expect plan(road, max_tries).plan.hauls.map(haul => describe(road, haul)) == [
+    "2027-03-01 Knoll West/core 1000.0 900",
+    "2027-03-01 Strip West/cover 100.0 80",
+    "2027-06-01 Crag East/core 500.0 500",
+    "2027-06-01 Hill East/cap 1000.0 900",
+  ]
 }
 
 test "a pile is a relay if nothing else reaches, even for a fill that's due before its cut" {
