@@ -8,6 +8,7 @@
 // A clash that can't be settled either way is a dead end. Few of the choices that led to it are to
 // blame, and going back over all of them would take time that doubles with each. So until it has a
 // plan, the search begins again after each new dead end, and settles those clashes first.
+import time { Date }
 import ./project { Project, Site, SiteId, Window, compacted, first_day, last_day, product_scale }
 import ./routes { Route }
 import ./rules { Plan }
@@ -57,6 +58,9 @@ type Search {
 pub fn plan(road: Project, max_tries: Size) -> Outcome fails NoPlan {
   claim if succeeds { result.plan.road == road }
 
+  // Soil only goes through a pile if, on the day that it's delivered, going direct would cost more.
+  claim before schedule.hauls(_, moves, days) { piles_are_needed(road, moves, days) }
+
   problem = Problem.of(road)
   root = problem.first_attempt()
   if shortfall(root.solution) > 0 { fail problem.no_plan(:soil, root.solution) }
@@ -83,6 +87,15 @@ pub fn plan(road: Project, max_tries: Size) -> Outcome fails NoPlan {
 
   cost = best.solution.cost
   Outcome { plan: checked, possible_saving: cost - (open_cost else cost) }
+}
+
+spec fn piles_are_needed(road: Project, moves: [Move], days: [Date]) -> Bool {
+  every at, move in moves {
+    road.sites.get(Int(move.source)) is some(source)
+      and road.sites.get(Int(move.sink)) is some(sink)
+      and days.get(at) is some(day)
+      and routes.has_no_needless_pile(road, source, sink, move.route, day)
+  }
 }
 
 // Settles one clash after another, each in the better way, and puts the other way aside.

@@ -221,6 +221,21 @@ pub fn cheapest(
   best
 }
 
+// Whether a route has no pile, or costs less than any machine would to go direct on a day.
+pub spec fn has_no_needless_pile(
+  road: Project,
+  source: Site,
+  sink: Site,
+  route: Route,
+  day: Date,
+) -> Bool {
+  route.detour is none or every trip: Trip {
+    if trip.day == day and trip.is_possible(road, source, sink) {
+      route.rate < site_rate(source) + trip.rate(source, sink) + site_rate(sink)
+    }
+  }
+}
+
 // Whether a source's soil is allowed to end up in a sink.
 spec fn may_supply(road: Project, source: Site, sink: Site) -> Bool {
   match sink.role {
