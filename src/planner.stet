@@ -79,14 +79,37 @@ pub fn plan(road: Project, max_tries: Size) -> Outcome fails NoPlan {
     fail problem.no_plan(if open_cost is none { :layer_order } else { :out_of_tries }, miss)
   }
 
-  moves = problem.moves(best)
-  days = schedule.delivery_days(road, moves) catch _ { panic("the best attempt has no clash") }
+  (moves, days) = rerouted(road, problem.moves(best))
   checked = Plan.checked(road, schedule.hauls(road, moves, days)) catch rule {
     panic("the planner broke the rule {rule.name}")
   }
 
-  cost = best.solution.cost
+  cost = moves.sum(move => i128(compacted_rate(road, move.source, move.route)) * move.placed)
   Outcome { plan: checked, possible_saving: cost - (open_cost else cost) }
+}
+
+// A choice about one clash may rule out a route that later choices make possible again. So this
+// gives each move the cheapest route for its day, until that brings no more days forward. It ends
+// because a route is only ever changed for one that `routes.cheapest` prefers.
+fn rerouted(road: Project, found: [Move]) -> (List<Move>, List<Date>) {
+  claim piles_are_needed(road, result.0, result.1)
+
+  yards = routes.yards(road)
+  var moves = copy found
+  loop {
+    days = schedule.delivery_days(road, moves) catch _ { panic("the moves had no clash") }
+    cheapest = List.filled_by(moves.size, at => cheapest_on(road, yards, moves[at], days[at]))
+    if cheapest == moves { return (moves, days) }
+    moves = cheapest
+  }
+}
+
+fn cheapest_on(road: Project, yards: [SiteId], move: Move, day: Date) -> Move {
+  source = road.sites[move.source]
+  sink = road.sites[move.sink]
+  route = routes.cheapest(road, yards, source, sink, Window { first: day, last: day })
+    else panic("the move's own route delivers on its day")
+  Move { ..move, route }
 }
 
 spec fn piles_are_needed(road: Project, moves: [Move], days: [Date]) -> Bool {
@@ -245,10 +268,13 @@ fn Problem.route(self, source: Size, sink: Size, allowed: Window) -> Route? {
   routes.cheapest(@road, @yards, @road.sites[@sources[source]], @road.sites[@sinks[sink]], allowed)
 }
 
-// The rate for each compacted cubic meter, where a route's is for each one dug.
 fn Problem.cost(self, source: Size, sink: Size, allowed: Window) -> Cost? {
-  route = try @route(source, sink, allowed)
-  factor = @road.soils[routes.soil_of(@road.sites[@sources[source]])].factor
+  compacted_rate(@road, @sources[source], try @route(source, sink, allowed))
+}
+
+// The rate for each compacted cubic meter, where a route's is for each one dug.
+fn compacted_rate(road: Project, source: SiteId, route: Route) -> Cost {
+  factor = road.soils[routes.soil_of(road.sites[source])].factor
   route.rate.mul_div(1000, factor.units, :half_up) else panic("prices and distances are limited")
 }
 

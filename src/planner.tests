@@ -156,7 +156,9 @@ test "soil isn't piled to wait for a layer that's built early after all" {
       cut Crag from=1100 to=1200 soil=rock volume=500 ready=2027-06-01
       """
   )
-  expect plan(road, max_tries).plan.hauls.map(haul => describe(road, haul)) == [
+  outcome = plan(road, max_tries)
+  expect outcome.possible_saving == 0
+  expect outcome.plan.hauls.map(haul => describe(road, haul)) == [
     "2027-03-01 Knoll West/core 1000.0 900",
     "2027-03-01 Strip West/cover 100.0 80",
     "2027-06-01 Crag East/core 500.0 500",

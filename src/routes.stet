@@ -186,6 +186,13 @@ pub fn cheapest(
     }
   }
 
+  // So a pile is needed, whichever of those days it delivers on.
+  claim every day: Date {
+    if allowed.first <= day <= allowed.last and result is some(route) {
+      has_no_needless_pile(road, source, sink, route, day)
+    }
+  }
+
   // Nor is there a cheaper way through any of the yards.
   claim if may_supply(road, source, sink) {
     every id in yard_ids { beats_yard(result, road, source, id, sink, allowed) }
