@@ -3,12 +3,22 @@
 ## Open questions
 - **How long does the work take?** The spec gives no output for a machine, so a haul takes no time.
   Each has a first and a last day, which may be the same day. The engineer has to judge whether her
-  fleet can move that much between them.
+  fleet can move that much between them. A cut that's due on the day that a bridge opens may be sent
+  across it whole on that one day, although a yard is free.
 - **Is there an order within a cut?** The spec only orders the layers of a fill. A cut has one soil,
   and cuts that overlap, such as topsoil over clay, can be dug in any order unless they have dates.
-  Nor does a fill wait for a cut in the same stretch, which might be beside it or beneath it.
+  Nor does a fill wait for a cut in the same stretch, which might be beside it or beneath it. So
+  a road's core can be listed before the peat under it is dug out, with no warning.
+- **May a layer that doesn't carry the road lie under one that does?** It's accepted, in case it's a
+  berm, so unsuitable soil can be planned beneath the core.
 - **Where may a pile go, and how large may it be?** Only in a yard that the project names. A yard
-  holds any amount, and the plan says how large each pile gets.
+  holds any amount, and the plan says how large each pile gets if the hauls are done as listed.
+- **May soil wait in two piles?** It waits in at most one. A road that needs a yard on each bank, one
+  after the other, is called impossible.
+- **Does a haul from a pile wait for all that's listed into it before?** It does, even if part would
+  be enough. So 100 m³ for an urgent fill can give its deadline to 100,000 m³ bound for that pile.
+- **Should rounding be able to rule out a plan?** Each cut is rounded by itself. Two of 105 m³ at 0.9
+  make 190 and not 189, so with a fill of 189 and no dump, there's 1 m³ with nowhere to go.
 
 ## Rules that always hold
 1. Every cubic meter dug is placed or dumped, at once or after a stay in a pile. Nothing leaves a
@@ -21,7 +31,7 @@
    beyond its reach.
 7. A haul's "Finish by" date leaves time for the hauls that wait for it: those to a higher layer of
    its fill, and later ones from the pile that it adds to.
-8. A plan is called the cheapest, or a project impossible, only if that's so.
+8. A plan is called the cheapest, or a project impossible, only if that's so, given the answers above.
 
 ## Other rules
 - A cut's compacted volume is rounded once, to the nearest cubic meter. A pit's limit is rounded down.

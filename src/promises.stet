@@ -7,7 +7,7 @@ pub proof fn does_no_harm(plan: Plan, haul: Haul, origin: Site, target: Site, so
   require plan.road.sites.get(Int(haul.from)) == origin, plan.road.sites.get(Int(haul.to)) == target
   require plan.road.soils.get(Int(haul.soil)) == soil
 
-  // The road never rests on unsuitable soil, and that soil can't be passed off as another.
+  // No layer that carries the road gets unsuitable soil, and it can't be passed off as another.
   claim if target.role is :layer(layer) and layer.carries_road { soil.is_suitable }
   claim if origin.role is :cut(cut) { cut.soil == haul.soil }
   claim if origin.role is :pit(pit) { pit.soil == haul.soil }
