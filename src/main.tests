@@ -57,3 +57,24 @@ test "the example gives the plan that's kept beside it" with scenarios {
     expect run_command("-", input: example) == CommandResult { stdout: example_plan.utf8_lossy() }
   })
 }
+
+test "a layer that doesn't carry the road can't lie beneath one that does" with scenarios {
+  input = """
+    start 2027-03-01
+    soil clay factor=0.9 suitable=yes
+    soil peat factor=0.6 suitable=no
+    machine truck load=3 per_km=1
+    cut Bog from=0 to=100 soil=peat volume=1000
+    cut Hill from=100 to=200 soil=clay volume=1000
+    fill Flat from=200 to=300
+      layer base volume=600 carries_road=no
+      layer core volume=900 carries_road=yes
+    """
+  with_tool(() => {
+    expect run_command("-", input: input) == CommandResult {
+      exit_code: 2,
+      stderr: "masshaul: line 9: Flat/core carries the road, so it can't lie above Flat/base, "
+        + "with carries_road=no\n",
+    }
+  })
+}
