@@ -42,6 +42,15 @@ spec fn is_beneath(road: Project, site: SiteId, other: SiteId) -> Bool {
     and lower.level < upper.level
 }
 
+// Whatever is under the road carries it, however many layers lie between.
+pub proof fn only_suitable_soil_is_under_the_road(plan: Plan, haul: Haul, above: SiteId) {
+  require plan.hauls.has(haul) and is_beneath(plan.road, haul.to, above)
+
+  claim if role_of(plan.road, above) is :layer(layer) and layer.carries_road {
+    plan.road.soils.get(Int(haul.soil))?.is_suitable == true
+  }
+}
+
 pub proof fn lower_layers_come_first(plan: Plan, at: Size, below: SiteId) {
   require at < plan.hauls.size and is_beneath(plan.road, below, plan.hauls[at].to)
 

@@ -86,6 +86,27 @@ test "two fills are refused just if they share some of the road" {
     == if is_shared { "6: B overlaps A: make it a layer of that fill" } else { "accepted" }
 }
 
+// The fill before it ends in a cover, which has no bearing on this one.
+test "a fill is refused just if the road would rest on a layer that doesn't carry it" {
+  carries = List.filled_by(each(1..=5), _ => each(true, false))
+  only = each("", "only=clay")
+  var text = "fill A from=0 to=9\nlayer cover volume=5 carries_road=no\nfill B from=9 to=20\n"
+  var weak = List<Text>(), expected: Text? = none
+  for level, is_carrying in carries {
+    text.add(
+      "layer l{level} volume=5 carries_road={if is_carrying { "yes" } else { "no" }} {only}\n"
+    )
+    if not is_carrying {
+      weak.push("B/l{level}")
+    } else if expected is none and not weak.is_empty() {
+      expected = "{7 + level}: B/l{level} carries the road, so it can't lie above "
+        + "{weak.join(" and ")}, with carries_road=no"
+    }
+  }
+
+  expect complaint(text) == (expected else "accepted")
+}
+
 test "a fill can't have the name of another site" {
   expect complaint("dump A at=0 price=1\nfill A from=0 to=9") == "5: the name A is already taken"
 }
