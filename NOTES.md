@@ -9,8 +9,6 @@
   and cuts that overlap, such as topsoil over clay, can be dug in any order unless they have dates.
   Nor does a fill wait for a cut in the same stretch, which might be beside it or beneath it. So
   a road's core can be listed before the peat under it is dug out, with no warning.
-- **May a layer that doesn't carry the road lie under one that does?** It's accepted, in case it's a
-  berm, so unsuitable soil can be planned beneath the core.
 - **Where may a pile go, and how large may it be?** Only in a yard that the project names. A yard
   holds any amount, and the plan says how large each pile gets if the hauls are done as listed.
 - **May soil wait in two piles?** It waits in at most one. A road that needs a yard on each bank, one
@@ -24,7 +22,7 @@
 1. Every cubic meter dug is placed or dumped, at once or after a stay in a pile. Nothing leaves a
    pile before it arrives, and every pile is gone at the end.
 2. Compaction is applied once, where the soil comes to rest, and every layer gets exactly its volume.
-3. Unsuitable soil never goes into a layer that carries the road.
+3. Unsuitable soil never goes into a layer that carries the road, or anywhere beneath one.
 4. No haul crosses a river before its bridge opens.
 5. A layer is complete before any soil goes into the one above it.
 6. No site is worked outside its dates, no pit or dump goes over its limit, and no machine hauls

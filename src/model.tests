@@ -12,7 +12,7 @@ data Ground { name: Text, factor: Text, dug_per_load: Int, is_suitable: Bool }
 data Vehicle { load: Int, per_km: Int, reach: Int }
 data River { after: Int, opens: Int }  // It's 50 m past a place.
 data Supply { spot: Spot, ground: Ground, loads: Int, is_cut: Bool }
-data Course { loads: Int, carries_road: Bool, only: Text? }
+data Course { loads: Int, carries_road: Bool, only: List<Text> }
 data Bank { spot: Spot, courses: List<Course> }
 data Waste { spot: Spot, loads: Int }
 
@@ -60,12 +60,17 @@ fn random_bank(edit rng: random.Rng, number: Int) -> Bank {
     price: 0,
   }
 
+  // Above a layer that doesn't carry the road, another can only ask for suitable soil by name.
+  var carries_road = true
   courses = List.filled_by(rng.between(2 - number, 3), _ => {
-    carries_road = rng.chance(0.4)
-    only = if rng.chance(0.3) {
-      grounds()[rng.below(if carries_road { 2 } else { 3 })].name
+    wants_suitable = rng.chance(0.4)
+    carries_road = carries_road and wants_suitable
+    only: List<Text> = if rng.chance(0.3) {
+      [grounds()[rng.below(if wants_suitable { 2 } else { 3 })].name]
+    } else if wants_suitable and not carries_road {
+      ["clay", "rock"]
     } else {
-      none
+      []
     }
 
     Course { loads: if rng.chance(0.2) { 2 } else { 1 }, carries_road, only }
@@ -162,7 +167,7 @@ pub fn World.project_file(self) -> Text {
   for bank in @banks {
     lines.push("fill {bank.spot.stretch()}")
     for n, each in bank.courses {
-      only = if each.only is some(name) { "only={name}" } else { "" }
+      only = if each.only.is_empty() { "" } else { "only={each.only.join(",")}" }
       lines.push(
         "layer l{n} volume={each.loads}0 carries_road={yes_or_no(each.carries_road)} {only}"
       )
@@ -261,7 +266,7 @@ fn World.fill_slot(self, slot: Slot, costs: Map<Progress, Int>) -> Map<Progress,
   for n, supply in @supplies {
     if slot.course is some(course) {
       if course.carries_road and not supply.ground.is_suitable { continue }
-      if course.only is some(name) and name != supply.ground.name { continue }
+      if not course.only.is_empty() and not course.only.has(supply.ground.name) { continue }
     }
 
     for day in 1..=last_day {

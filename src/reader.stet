@@ -147,14 +147,30 @@ fn Reader.add_layer(edit self, name: Str, edit fields: Fields) {
 
   volume = fields.compacted("volume")
   layer = Layer { fill: fill_number, level: fill.layer_count, volume, carries_road, only }
-  @add_site(Site {
+  site = Site {
     name: "{fill.name}/{name}",
     stretch: fill.stretch,
     window: fill.window,
     role: :layer(layer),
-  })
+  }
 
+  if carries_road {
+    check_support(site, @project.sites.last_items(fill.layer_count))
+  }
+
+  @add_site(site)
   @fills[fill_number].layer_count += 1
+}
+
+// Whatever is under the road carries it.
+fn check_support(carrier: Site, beneath: [Site]) {
+  weak = beneath.filter(site => site.role is :layer(layer) and not layer.carries_road)
+  if weak.is_empty() { return }
+
+  names = weak.map(site => site.name).join(" and ")
+  fail Mistake {
+    message: "{carrier.name} carries the road, so it can't lie above {names}, with carries_road=no",
+  }
 }
 
 fn Reader.read_pit(self, edit fields: Fields) -> Pit {

@@ -3,7 +3,7 @@
 part promises, lemmas
 
 import time { Date }
-import ./project { Dug, MachineId, Project, Role, Site, SiteId, Soil, SoilId, product_scale }
+import ./project { Dug, Layer, MachineId, Project, Role, Site, SiteId, Soil, SoilId, product_scale }
 
 // Moves one soil with one kind of machine.
 pub data Haul {
@@ -137,8 +137,18 @@ fn are_layers_full(road: Project, hauls: [Haul]) -> Bool {
 
 fn is_soil_suited(road: Project, haul: Haul) -> Bool {
   :layer(layer) = road.sites[haul.to].role else return true
-  if layer.carries_road and not road.soils[haul.soil].is_suitable { return false }
+  if not road.soils[haul.soil].is_suitable and bears_road(road, layer) { return false }
   layer.only.is_empty() or layer.only.has(haul.soil)
+}
+
+// Whether a layer, or any above it, carries the road.
+fn bears_road(road: Project, layer: Layer) -> Bool {
+  layer.carries_road or road.sites.any(site => {
+    site.role is :layer(upper)
+      and upper.fill == layer.fill
+      and upper.level > layer.level
+      and upper.carries_road
+  })
 }
 
 fn are_bridges_open(road: Project, haul: Haul) -> Bool {

@@ -140,6 +140,18 @@ const two_fills = """
     layer 1 volume=1 carries_road=yes
   """
 
+// The reader refuses such a fill, but the check doesn't rely on that.
+test "unsuitable soil can't go anywhere beneath a layer that carries the road" {
+  var road = reader.read(
+    two_fills.replace("suitable=yes", "suitable=no").replace("carries_road=yes", "carries_road=no")
+  )
+  carrier = each("A/2", "A/3")
+  if edit road.sites[site(road, carrier)].role is :layer(layer) { layer.carries_road = true }
+  layers: [Str] = ["A/1", "A/2", "A/3", "B/1"]
+  expect layers.map(to => is_soil_suited(road, haul(road, "Quarry", to, 0, march, 1, 1)))
+    == [false, false, carrier == "A/2", true]
+}
+
 test "three layers can only be laid from the bottom up, whenever another fill is built" {
   road = reader.read(two_fills)
   order = each("123", "132", "213", "231", "312", "321")
