@@ -78,3 +78,24 @@ test "a layer that doesn't carry the road can't lie beneath one that does" with 
     }
   })
 }
+
+const cases = embed "cases/"
+
+fn case_file(name: Str) -> Text {
+  (_, bytes) = cases.first_where(file => file.0 == name) else panic("no such case")
+  bytes.utf8_lossy()
+}
+
+// The plan for cases/NAME.road is cases/NAME.plan.
+fn expect_case(name: Str) {
+  expect run_command("-", input: case_file("{name}.road"))
+    == CommandResult { stdout: case_file("{name}.plan") }
+}
+
+test "one urgent load from a pile doesn't hurry the rest of the hill" with scenarios {
+  with_tool(() => expect_case("urgent-culvert"))
+}
+
+test "soil that's due in a pile on the same date stays one haul" with scenarios {
+  with_tool(() => expect_case("two-dates"))
+}
