@@ -132,6 +132,31 @@ pub proof fn piles_are_temporary(plan: Plan, yard: SiteId, soil: SoilId) {
   prove Rule.piles_are_temporary.holds(plan.road, plan.hauls)
 }
 
+// What a haul has to bring to a pile by a day, though both of its sites stay open after that.
+spec fn hurried_in(road: Project, haul: Haul, yard: SiteId, soil: SoilId, day: Date) -> Int {
+  could_wait = road.sites.get(Int(haul.from)) is some(origin)
+    and road.sites.get(Int(haul.to)) is some(target)
+    and day < origin.window.last
+    and day < target.window.last
+  if haul.to == yard and haul.soil == soil and haul.due <= day and could_wait {
+    haul.dug.units
+  } else {
+    0
+  }
+}
+
+spec fn due_out(haul: Haul, yard: SiteId, soil: SoilId, day: Date) -> Int {
+  if haul.from == yard and haul.soil == soil and haul.due <= day { haul.dug.units } else { 0 }
+}
+
+// By any day, no more soil is hurried into a pile than has to be taken out of it.
+pub proof fn piles_are_not_hurried(plan: Plan, yard: SiteId, soil: SoilId, day: Date) {
+  require role_of(plan.road, yard) is :yard(_)
+
+  claim plan.hauls.sum(haul => hurried_in(plan.road, haul, yard, soil, day))
+    <= plan.hauls.sum(haul => due_out(haul, yard, soil, day))
+}
+
 // How much of a soil some sites have in their cuts.
 spec fn in_cuts(sites: [Site], soil: SoilId) -> Int {
   sites.sum(site => if site.role is :cut(cut) and cut.soil == soil { cut.volume.units } else { 0 })

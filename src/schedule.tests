@@ -18,22 +18,23 @@ const road_text = """
   yard Depot at=1300 price=1
   """
 
-// Sends the hill to the core, and the strip to the cover and the dump.
-fn describe(text: Str) -> List<Text> {
-  road = reader.read(text)
-  moves = [(1, 3, 50), (1, 4, 30), (0, 2, 90)].map(((from, to, placed)) => {
-    always = Window { first: first_day, last: last_day }
-    route = routes.cheapest(
-      road,
-      routes.yards(road),
-      road.sites[SiteId.at(road.sites, from)],
-      road.sites[SiteId.at(road.sites, to)],
-      always,
-    ) else panic("there's a route")
-    Move { source: SiteId.at(road.sites, from), sink: SiteId.at(road.sites, to), placed, route }
+// Each load is the names of its source and its sink, and its compacted volume.
+fn scheduled(road: Project, loads: [(Text, Text, Int)]) -> Plan {
+  always = Window { first: first_day, last: last_day }
+  moves = loads.map(((from, to, placed)) => {
+    (source, sink) = (site_named(road, from), site_named(road, to))
+    route = routes.cheapest(road, routes.yards(road), road.sites[source], road.sites[sink], always)
+      else panic("there's a route")
+    Move { source, sink, placed, route }
   })
 
-  plan = Plan.checked(road, hauls(road, moves, delivery_days(road, moves)))
+  Plan.checked(road, hauls(road, moves, delivery_days(road, moves)))
+}
+
+fn describe(text: Str) -> List<Text> {
+  road = reader.read(text)
+  plan =
+    scheduled(road, [("Strip", "Flat/cover", 50), ("Strip", "Tip", 30), ("Hill", "Flat/core", 90)])
   plan.hauls.map(haul => {
     due = if haul.due == last_day { "" } else { " by {haul.due}" }
     "{haul.day}{due} {road.sites[haul.from].name} {road.sites[haul.to].name} {haul.dug} {haul.placed}"
@@ -163,6 +164,88 @@ test "a haul is due as late as those that wait for it allow" (seed: u64) {
   }
 
   expect passed_back(trips) == expected
+}
+
+// A day from March 10 on, or no date. There are few, so that they often tie.
+fn some_deadline(edit rng: random.Rng) -> Text {
+  if rng.chance(0.25) { "" } else { "by=2027-03-{10 + 4 * rng.below(5)}" }
+}
+
+fn some_dates(edit rng: random.Rng) -> Text {
+  "ready=2027-03-0{rng.between(1, 3)} {some_deadline(edit rng)}"
+}
+
+// Three cuts supply three fills and a dump, which they can only reach by way of a yard. No two
+// loads have the same volume.
+fn road_with_piles(seed: u64) -> (Project, List<(Text, Text, Int)>) {
+  var rng = random.new(seed)
+  var loads = List.filled_by(3, n => ("cut{n}", Text("Tip"), n + 1))
+  var text = """
+    start 2027-03-01
+    soil clay factor=1 suitable=yes
+    soil sand factor=1 suitable=yes
+    machine truck load=3 per_km=1 reach=1000
+    yard West at=1100 price=1 {some_dates(edit rng)}
+    yard East at=2900 price=1 {some_dates(edit rng)}
+    dump Tip at=2000 price=1 {some_dates(edit rng)}
+
+    """
+  for n in 0..3 {
+    text.add("fill fill{n} from={2000 + n} to={2001 + n} {some_dates(edit rng)}\n")
+    for level in 0..2 {
+      loads.push(("cut{rng.below(3)}", "fill{n}/{level}", loads.size + 1))
+      text.add("layer {level} volume={loads.size} carries_road=yes\n")
+    }
+  }
+
+  for n in 0..3 {
+    stretch: Str = if rng.chance(0.7) { "from=200 to=300" } else { "from=3700 to=3800" }
+    soil: Str = if rng.chance(0.8) { "clay" } else { "sand" }
+    volume = loads.sum(load => if load.0 == "cut{n}" { load.2 } else { 0 })
+    text.add("cut cut{n} {stretch} soil={soil} volume={volume} {some_dates(edit rng)}\n")
+  }
+
+  (reader.read(text), loads)
+}
+
+test "soil is due in its pile just when its sites, or the haul that takes it out, demand" (
+  seed: u64,
+) {
+  (road, loads) = road_with_piles(seed)
+  list = scheduled(road, loads).hauls
+  var expected = Map<(SiteId, SiteId, Date), Int>()
+  for (from, _, volume) in loads {
+    cut = site_named(road, from)
+    outward = list.first_where(haul => haul.placed == volume) else panic("each load is delivered")
+    sites_allow = min(road.sites[cut].window.last, road.sites[outward.from].window.last)
+    expected.get_or_insert((cut, outward.from, min(sites_allow, outward.due)), 0) += volume * 10
+  }
+
+  inward = list.filter(haul => haul.placed == 0)
+  expect inward.size == expected.size
+  expect Map.of(inward, haul => ((haul.from, haul.to, haul.due), haul.dug.units)) == expected
+  expect list.map(haul => (haul.day, haul.due)).is_sorted()
+}
+
+test "whichever hauls from a pile are done first, those that they wait for bring enough" (
+  seed: u64,
+) {
+  (road, loads) = road_with_piles(seed)
+  list = scheduled(road, loads).hauls
+  for pile in list.filter(haul => haul.placed == 0).group_by(haul => (haul.to, haul.soil)).keys() {
+    outward =
+      List.filled_by(list.size, at => at).filter(at => (list[at].from, list[at].soil) == pile)
+    for choice in 0..1 << outward.size {
+      done = outward.filter(at => (choice >> outward.count(other => other < at)) % 2 == 1)
+      var size = -done.sum(at => list[at].dug.units)
+      for at, haul in list {
+        is_waited_for = done.any(later => at < later and haul.due <= list[later].due)
+        if (haul.to, haul.soil) == pile and is_waited_for { size += haul.dug.units }
+      }
+
+      expect size >= 0
+    }
+  }
 }
 
 test share_out {
