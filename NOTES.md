@@ -13,8 +13,6 @@
   holds any amount, and the plan says how large each pile gets if the hauls are done as listed.
 - **May soil wait in two piles?** It waits in at most one. A road that needs a yard on each bank, one
   after the other, is called impossible.
-- **Does a haul from a pile wait for all that's listed into it before?** It does, even if part would
-  be enough. So 100 m³ for an urgent fill can give its deadline to 100,000 m³ bound for that pile.
 - **Should rounding be able to rule out a plan?** Each cut is rounded by itself. Two of 105 m³ at 0.9
   make 190 and not 189, so with a fill of 189 and no dump, there's 1 m³ with nowhere to go.
 
@@ -28,8 +26,10 @@
 6. No site is worked outside its dates, no pit or dump goes over its limit, and no machine hauls
    beyond its reach.
 7. A haul's "Finish by" date leaves time for the hauls that wait for it: those to a higher layer of
-   its fill, and later ones from the pile that it adds to.
-8. A plan is called the cheapest, or a project impossible, only if that's so, given the answers above.
+   its fill, and those from the pile that it adds to that are listed later and due no sooner.
+8. A crew that keeps the waits and the dates, in whatever order, never finds a pile short.
+9. No soil is due in a pile sooner than its sites, and the haul that takes it out, demand.
+10. A plan is called the cheapest, or a project impossible, only if that's so, given the answers above.
 
 ## Other rules
 - A cut's compacted volume is rounded once, to the nearest cubic meter. A pit's limit is rounded down.
@@ -37,6 +37,8 @@
 - Every haul gets the earliest day that it can. On one day, those that are due soonest come first.
 - If two machines cost the same, the first in the file is used. If a pile costs the same as going
   direct, the soil goes direct.
+- A pile's soil is followed from its own cut to its own layer or dump. Two cuts' soil isn't swapped
+  in the pile to ease a date.
 - A pile is also used as a relay, if two short hauls cost less than one long one or nothing else reaches.
 - Bought soil is never dumped.
 - Fills may touch but not overlap. A cut or a fill may end at a bridge but not span it, and a pit, a

@@ -104,30 +104,146 @@ proof fn roundings_add_up(road: Project, hauls: [Haul], soil: SoilId, factor: In
   }
 }
 
-// While every haul to a pile is done, leaving out hauls from it only makes it larger.
-proof fn pile_lasts(hauls: [Haul], is_done: [Bool], yard: SiteId, soil: SoilId, count: Int) {
-  require 0 <= count <= hauls.size == is_done.size
-  require every haul in hauls { haul.dug > 0 }
-  require every end in 0..=hauls.size { piled(hauls[..end], yard, soil) >= 0 }
-  require every later in 0..hauls.size {
-    every earlier in 0..later {
-      if is_done[later]
-          and hauls[later].from == yard
-          and hauls[later].soil == soil
-          and hauls[earlier].to == yard
-          and hauls[earlier].soil == soil {
-        is_done[earlier]
-      }
+// If this haul takes from a pile, one earlier haul brings its soil. If it adds to one, all that it
+// brings is taken out again.
+spec fn is_matched(road: Project, hauls: [Haul], at: Int) -> Bool {
+  haul = hauls.get(at) else return true
+  is_matched_anywhere(road, hauls, haul)
+    and (role_of(road, haul.from) is not :yard(_)
+      or any earlier in 0..at { brings_for(road, hauls[earlier], haul) })
+}
+
+spec fn is_matched_anywhere(road: Project, hauls: [Haul], haul: Haul) -> Bool {
+  (role_of(road, haul.from) is not :yard(_)
+      or hauls.count(inward => brings_for(road, inward, haul)) == 1)
+    and (role_of(road, haul.to) is not :yard(_) or taken_out(road, hauls, haul) == haul.dug.units)
+}
+
+proof fn all_are_matched(plan: Plan) {
+  claim every at in 0..plan.hauls.size { is_matched(plan.road, plan.hauls, at) }
+
+  prove Rule.piles_are_stocked_on_time.holds(plan.road, plan.hauls)
+}
+
+// What a haul takes out of a pile, once for each chosen haul that brings its soil.
+spec fn drawn(road: Project, hauls: [Haul], is_chosen: fn(Haul) -> Bool, outward: Haul) -> Int {
+  hauls.sum(inward => share(road, is_chosen, inward, outward))
+}
+
+spec fn share(road: Project, is_chosen: fn(Haul) -> Bool, inward: Haul, outward: Haul) -> Int {
+  if is_chosen(inward) and brings_for(road, inward, outward) { outward.dug.units } else { 0 }
+}
+
+proof fn drawn_is_counted(
+  road: Project,
+  hauls: [Haul],
+  is_chosen: fn(Haul) -> Bool,
+  outward: Haul,
+) {
+  require outward.dug > 0
+
+  spec amount = drawn(road, hauls, is_chosen, outward)
+  claim 0 <= amount <= outward.dug.units * hauls.count(inward => brings_for(road, inward, outward))
+  claim if hauls.any(inward => is_chosen(inward) and brings_for(road, inward, outward)) {
+    amount >= outward.dug.units
+  } else {
+    amount == 0
+  }
+
+  if hauls.size > 0 {
+    drawn_is_counted(road, hauls[..hauls.size - 1], is_chosen, outward)
+  }
+}
+
+// The soil that some hauls bring to piles can be added up as it goes in, or as it comes out.
+proof fn in_equals_out(road: Project, hauls: [Haul], is_chosen: fn(Haul) -> Bool) {
+  claim hauls.sum(inward => if is_chosen(inward) { taken_out(road, hauls, inward) } else { 0 })
+    == hauls.sum(outward => drawn(road, hauls, is_chosen, outward))
+
+  sum_by_rows_or_columns(
+    hauls,
+    hauls,
+    (inward, outward) => share(road, is_chosen, inward, outward),
+    inward => if is_chosen(inward) { taken_out(road, hauls, inward) } else { 0 },
+    outward => drawn(road, hauls, is_chosen, outward),
+  )
+}
+
+// Each haul from the pile has its soil brought, and no haul to it is counted on for too much.
+proof fn pile_lasts(road: Project, done: [Haul], yard: SiteId, soil: SoilId) {
+  require every haul in done { haul.dug > 0 }
+  require every outward in done {
+    if outward.from == yard {
+      any inward in done { brings_for(road, inward, outward) }
     }
   }
 
-  spec size = piled(finished(hauls, is_done, count), yard, soil)
-  claim size >= 0
-  claim size >= piled(hauls[..count], yard, soil) or any at in 0..count {
-    not is_done[at] and hauls[at].to == yard and hauls[at].soil == soil
+  require every inward in done {
+    if inward.to == yard { taken_out(road, done, inward) <= inward.dug.units }
   }
 
-  if count > 0 { pile_lasts(hauls, is_done, yard, soil, count - 1) }
+  claim piled(done, yard, soil) >= 0
+
+  in_equals_out(road, done, inward => adds_to(inward, yard, soil))
+  prove every haul in done {
+    (if adds_to(haul, yard, soil) { taken_out(road, done, haul) } else { 0 })
+      <= drawn(road, done, inward => adds_to(inward, yard, soil), haul)
+        + change_to_pile(haul, yard, soil)
+  } by {
+    drawn_is_counted(road, done, inward => adds_to(inward, yard, soil), haul)
+  }
+
+  sums_compare(
+    done,
+    haul => if adds_to(haul, yard, soil) { taken_out(road, done, haul) } else { 0 },
+    haul => drawn(road, done, inward => adds_to(inward, yard, soil), haul),
+    haul => change_to_pile(haul, yard, soil),
+  )
+}
+
+spec fn adds_to(haul: Haul, yard: SiteId, soil: SoilId) -> Bool {
+  haul.to == yard and haul.soil == soil
+}
+
+proof fn sums_compare(
+  hauls: [Haul],
+  less: fn(Haul) -> Int,
+  a: fn(Haul) -> Int,
+  b: fn(Haul) -> Int,
+) {
+  require every haul in hauls { less(haul) <= a(haul) + b(haul) }
+  claim hauls.sum(less) <= hauls.sum(a) + hauls.sum(b)
+}
+
+proof fn finished_has(hauls: [Haul], is_done: [Bool], count: Int) {
+  require 0 <= count <= hauls.size == is_done.size
+
+  spec done = finished(hauls, is_done, count)
+  claim every at in 0..count {
+    if is_done[at] { done.has(hauls[at]) }
+  }
+
+  claim every haul in done {
+    any at in 0..count { is_done[at] and hauls[at] == haul }
+  }
+
+  if count > 0 { finished_has(hauls, is_done, count - 1) }
+}
+
+proof fn less_is_taken_out(
+  road: Project,
+  hauls: [Haul],
+  is_done: [Bool],
+  inward: Haul,
+  count: Int,
+) {
+  require 0 <= count <= hauls.size == is_done.size
+  require every haul in hauls { haul.dug > 0 }
+
+  claim taken_out(road, finished(hauls, is_done, count), inward)
+    <= taken_out(road, hauls[..count], inward)
+
+  if count > 0 { less_is_taken_out(road, hauls, is_done, inward, count - 1) }
 }
 
 proof fn all_has_arrived(hauls: [Haul], is_done: [Bool], site: SiteId, count: Int) {

@@ -35,7 +35,7 @@ spec fn received(hauls: [Haul], site: SiteId) -> Int {
 }
 
 // Whether both are layers of one fill, and the first is anywhere below the second.
-spec fn is_beneath(road: Project, site: SiteId, other: SiteId) -> Bool {
+pub spec fn is_beneath(road: Project, site: SiteId, other: SiteId) -> Bool {
   role_of(road, site) is :layer(lower)
     and role_of(road, other) is :layer(upper)
     and lower.fill == upper.fill
@@ -132,6 +132,39 @@ pub proof fn piles_are_temporary(plan: Plan, yard: SiteId, soil: SoilId) {
   prove Rule.piles_are_temporary.holds(plan.road, plan.hauls)
 }
 
+// Whether one haul brings the soil that another takes out of a pile, and is due on the soonest of
+// three dates: the last day of each of its own sites, and the other's "Finish by".
+spec fn brings_for(road: Project, inward: Haul, outward: Haul) -> Bool {
+  inward.from == outward.source
+    and inward.to == outward.from
+    and inward.soil == outward.soil
+    and road.sites.get(Int(inward.from)) is some(origin)
+    and road.sites.get(Int(inward.to)) is some(yard)
+    and inward.due == min(outward.due, min(origin.window.last, yard.window.last))
+}
+
+// What some hauls take out of a pile, of the soil that one haul brought to it.
+spec fn taken_out(road: Project, hauls: [Haul], inward: Haul) -> Int {
+  hauls.sum(outward => if brings_for(road, inward, outward) { outward.dug.units } else { 0 })
+}
+
+// All the soil in a haul to a pile has that haul's date, and soil with one date is one haul.
+pub proof fn piled_soil_is_due_on_time(plan: Plan, at: Size, haul: Haul) {
+  require plan.hauls.get(at) == haul
+
+  claim if role_of(plan.road, haul.to) is :yard(_) {
+    taken_out(plan.road, plan.hauls, haul) == haul.dug.units
+  }
+
+  claim if role_of(plan.road, haul.from) is :yard(_) {
+    plan.hauls.count(inward => brings_for(plan.road, inward, haul)) == 1
+      and any earlier in 0..at { brings_for(plan.road, plan.hauls[earlier], haul) }
+  }
+
+  prove Rule.piles_are_stocked_on_time.holds(plan.road, plan.hauls)
+  prove is_matched(plan.road, plan.hauls, at)
+}
+
 // What a haul has to bring to a pile by a day, though both of its sites stay open after that.
 spec fn hurried_in(road: Project, haul: Haul, yard: SiteId, soil: SoilId, day: Date) -> Int {
   could_wait = road.sites.get(Int(haul.from)) is some(origin)
@@ -155,6 +188,19 @@ pub proof fn piles_are_not_hurried(plan: Plan, yard: SiteId, soil: SoilId, day: 
 
   claim plan.hauls.sum(haul => hurried_in(plan.road, haul, yard, soil, day))
     <= plan.hauls.sum(haul => due_out(haul, yard, soil, day))
+
+  spec road = plan.road
+  spec hauls = plan.hauls
+  cuts_are_emptied(plan, yard)
+  all_are_matched(plan)
+  prove every haul in hauls { is_matched_anywhere(road, hauls, haul) }
+  in_equals_out(road, hauls, inward => hurried_in(road, inward, yard, soil, day) > 0)
+  prove every haul in hauls {
+    drawn(road, hauls, inward => hurried_in(road, inward, yard, soil, day) > 0, haul)
+      <= due_out(haul, yard, soil, day)
+  } by {
+    drawn_is_counted(road, hauls, inward => hurried_in(road, inward, yard, soil, day) > 0, haul)
+  }
 }
 
 // How much of a soil some sites have in their cuts.
@@ -218,13 +264,15 @@ pub proof fn layers_are_full(plan: Plan, site: SiteId) {
   prove Rule.layers_are_full.holds(plan.road, plan.hauls)
 }
 
-// A haul waits for those listed before it that fill a layer below its own, or add to the pile that
-// it takes from. `order_is_safe` shows that it needn't wait for any other.
-pub spec fn waits_for(road: Project, later: Haul, earlier: Haul) -> Bool {
+// A haul waits for those listed before it that fill a layer below its own, or that add to the pile
+// that it takes from and are due no later. `order_is_safe` shows that it needn't wait for any
+// other.
+spec fn waits_for(road: Project, later: Haul, earlier: Haul) -> Bool {
   is_beneath(road, earlier.to, later.to)
     or (role_of(road, later.from) is :yard(_)
       and earlier.to == later.from
-      and earlier.soil == later.soil)
+      and earlier.soil == later.soil
+      and earlier.due <= later.due)
 }
 
 // Whichever of their days a crew has chosen for the hauls so far, it has a day for the next that's
@@ -278,9 +326,25 @@ pub proof fn order_is_safe(plan: Plan, is_done: [Bool], site: SiteId, soil: Soil
   }
 
   if role_of(plan.road, site) is :yard(_) {
-    piles_are_temporary(plan, site, soil)
     cuts_are_emptied(plan, site)
-    pile_lasts(plan.hauls, is_done, site, soil, is_done.size)
+    all_are_matched(plan)
+    prove every outward in done {
+      if outward.from == site {
+        any inward in done { brings_for(plan.road, inward, outward) }
+      }
+    } by {
+      finished_has(plan.hauls, is_done, is_done.size)
+    }
+
+    prove every inward in done {
+      if inward.to == site { taken_out(plan.road, done, inward) <= inward.dug.units }
+    } by {
+      finished_has(plan.hauls, is_done, is_done.size)
+      less_is_taken_out(plan.road, plan.hauls, is_done, inward, is_done.size)
+    }
+
+    finished_has(plan.hauls, is_done, is_done.size)
+    pile_lasts(plan.road, done, site, soil)
   }
 
   prove every at, haul in plan.hauls {

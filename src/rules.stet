@@ -7,6 +7,7 @@ import ./project { Dug, Layer, MachineId, Project, Role, Site, SiteId, Soil, Soi
 
 // Moves one soil with one kind of machine.
 pub data Haul {
+  source: SiteId,  // where the soil is dug, which differs from `from` if it has been piled
   from: SiteId,
   to: SiteId,
   soil: SoilId,
@@ -24,6 +25,7 @@ pub type Plan { pub readonly road: Project, pub readonly hauls: List<Haul> }
 pub type Rule =
   | all_soil_is_accounted_for
   | piles_are_temporary
+  | piles_are_stocked_on_time
   | compaction_is_applied_once
   | layers_are_full
   | soil_suits_its_layer
@@ -49,6 +51,7 @@ fn Rule.holds(self, road: Project, hauls: [Haul]) -> Bool {
       hauls.all(haul => has_proper_ends(road, haul)) and are_cuts_emptied(road, hauls)
     }
     :piles_are_temporary => are_piles_temporary(road, hauls)
+    :piles_are_stocked_on_time => are_piles_stocked_on_time(road, hauls)
     :compaction_is_applied_once => hauls.all(haul => is_compacted_once(road, haul))
     :layers_are_full => are_layers_full(road, hauls)
     :soil_suits_its_layer => hauls.all(haul => is_soil_suited(road, haul))
@@ -112,6 +115,40 @@ fn are_piles_temporary(road: Project, hauls: [Haul]) -> Bool {
   }
 
   true
+}
+
+// Each haul from a pile has one earlier haul that brings its soil, and that brings nothing but the
+// soil of such hauls.
+fn are_piles_stocked_on_time(road: Project, hauls: [Haul]) -> Bool {
+  claim if result {
+    every at in 0..hauls.size { is_matched(road, hauls, at) }
+  }
+
+  for at, haul in hauls {
+    if road.sites[haul.from].role is :yard(_) {
+      if not hauls[..at].any(inward => stocks(road, inward, haul)) { return false }
+      if hauls.count(inward => stocks(road, inward, haul)) != 1 { return false }
+    }
+
+    if road.sites[haul.to].role is :yard(_) {
+      taken = hauls.sum(outward => if stocks(road, haul, outward) { outward.dug } else { Dug(0) })
+      if taken != haul.dug { return false }
+    }
+  }
+
+  true
+}
+
+// Whether one haul brings the soil that another takes out, and is due just when that has to be in.
+fn stocks(road: Project, inward: Haul, outward: Haul) -> Bool {
+  claim result == brings_for(road, inward, outward)
+
+  if (inward.from, inward.to, inward.soil) != (outward.source, outward.from, outward.soil) {
+    return false
+  }
+
+  sites_allow = min(road.sites[inward.from].window.last, road.sites[inward.to].window.last)
+  inward.due == min(sites_allow, outward.due)
 }
 
 // The placed volume is rounded, so it may be off by less than a cubic meter.
@@ -198,7 +235,7 @@ fn are_dates_kept(road: Project, hauls: [Haul]) -> Bool {
   true
 }
 
-// A haul may be left until it's due, so it can't be due after one that waits for it.
+// A haul may be left until it's due, so it can't be due after one to a layer above it.
 fn do_deadlines_leave_time(road: Project, hauls: [Haul]) -> Bool {
   every at, later in hauls {
     hauls[..at].all(earlier => earlier.due <= later.due or not must_follow(road, later, earlier))
@@ -206,13 +243,10 @@ fn do_deadlines_leave_time(road: Project, hauls: [Haul]) -> Bool {
 }
 
 fn must_follow(road: Project, later: Haul, earlier: Haul) -> Bool {
-  match road.sites[earlier.to].role {
-    :yard(_) => later.from == earlier.to and later.soil == earlier.soil
-    :layer(lower) => road.sites[later.to].role is :layer(upper)
-      and upper.fill == lower.fill
-      and upper.level > lower.level
-    :cut(_) | :pit(_) | :dump(_) => false
-  }
+  road.sites[earlier.to].role is :layer(lower)
+    and road.sites[later.to].role is :layer(upper)
+    and upper.fill == lower.fill
+    and upper.level > lower.level
 }
 
 fn are_limits_kept(road: Project, hauls: [Haul]) -> Bool {

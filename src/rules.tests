@@ -18,6 +18,7 @@ const road_text = """
   """
 
 const march = Date { year: 2027, month: 3, day: 1 }
+const april = Date { year: 2027, month: 4, day: 1 }
 const june = Date { year: 2027, month: 6, day: 1 }
 
 fn site(road: Project, name: Str) -> SiteId {
@@ -27,6 +28,7 @@ fn site(road: Project, name: Str) -> SiteId {
 // A haul by truck.
 fn haul(road: Project, from: Str, to: Str, soil: Size, day: Date, dug: Dug, placed: Int) -> Haul {
   Haul {
+    source: site(road, from),
     from: site(road, from),
     to: site(road, to),
     soil: SoilId.at(road.soils, soil),
@@ -42,10 +44,10 @@ fn haul(road: Project, from: Str, to: Str, soil: Size, day: Date, dug: Dug, plac
 fn broken_by(change: fn(edit Project, edit List<Haul>)) -> List<Rule> {
   var road = reader.read(road_text) catch e { panic("the sample is valid: {e.message}") }
   var hauls: List<Haul> = [
-    haul(road, "Bog", "Depot", 1, march, 100, 0),
+    Haul { ..haul(road, "Bog", "Depot", 1, march, 100, 0), due: april },
     haul(road, "Hill", "Tip", 0, march, 100, 90),
     haul(road, "Hill", "Flat/core", 0, june, 100, 90),
-    haul(road, "Depot", "Flat/cover", 1, june, 100, 90),
+    Haul { ..haul(road, "Depot", "Flat/cover", 1, june, 100, 90), source: site(road, "Bog") },
   ]
   change(edit road, edit hauls)
   Rule.all.filter(rule => not rule.holds(road, hauls))
@@ -83,12 +85,14 @@ test "soil that has been dumped can't be dug up again" {
 }
 
 test "a pile can't be left behind, or used before it's made" {
-  expect broken_by((_, hauls) => hauls[3].dug -= 0.1) == [:piles_are_temporary]
+  expect broken_by((_, hauls) => hauls[3].dug -= 0.1)
+    == [:piles_are_temporary, :piles_are_stocked_on_time]
   expect broken_by((_, hauls) => hauls.push(hauls.remove(0))).has(:piles_are_temporary)
 }
 
 test "peat can't go into a pile and come out as clay" {
-  expect broken_by((_, hauls) => hauls[3].soil = hauls[1].soil) == [:piles_are_temporary]
+  expect broken_by((_, hauls) => hauls[3].soil = hauls[1].soil)
+    == [:piles_are_temporary, :piles_are_stocked_on_time]
 }
 
 test "compaction can't be skipped, doubled or applied in a pile" {
@@ -175,7 +179,32 @@ test "a pile can't be due after a haul that takes from it" {
   expect broken_by((road, hauls) => {
     road.sites[hauls[0].from].window.last = july
     hauls[0].due = july
-  }) == [:deadlines_leave_time]
+  }) == [:piles_are_stocked_on_time]
+}
+
+test "a pile can't be due sooner than its sites and the haul that takes from it demand" {
+  expect broken_by((_, hauls) => hauls[0].due = march) == [:piles_are_stocked_on_time]
+}
+
+test "soil that's due in a pile on one date can't be split into two hauls" {
+  expect broken_by((_, hauls) => {
+    hauls[0].dug = 50
+    hauls.insert(0, hauls[0])
+  }) == [:piles_are_stocked_on_time]
+}
+
+// In the listed order the pile is never short. But the second haul to it is listed after one haul
+// from it and is due after the other, so neither waits for it.
+test "two hauls from a pile can't count on the same soil" {
+  expect broken_by((road, hauls) => {
+    road.sites[hauls[0].from].window.last = july
+    hauls[0].dug = 50
+    hauls[0].due = june
+    hauls[3].dug = 50
+    hauls[3].placed = 45
+    hauls.insert(3, Haul { ..hauls[3], due: july })
+    hauls.insert(4, Haul { ..hauls[0], day: june, due: july })
+  }) == [:piles_are_stocked_on_time]
 }
 
 test "a haul can be due after those that don't wait for it" {
@@ -184,7 +213,7 @@ test "a haul can be due after those that don't wait for it" {
     hauls[1].to = hauls[0].to
     hauls[1].placed = 0
     hauls[1].due = july
-    hauls.push(haul(road, "Depot", "Tip", 0, july, 100, 90))
+    hauls.push(Haul { ..haul(road, "Depot", "Tip", 0, july, 100, 90), source: hauls[1].from })
   }) == []
 
   road = reader.read(two_fills)
@@ -195,7 +224,8 @@ test "a haul can be due after those that don't wait for it" {
 
 test "dates, limits and reaches have to be kept" {
   expect broken_by((_, hauls) => for edit each in hauls { each.day = june }) == [:dates_are_kept]
-  expect broken_by((_, hauls) => hauls[0].due = june) == [:dates_are_kept]
+  expect broken_by((_, hauls) => hauls[0].due = june)
+    == [:piles_are_stocked_on_time, :dates_are_kept]
   expect broken_by((_, hauls) => hauls.swap(1, 2)) == [:dates_are_kept]
   expect broken_by((road, hauls) => road.sites[hauls[1].to].window.first = june)
     == [:dates_are_kept]

@@ -1,6 +1,6 @@
 // Turns moves, which say what goes where, into a haul list with days, an order and dug volumes.
 import time { Date }
-import ./project { Dug, Factor, Project, SiteId, SoilId, last_day, product_scale }
+import ./project { Dug, Factor, Project, SiteId, last_day, product_scale }
 import ./routes { Leg, Route }
 import ./rules { Haul }
 
@@ -34,6 +34,7 @@ pub fn delivery_days(road: Project, moves: [Move]) -> List<Date> fails Clash {
 // Each cut's moves have to add up to its compacted volume.
 pub fn hauls(road: Project, moves: [Move], days: [Date]) -> List<Haul> {
   var list = List<Haul>()
+  var to_yards = Map<(SiteId, SiteId), Leg>()  // by source and yard
   by_source = List.filled_by(moves.size, at => at).sorted_by(at => Int(moves[at].source))
   for group in by_source.chunks_by(at => Int(moves[at].source)) {
     source = moves[group[0]].source
@@ -46,47 +47,50 @@ pub fn hauls(road: Project, moves: [Move], days: [Date]) -> List<Haul> {
       dug_for(volumes.sum(), factor)
     }
 
-    var to_piles = List<Haul>()
     for position, dug in share_out(total, volumes, factor) {
       Move { sink, placed, route, .. } = moves[group[position]]
-      day = days[group[position]]
-      from = route.detour?.yard else source
-      delivery = route.delivery
-      due = delivery.window.last
-      list.push(Haul { from, to: sink, soil, machine: delivery.machine, day, due, dug, placed })
+      list.push(Haul {
+        source,
+        from: route.detour?.yard else source,
+        to: sink,
+        soil,
+        machine: route.delivery.machine,
+        day: days[group[position]],
+        due: route.delivery.window.last,
+        dug,
+        placed,
+      })
 
-      // Soil that goes from one source to one yard is a single haul, wherever it goes next.
-      detour = route.detour else continue
-      if edit to_piles.first_where(haul => haul.to == detour.yard) is some(haul) {
-        haul.dug += dug
-      } else {
-        Leg { machine, window, .. } = detour.leg
-        to_piles.push(Haul {
-          from: source,
-          to: detour.yard,
-          soil,
-          machine,
-          day: window.first,
-          due: window.last,
-          dug,
-          placed: 0,
-        })
-      }
+      if route.detour is some(detour) { to_yards[(source, detour.yard)] = detour.leg }
     }
-
-    list.append(to_piles)
   }
 
-  list.sort_by(haul => place_in_order(road, haul))
+  list.sort_by(haul => (haul.day, place_in_order(road, haul)))
   pass_deadlines_back(road, edit list)
+  list.append(hauls_to_piles(list, to_yards))
 
   // No haul is due after one that depends on it, so putting urgent ones first keeps those in order.
-  list.sort_by(haul => (haul.day, haul.due))
+  list.sort_by(haul => (haul.day, haul.due, place_in_order(road, haul)))
   list
 }
 
-// Makes each haul due no later than those that wait for it: the hauls to the layers above, or from
-// the pile that it adds to.
+// The hauls that bring soil to the yards for these deliveries. Soil that goes from one source to
+// one yard, and is due there on the same date, is a single haul.
+fn hauls_to_piles(deliveries: [Haul], to_yards: Map<(SiteId, SiteId), Leg>) -> List<Haul> {
+  var found = Map<(SiteId, SiteId, Date), Haul>()
+  for delivery in deliveries {
+    Haul { source, from: yard, soil, .. } = delivery
+    Leg { machine, window, .. } = to_yards.get((source, yard)) else continue
+    day = window.first
+    due = min(window.last, delivery.due)
+    empty = Haul { source, from: source, to: yard, soil, machine, day, due, dug: 0, placed: 0 }
+    found.get_or_insert((source, yard, due), empty).dug += delivery.dug
+  }
+
+  found.values()
+}
+
+// Makes each haul due no later than those to the layers above it.
 fn pass_deadlines_back(road: Project, edit list: List<Haul>) {
   claim leaves_time_from(road, list, 0)
   claim is_only_sooner(list, old list)
@@ -105,7 +109,9 @@ fn pass_deadlines_back(road: Project, edit list: List<Haul>) {
 spec fn leaves_time_from(road: Project, list: [Haul], start: Size) -> Bool {
   every earlier in start..list.size {
     every later in earlier + 1..list.size {
-      if rules.waits_for(road, list[later], list[earlier]) { list[earlier].due <= list[later].due }
+      if rules.is_beneath(road, list[earlier].to, list[later].to) {
+        list[earlier].due <= list[later].due
+      }
     }
   }
 }
@@ -117,20 +123,14 @@ spec fn is_only_sooner(list: [Haul], before: [Haul]) -> Bool {
   }
 }
 
-// The soonest that any of some hauls is due, for each layer that they fill and each pile that they
-// take from.
-type Deadlines {
-  layers: Map<Int, Map<Int, Date>> = Map(),  // by fill, and then by level
-  piles: Map<(SiteId, SoilId), Date> = Map(),
-}
+// The soonest that any of some hauls is due, for each layer that they fill.
+type Deadlines { layers: Map<Int, Map<Int, Date>> = Map() }  // by fill, and then by level
 
 spec fn Deadlines.covers(self, road: Project, haul: Haul) -> Bool {
-  (road.sites.get(Int(haul.to))?.role is not :layer(layer)
-      or (@layers.get(layer.fill) is some(levels)
-        and levels.get(layer.level) is some(due)
-        and due <= haul.due))
-    and (road.sites.get(Int(haul.from))?.role is not :yard(_)
-      or (@piles.get((haul.from, haul.soil)) is some(pile_due) and pile_due <= haul.due))
+  road.sites.get(Int(haul.to))?.role is not :layer(layer)
+    or (@layers.get(layer.fill) is some(levels)
+      and levels.get(layer.level) is some(due)
+      and due <= haul.due)
 }
 
 fn Deadlines.add(edit self, road: Project, haul: Haul) {
@@ -143,22 +143,16 @@ fn Deadlines.add(edit self, road: Project, haul: Haul) {
     edit levels = @layers.get_or_insert(layer.fill, Map())
     levels[layer.level] = min(haul.due, levels.get(layer.level) else last_day)
   }
-
-  if road.sites[haul.from].role is :yard(_) {
-    pile = (haul.from, haul.soil)
-    @piles[pile] = min(haul.due, @piles.get(pile) else last_day)
-  }
 }
 
 // When a haul is due, if it's listed before all of those hauls.
 fn Deadlines.due_for(self, road: Project, haul: Haul) -> Date {
   claim result <= haul.due
   claim every later: Haul {
-    if @covers(road, later) and rules.waits_for(road, later, haul) { result <= later.due }
+    if @covers(road, later) and rules.is_beneath(road, haul.to, later.to) { result <= later.due }
   }
 
   var soonest = haul.due
-  if @piles.get((haul.to, haul.soil)) is some(due) { soonest = min(soonest, due) }
   if road.sites[haul.to].role is :layer(layer) and @layers.get(layer.fill) is some(levels) {
     for level, due in levels {
       invariant every seen, date in levels {
@@ -174,10 +168,10 @@ fn Deadlines.due_for(self, road: Project, haul: Haul) -> Date {
 
 // On each day, piles are made and waste is cleared first. Then the fills are built along the road,
 // each from the bottom up, which is the order of its sites.
-fn place_in_order(road: Project, haul: Haul) -> (Date, Int, Int, Int) {
+fn place_in_order(road: Project, haul: Haul) -> (Int, Int, Int, Int) {
   target = road.sites[haul.to]
   phase = if target.role is :yard(_) { 0 } else if target.role is :dump(_) { 1 } else { 2 }
-  (haul.day, phase, target.stretch.from, Int(haul.to))
+  (phase, target.stretch.from, Int(haul.to), Int(haul.source))
 }
 
 // What has to be dug to make a compacted volume, to the nearest tenth.

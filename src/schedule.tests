@@ -1,5 +1,5 @@
 import random
-import ./project { MachineId, Window, first_day }
+import ./project { MachineId, SoilId, Window, first_day }
 import ./reader
 import ./rules { Plan }
 
@@ -73,24 +73,22 @@ test "a haul is due as soon as one that waits for it, and urgent hauls come firs
   expect describe(text)[2] == "2027-06-01 Strip Tip 37.5 30"
 }
 
-test "a pile is due as soon as the soil that's taken from it" {
-  road = reader.read(road_text.replace("to=1100\n", "to=1100 by=2027-08-01\n"))
-  [strip, cover, depot] = [1, 3, 5].map(at => SiteId.at(road.sites, at)) else panic("three ids")
-  inward = Haul {
-    from: strip,
-    to: depot,
-    soil: SoilId.at(road.soils, 1),
-    machine: MachineId.at(road.machines, 0),
-    day: road.start,
-    due: last_day,
-    dug: 10,
-    placed: 0,
-  }
-
-  due = road.sites[cover].window.last
-  var list: List<Haul> = [inward, Haul { ..inward, from: depot, to: cover, due, placed: 8 }]
-  pass_deadlines_back(road, edit list)
-  expect list[0].due == due
+test "each part of a pile is due as soon as the haul that takes it, wherever that's listed" {
+  (a, b) = each((10, 20), (20, 10))
+  road = reader.read("""
+    start 2027-03-01
+    soil clay factor=1 suitable=yes
+    machine truck load=3 per_km=1 reach=1000
+    cut Hill from=0 to=100 soil=clay volume=30 by=2027-03-30
+    yard Depot at=1000 price=1
+    fill A from=1500 to=1600 by=2027-03-{a}
+      layer core volume={a} carries_road=yes
+    fill B from=1600 to=1700 by=2027-03-{b}
+      layer core volume={b} carries_road=yes
+    """)
+  plan = scheduled(road, [("Hill", "A/core", a), ("Hill", "B/core", b)])
+  expect plan.hauls.map(haul => "{road.sites[haul.from].name} {haul.dug} by {haul.due.day}")
+    == ["Hill 10.0 by 10", "Depot 10.0 by 10", "Hill 20.0 by 20", "Depot 20.0 by 20"]
 }
 
 const layered_text = """
@@ -115,6 +113,7 @@ const layered_text = """
 fn passed_back(trips: [(Str, Str, Int, Int)]) -> List<Int> {
   road = reader.read(layered_text)
   var list = trips.map(((from, to, soil, day)) => Haul {
+    source: site_named(road, "Hill"),
     from: site_named(road, from),
     to: site_named(road, to),
     soil: SoilId.at(road.soils, soil),
@@ -137,29 +136,21 @@ test "a deadline is passed to every lower layer, and not just the next" {
   expect passed_back([("Hill", "A/1", 0, 30), ("Hill", "A/3", 0, 10)]) == [10, 10]
 }
 
-test "a pile is due as soon as the most urgent haul from it, wherever that's listed" {
-  inward: (Str, Str, Int, Int) = ("Hill", "North", 0, 30)
-  expect passed_back([inward, ("North", "A/1", 0, 20), ("North", "B/1", 0, 10)]) == [10, 20, 10]
-  expect passed_back([inward, ("North", "A/1", 0, 10), ("North", "B/1", 0, 20)]) == [10, 10, 20]
-}
-
 // The proof says that no haul is due too late. This also finds one that's hurried for no reason.
-test "a haul is due as late as those that wait for it allow" (seed: u64) {
+test "a delivery is due as late as the layers above it allow" (seed: u64) {
   var rng = random.new(seed)
   origins: [Str] = ["Hill", "North", "South"]
-  targets: [Str] = ["North", "South", "A/1", "A/2", "A/3", "B/1", "B/2"]
+  targets: [Str] = ["A/1", "A/2", "A/3", "B/1", "B/2"]
   trips = List.filled_by(rng.below(12), _ => {
-    (origins[rng.below(3)], targets[rng.below(7)], rng.below(2), rng.between(1, 31))
+    (origins[rng.below(3)], targets[rng.below(5)], rng.below(2), rng.between(1, 31))
   })
 
   var expected = trips.map(trip => trip.3)
-  for at, (_, to, soil, _) in reverse trips {
+  for at, (_, to, _, _) in reverse trips {
     for later in at + 1..trips.size {
-      (later_from, later_to, later_soil, _) = trips[later]
+      later_to = trips[later].1
       is_above = to.cut('/').0 == later_to.cut('/').0 and to < later_to
-      if is_above or (later_from == to and later_soil == soil) {
-        expected[at] = min(expected[at], expected[later])
-      }
+      if is_above { expected[at] = min(expected[at], expected[later]) }
     }
   }
 

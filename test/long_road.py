@@ -7,7 +7,7 @@ import os
 import random
 import subprocess
 import sys
-from collections import Counter
+from collections import Counter, defaultdict
 from datetime import date, timedelta
 from fractions import Fraction
 
@@ -65,9 +65,23 @@ def number(text):
     return Fraction(str(text).replace(",", ""))
 
 
+def claim(pile, dug, due):
+    """Sets soil aside for a haul, from those that it waits for, and says whether there's enough.
+
+    It takes the least urgent first, which leaves the most for other hauls.
+    """
+    for day in sorted((day for day in pile if day <= due), reverse=True):
+        taken = min(dug, pile[day])
+        pile[day] -= taken
+        dug -= taken
+    return dug == 0
+
+
 def audit(output, bridges, sites):
     dug_from, placed_in, piles = Counter(), Counter(), Counter()
-    last_due = {}  # for each pile and layer, the latest "Finish by" of the hauls into it so far
+    last_due = {}  # for each layer, the latest "Finish by" of the hauls into it so far
+    unclaimed = defaultdict(Counter)  # what's been listed into each pile and not out, by when it's due
+    hurried, due_out = Counter(), Counter()  # by pile and date
     today, total, count = START, 0, 0
     assert "\nPILES\n" in output, "this road is meant to need piles"
     for line in output[: output.index("\nPILES\n")].splitlines()[2:]:
@@ -88,14 +102,17 @@ def audit(output, bridges, sites):
 
         if origin["kind"] == "yard":
             piles[source, soil] -= dug
-            assert piles[source, soil] >= 0 and last_due[source, soil] <= due, line
+            assert piles[source, soil] >= 0 and claim(unclaimed[source, soil], dug, due), line
+            due_out[source, soil, due] += dug
         else:
             assert origin["soil"] == soil, line
             dug_from[source] += dug
 
         if target["kind"] == "yard":
             piles[sink, soil] += dug
-            last_due[sink, soil] = max(due, last_due.get((sink, soil), due))
+            unclaimed[sink, soil][due] += dug
+            if due < min(origin.get("by", date.max), target.get("by", date.max)):
+                hurried[sink, soil, due] += dug
         else:
             assert abs(number(placed) - dug * number(SOILS[soil])) < 1, line
             placed_in[sink] += number(placed)
@@ -119,6 +136,7 @@ def audit(output, bridges, sites):
         count += 1
 
     assert not any(piles.values())
+    assert not hurried - due_out, hurried - due_out
     for name, site in sites.items():
         moved = dug_from[name] + placed_in[name]
         assert moved == number(site.get("volume", moved)) <= site.get("limit", moved), name
