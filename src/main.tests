@@ -99,3 +99,7 @@ test "one urgent load from a pile doesn't hurry the rest of the hill" with scena
 test "soil that's due in a pile on the same date stays one haul" with scenarios {
   with_tool(() => expect_case("two-dates"))
 }
+
+test "a short road gets its cheapest plan without --tries" with scenarios {
+  with_tool(() => expect_case("short-road"))
+}
