@@ -10,7 +10,7 @@ import ./report
 // Plans where the soil that's dug from a road's hills should go.
 data Options {
   project: cli.FileOrDash,  // the project file, or - for standard input
-  tries: Tries = 2000,      // how long to search for a cheaper order of work
+  tries: Tries?,            // how long to search for a cheaper order of work
 }
 
 type Tries = Int where 0 <= it <= 1_000_000_000
@@ -24,6 +24,20 @@ const exit_output_lost: u8 = 3
 // Nothing goes to standard output but the help, and a checked plan for the project that was read.
 claim never uses Stdout except [cli.read, cli.report, print_plan]
 claim before print_plan(outcome) { last reader.read returned road and outcome.plan.road == road }
+
+// The search gets the tries that were asked for, or else more for a short road than a long one.
+claim before planner.plan(road, tries) {
+  last cli.read<Options> returned options
+    and if options.tries is some(asked) {
+      tries == asked
+    } else if road.sites.size <= 100 {
+      tries >= 100_000
+    } else if road.sites.size < 1000 {
+      tries >= 2000
+    } else {
+      tries == 2000
+    }
+}
 
 fn print_plan(outcome: planner.Outcome) {
   output = report.plan_text(outcome)
@@ -46,7 +60,7 @@ fn main() -> u8 {
     return complain(exit_bad_input, "line {e.line_number}: {e.message}")
   }
 
-  outcome = planner.plan(road, options.tries) catch e {
+  outcome = planner.plan(road, options.tries else 2000) catch e {
     return complain(exit_no_plan, report.no_plan_text(road, e))
   }
 
