@@ -10,7 +10,7 @@ import ./report
 // Plans where the soil that's dug from a road's hills should go.
 data Options {
   project: cli.FileOrDash,  // the project file, or - for standard input
-  tries: Tries?,            // how long to search for a cheaper order of work
+  tries: Tries?,            // how long to search, by default 2000 to 100000 by the road's size
 }
 
 type Tries = Int where 0 <= it <= 1_000_000_000
@@ -60,7 +60,8 @@ fn main() -> u8 {
     return complain(exit_bad_input, "line {e.line_number}: {e.message}")
   }
 
-  outcome = planner.plan(road, options.tries else 2000) catch e {
+  tries = options.tries else planner.default_tries(road.sites.size)
+  outcome = planner.plan(road, tries) catch e {
     return complain(exit_no_plan, report.no_plan_text(road, e))
   }
 

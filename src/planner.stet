@@ -53,6 +53,13 @@ type Search {
   tries: Int = 0,
 }
 
+// A try takes time in about the square of the number of sites. So between its two limits, this
+// gives every road's search about as long. It doesn't go by the clock, so a file has just one plan.
+pub fn default_tries(site_count: Size) -> Size {
+  sites = site_count.clamp(100, 1000)
+  max(100_000 * 100 * 100 / (sites * sites), 2000)
+}
+
 // Each try solves the transportation problem once more. A line of search that has begun is followed
 // to its end, so there may be more than `max_tries`.
 pub fn plan(road: Project, max_tries: Size) -> Outcome fails NoPlan {

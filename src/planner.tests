@@ -196,6 +196,16 @@ test "the largest volumes, prices and distances don't overflow" {
   expect plan(road, 0).plan.hauls.map(haul => haul.placed) == [0, 500_000_000]
 }
 
+test default_tries {
+  0       => 100_000
+  100     => 100_000
+  101     => 98_029
+  200     => 25_000
+  707     => 2000
+  1000    => 2000
+  1 << 56 => 2000
+}
+
 fn total_cents(outcome: Outcome) -> i128 {
   outcome.plan.hauls.sum(haul => costs.charges(outcome.plan.road, haul).total())
 }
