@@ -23,7 +23,7 @@ const exit_output_lost: u8 = 3
 
 // Nothing goes to standard output but the help, and a checked plan for the project that was read.
 claim never uses Stdout except [cli.read, cli.report, print_plan]
-claim before print_plan(outcome) { last reader.read returned road and outcome.plan.road == road }
+claim before print_plan(outcome, _) { last reader.read returned road and outcome.plan.road == road }
 
 // The search gets the tries that were asked for, or else more for a short road than a long one.
 claim before planner.plan(road, tries) {
@@ -39,8 +39,8 @@ claim before planner.plan(road, tries) {
     }
 }
 
-fn print_plan(outcome: planner.Outcome) {
-  output = report.plan_text(outcome)
+fn print_plan(outcome: planner.Outcome, tries: Size) {
+  output = report.plan_text(outcome, tries)
   io.with_stdout(add => add(output))
 }
 
@@ -62,10 +62,10 @@ fn main() -> u8 {
 
   tries = options.tries else planner.default_tries(road.sites.size)
   outcome = planner.plan(road, tries) catch e {
-    return complain(exit_no_plan, report.no_plan_text(road, e))
+    return complain(exit_no_plan, report.no_plan_text(road, e, tries))
   }
 
-  print_plan(outcome) catch e {
+  print_plan(outcome, tries) catch e {
     return complain(exit_output_lost, "the output is incomplete: {e}")
   }
 

@@ -1,5 +1,6 @@
 // These tests run the real main on a simulated machine.
 import server/scenarios { CommandResult, run_command }
+import ./model { World }
 
 const small_road = """
   start 2027-03-01
@@ -102,4 +103,15 @@ test "soil that's due in a pile on the same date stays one haul" with scenarios 
 
 test "a short road gets its cheapest plan without --tries" with scenarios {
   with_tool(() => expect_case("short-road"))
+}
+
+test "advice to raise --tries says how many were allowed" with scenarios {
+  with_tool(() => {
+    dear = run_command("- --tries 2000", input: case_file("short-road.road")).stdout
+    expect dear.contains("115,330.79\nAnother plan might save up to 20,190.98.")
+    expect dear.contains("To search further, raise --tries (this run allowed 2000).\n")
+
+    missed = run_command("- --tries 1", input: World.random(14_934).project_file())
+    expect missed.exit_code == 1 and missed.stderr.contains("--tries (this run allowed 1) might")
+  })
 }

@@ -9,11 +9,12 @@ import ./project { Dug, Project, SiteId, SoilId, last_day, rate_per_cent }
 import ./routes
 import ./rules { Haul, Plan }
 
-pub fn plan_text(outcome: Outcome) -> Text {
+// `tries` is how many the search was allowed.
+pub fn plan_text(outcome: Outcome, tries: Size) -> Text {
   sections = [
     haul_list(outcome.plan),
     piles(outcome.plan),
-    cost_summary(outcome),
+    cost_summary(outcome, tries),
     chart.draw(outcome.plan),
   ]
   sections.filter(section => not section.is_empty()).join("\n")
@@ -148,7 +149,7 @@ fn Subtotal.add(edit self, haul: Haul, cents: i128) {
   @cents += cents
 }
 
-fn cost_summary(outcome: Outcome) -> Text {
+fn cost_summary(outcome: Outcome, tries: Size) -> Text {
   road = outcome.plan.road
   var subtotals = Map<(Expense, Text), Subtotal>(), total: i128 = 0
   for haul in outcome.plan.hauls {
@@ -179,22 +180,27 @@ fn cost_summary(outcome: Outcome) -> Text {
   }
 
   rows.push(["Total", "", money_text(total)])
-  "COSTS\n{unicode.format_table(rows, [:left, :right, :right])}{verdict(outcome)}\n"
+  "COSTS\n{unicode.format_table(rows, [:left, :right, :right])}{verdict(outcome, tries)}\n"
 }
 
-fn verdict(outcome: Outcome) -> Text {
+fn verdict(outcome: Outcome, tries: Size) -> Text {
   if outcome.possible_saving == 0 { return "No plan is cheaper, apart from rounding." }
 
   cents = (outcome.possible_saving + rate_per_cent - 1) / rate_per_cent
-  "Another plan might save up to {money_text(cents)}. To search further, raise --tries."
+  "Another plan might save up to {money_text(cents)}. To search further, raise {tries_text(tries)}."
 }
 
-pub fn no_plan_text(road: Project, no_plan: NoPlan) -> Text {
+// The number has no commas, since the option takes none.
+fn tries_text(tries: Size) -> Text { "--tries (this run allowed {tries})" }
+
+pub fn no_plan_text(road: Project, no_plan: NoPlan, tries: Size) -> Text {
   var lines: List<Text> = [
     match no_plan.obstacle {
       :soil => "no plan is possible. At best:"
       :layer_order => "no plan can fill lower layers first and keep the dates. The nearest attempt:"
-      :out_of_tries => "no plan was found, but raising --tries might find one. The nearest attempt:"
+      :out_of_tries => {
+        "no plan was found, but raising {tries_text(tries)} might find one. The nearest attempt:"
+      }
     },
   ]
 

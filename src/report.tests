@@ -47,7 +47,7 @@ test "the piles and the costs" {
     Depot  loam            100.0  haul 1    haul 5
 
     """
-  expect cost_summary(outcome) == """
+  expect cost_summary(outcome, 100) == """
     COSTS
     Item                 Dug m³      Cost
     Hauling by dozer      250.0    400.00
@@ -81,7 +81,7 @@ test "a pile's largest size follows what comes and goes" {
 }
 
 test "a road with no earthwork has no piles and no chart" {
-  expect plan_text(outcome_of("start 2027-03-01")) == """
+  expect plan_text(outcome_of("start 2027-03-01"), 100) == """
     HAUL LIST
     There's nothing to haul.
 
@@ -94,21 +94,21 @@ test "a road with no earthwork has no piles and no chart" {
 }
 
 test "a search that was cut short says how much it might have missed" {
-  expect verdict(Outcome { ..outcome_of(road_text), possible_saving: 123_456_001 })
-    == "Another plan might save up to 1,234.57. To search further, raise --tries."
+  expect verdict(Outcome { ..outcome_of(road_text), possible_saving: 123_456_001 }, 2000)
+    == "Another plan might save up to 1,234.57. To search further, raise --tries (this run allowed 2000)."
 }
 
 test "a search that gave up doesn't call the project impossible" {
   road = reader.read(road_text)
   gaps: List<Gap> = [Gap { site: SiteId.at(road.sites, 1), volume: 80 }]
-  expect no_plan_text(road, NoPlan { obstacle: :out_of_tries, gaps }).lines()[..2] == [
-    "no plan was found, but raising --tries might find one. The nearest attempt:",
+  expect no_plan_text(road, NoPlan { obstacle: :out_of_tries, gaps }, 7).lines()[..2] == [
+    "no plan was found, but raising --tries (this run allowed 7) might find one. The nearest attempt:",
     "  Strip has 80 m³ (compacted) of loam with nowhere to go",
   ]
 }
 
 test "a project that fails on the order of its layers says so" {
-  expect no_plan_text(reader.read(road_text), NoPlan { obstacle: :layer_order, gaps: [] })
+  expect no_plan_text(reader.read(road_text), NoPlan { obstacle: :layer_order, gaps: [] }, 7)
     .starts_with("no plan can fill lower layers first")
 }
 
@@ -144,5 +144,5 @@ test "tiny volumes with any factor get a plan" (
     )
   }
 
-  expect plan_text(outcome_of(text)).contains("No plan is cheaper")
+  expect plan_text(outcome_of(text), 100).contains("No plan is cheaper")
 }

@@ -153,6 +153,8 @@ def main():
     run = subprocess.run([os.environ["PROGRAM"], "long.road"], capture_output=True, encoding="utf-8")
     assert run.returncode == 0, run.stderr
     audit(run.stdout, bridges, sites)
+    if len(sites) >= 1000 and "raise --tries" in run.stdout:
+        assert "(this run allowed 2000)" in run.stdout
 
 
 main()
