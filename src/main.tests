@@ -115,3 +115,20 @@ test "advice to raise --tries says how many were allowed" with scenarios {
     expect missed.exit_code == 1 and missed.stderr.contains("--tries (this run allowed 1) might")
   })
 }
+
+test "a volume with a point between its thousands is refused" with scenarios {
+  header = "start 2027-03-01\nsoil clay factor=0.9 suitable=yes\nmachine truck load=3 per_km=1\n"
+  fill = """
+    pit Quarry at=0 soil=clay price=9.50
+    fill Flat from=100 to=200
+      layer core volume=12.000 carries_road=yes
+    """
+  cut = "cut Hill from=0 to=100 soil=clay volume=1.200\ndump Tip at=200 price=1"
+  why = "has more than two digits after its point: write thousands with no separator\n"
+  with_tool(() => {
+    expect run_command("-", input: header + fill)
+      == CommandResult { exit_code: 2, stderr: "masshaul: line 6: volume=12.000 {why}" }
+    expect run_command("-", input: header + cut)
+      == CommandResult { exit_code: 2, stderr: "masshaul: line 4: volume=1.200 {why}" }
+  })
+}
