@@ -58,6 +58,43 @@ test "refuses a mistake in a line's fields" {
   expect complaint("cut A from=0 to=9 soil=clay volume=-5").starts_with("4: volume=-5 should be")
 }
 
+// Each has a ? for its amount.
+const lines_with_amounts: List<Text> = [
+  "machine A load=? per_km=1",
+  "machine A load=1 per_km=?",
+  "cut A from=0 to=9 soil=clay volume=?",
+  "fill A from=0 to=9\nlayer core carries_road=yes volume=?",
+  "pit A at=0 soil=clay price=?",
+  "pit A at=0 soil=clay price=1 limit=?",
+  "dump A at=0 price=?",
+  "dump A at=0 price=1 limit=?",
+  "yard A at=0 price=?",
+]
+
+test "zeros after a point leave any volume, limit or price as it was, until there are three" {
+  line = each(lines_with_amounts)
+  (zeros, exponent) = (each(0..6), each("", "e1", "E+001"))
+  amount = "12.{"0".repeat(zeros)}{exponent}"
+  if zeros < 3 {
+    expect read(header + line.replace("?", amount))
+      == read(header + line.replace("?", "12{exponent}"))
+  } else {
+    expect complaint(line.replace("?", amount)).contains("={amount} has more than two digits")
+  }
+}
+
+test "no volume, limit or price has three digits after its point" (whole: u16, thousandths: u16) {
+  amount = "{whole}.{Int(thousandths).zero_pad(3)}"
+  for line in lines_with_amounts {
+    expect complaint(line.replace("?", amount)).contains("={amount} has more than two digits")
+  }
+}
+
+test "a factor may have three decimals" {
+  soil = read("{header}soil sand factor={each("0.9", "0.900", "0.9000")} suitable=yes").soils[2]
+  expect soil.factor == 0.9
+}
+
 test "refuses a project that contradicts itself" {
   fill = "fill A from=0 to=100\n"
   layer = "layer core volume=5 carries_road=yes"
