@@ -39,6 +39,21 @@ fn Fields.value<T: Owned>(edit self, key: Str, expected: Str, parse: fn(Str) -> 
   parse(text) else fail Mistake { message: "{key}={text} should be {expected}" }
 }
 
+// A volume, a limit or a price. Many engineers write 12.000 for twelve thousand, so that's refused.
+fn Fields.amount<T: Owned>(edit self, key: Str, expected: Str, parse: fn(Str) -> T?) -> T {
+  if @unused.get(key) is some(text) and digits_after_point(text) > 2 {
+    advice = "write thousands with no separator"
+    fail Mistake { message: "{key}={text} has more than two digits after its point: {advice}" }
+  }
+
+  @value(key, expected, parse)
+}
+
+fn digits_after_point(text: Str) -> Size {
+  after = text.cut('.').1 else return 0
+  after.bytes.find_where(byte => not byte.is_digit()) else after.size
+}
+
 pub fn Fields.yes_or_no(edit self, key: Str) -> Bool {
   @value(key, "yes or no", text => if text is "yes" | "no" { text == "yes" } else { none })
 }
@@ -57,17 +72,17 @@ pub fn Fields.meters(edit self, key: Str) -> Meters {
 
 pub fn Fields.price(edit self, key: Str) -> Price {
   expected = "a price from 0 to 1000000, with at most two decimals"
-  @value(key, expected, text => Price.of(try Money.read(text)))
+  @amount(key, expected, text => Price.of(try Money.read(text)))
 }
 
 pub fn Fields.dug(edit self, key: Str) -> DugVolume {
   expected = "a volume from 1 to 1000000000, with at most one decimal"
-  @value(key, expected, text => DugVolume.of(try Dug.read(text)))
+  @amount(key, expected, text => DugVolume.of(try Dug.read(text)))
 }
 
 pub fn Fields.compacted(edit self, key: Str) -> Compacted {
   expected = "a whole volume from 1 to 1000000000"
-  @value(key, expected, text => Compacted.of(try decimal.read(text, 0)))
+  @amount(key, expected, text => Compacted.of(try decimal.read(text, 0)))
 }
 
 pub fn Fields.factor(edit self, key: Str) -> Factor {
