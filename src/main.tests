@@ -132,3 +132,8 @@ test "a volume with a point between its thousands is refused" with scenarios {
       == CommandResult { exit_code: 2, stderr: "masshaul: line 4: volume=1.200 {why}" }
   })
 }
+
+test "a comment ends at a carriage return" with scenarios {
+  expect not case_file("carriage-returns.road").has('\n')
+  with_tool(() => expect_case("carriage-returns"))
+}
