@@ -36,6 +36,36 @@ test "reads a file that was saved on Windows" {
   expect read("\u{feff}start 2027-03-01\r\nsoil clay factor=1 suitable=yes\r\n").soils.size == 1
 }
 
+type Ending = lf | cr | cr_lf
+
+table Ending.text(self) -> Str {
+  :lf    => "\n"
+  :cr    => "\r"
+  :cr_lf => "\r\n"
+}
+
+type Content = blank | comment | soil | soil_and_comment
+
+test "any mix of line endings gives the same lines, with the same numbers" (
+  lines: List<(Content, Ending)>,
+) {
+  var text = "start 2027-03-01 # the first day\r", soils = 0
+  for at, (content, ending) in lines {
+    // An empty line between a CR and an LF can't be written.
+    if content is :blank and ending is :lf and text.ends_with("\r") { text.add(" ") }
+    if content is :soil | :soil_and_comment {
+      text.add("soil s{at} factor=1 suitable=yes")
+      soils += 1
+    }
+
+    if content is :comment | :soil_and_comment { text.add("# note") }
+    text.add(ending.text())
+  }
+
+  expect read(text).soils.size == soils
+  expect read("{text}oops") fails BadLine { line_number, .. } and line_number == lines.size + 2
+}
+
 test "a project begins with its start" {
   expect read(each("", "soil clay", "start 2027-02-30", "start")) fails BadLine {
     line_number: 1,
