@@ -20,7 +20,8 @@ type Reader {
 
 pub fn read(text: Str) -> Project {
   var reader: Reader? = none
-  for index, line in text.trim_prefix("\u{feff}").lines() {
+  with_line_feeds = text.replace("\r\n", "\n").replace("\r", "\n")  // A lone CR ends a line too.
+  for index, line in with_line_feeds.trim_prefix("\u{feff}").lines() {
     line_number = index + 1
     words = line.cut('#').0.words().list()
     if words.is_empty() { continue }
