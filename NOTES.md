@@ -1,20 +1,7 @@
 # Notes
 
 ## Open questions
-- **How long does the work take?** The spec gives no output for a machine, so a haul takes no time.
-  Each has a first and a last day, which may be the same day. The engineer has to judge whether her
-  fleet can move that much between them. A cut that's due on the day that a bridge opens may be sent
-  across it whole on that one day, although a yard is free.
-- **Is there an order within a cut?** The spec only orders the layers of a fill. A cut has one soil,
-  and cuts that overlap, such as topsoil over clay, can be dug in any order unless they have dates.
-  Nor does a fill wait for a cut in the same stretch, which might be beside it or beneath it. So
-  a road's core can be listed before the peat under it is dug out, with no warning.
-- **Where may a pile go, and how large may it be?** Only in a yard that the project names. A yard
-  holds any amount, and the plan says how large each pile gets if the hauls are done as listed.
-- **May soil wait in two piles?** It waits in at most one. A road that needs a yard on each bank, one
-  after the other, is called impossible.
-- **Should rounding be able to rule out a plan?** Each cut is rounded by itself. Two of 105 m³ at 0.9
-  make 190 and not 189, so with a fill of 189 and no dump, there's 1 m³ with nowhere to go.
+None.
 
 ## Rules that always hold
 1. Every cubic meter dug is placed or dumped, at once or after a stay in a pile. Nothing leaves a
@@ -29,10 +16,16 @@
    its fill, and those from the pile that it adds to that are listed later and due no sooner.
 8. A crew that keeps the waits and the dates, in whatever order, never finds a pile short.
 9. No soil is due in a pile sooner than its sites, and the haul that takes it out, demand.
-10. A plan is called the cheapest, or a project impossible, only if that's so, given the answers above.
+10. A plan is called the cheapest, or a project impossible, only if that's so, given the rules below.
 
 ## Other rules
-- A cut's compacted volume is rounded once, to the nearest cubic meter. A pit's limit is rounded down.
+- A haul takes no time. Its first and last days may be the same, whatever its volume.
+- The order of digging is given only by dates. Cuts that overlap can be dug in any order, and a fill
+  doesn't wait for a cut in its stretch.
+- Piles go only in the yards that the project names, and a yard holds any amount.
+- Soil waits in one pile at most, so a road that needs two in turn has no plan.
+- Each cut's compacted volume is rounded by itself, once, to the nearest cubic meter. Two of 105 m³
+  at 0.9 make 190, so with a fill of 189 and no dump there's no plan. A pit's limit is rounded down.
 - Each charge on a haul (machine, purchase, fee) is rounded to the nearest cent.
 - Every haul gets the earliest day that it can. On one day, those that are due soonest come first.
 - If two machines cost the same, the first in the file is used. If a pile costs the same as going
