@@ -119,12 +119,6 @@ spec fn is_matched_anywhere(road: Project, hauls: [Haul], haul: Haul) -> Bool {
     and (role_of(road, haul.to) is not :yard(_) or taken_out(road, hauls, haul) == haul.dug.units)
 }
 
-proof fn all_are_matched(plan: Plan) {
-  claim every at in 0..plan.hauls.size { is_matched(plan.road, plan.hauls, at) }
-
-  prove Rule.piles_are_stocked_on_time.holds(plan.road, plan.hauls)
-}
-
 // What a haul takes out of a pile, once for each chosen haul that brings its soil.
 spec fn drawn(road: Project, hauls: [Haul], is_chosen: fn(Haul) -> Bool, outward: Haul) -> Int {
   hauls.sum(inward => share(road, is_chosen, inward, outward))
@@ -185,13 +179,6 @@ proof fn pile_lasts(road: Project, done: [Haul], yard: SiteId, soil: SoilId) {
   claim piled(done, yard, soil) >= 0
 
   in_equals_out(road, done, inward => adds_to(inward, yard, soil))
-  prove every haul in done {
-    (if adds_to(haul, yard, soil) { taken_out(road, done, haul) } else { 0 })
-      <= drawn(road, done, inward => adds_to(inward, yard, soil), haul)
-        + change_to_pile(haul, yard, soil)
-  } by {
-    drawn_is_counted(road, done, inward => adds_to(inward, yard, soil), haul)
-  }
 
   sums_compare(
     done,

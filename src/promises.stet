@@ -162,7 +162,6 @@ pub proof fn piled_soil_is_due_on_time(plan: Plan, at: Size, haul: Haul) {
   }
 
   prove Rule.piles_are_stocked_on_time.holds(plan.road, plan.hauls)
-  prove is_matched(plan.road, plan.hauls, at)
 }
 
 // What a haul has to bring to a pile by a day, though both of its sites stay open after that.
@@ -192,7 +191,6 @@ pub proof fn piles_are_not_hurried(plan: Plan, yard: SiteId, soil: SoilId, day: 
   spec road = plan.road
   spec hauls = plan.hauls
   cuts_are_emptied(plan, yard)
-  all_are_matched(plan)
   prove every haul in hauls { is_matched_anywhere(road, hauls, haul) }
   in_equals_out(road, hauls, inward => hurried_in(road, inward, yard, soil, day) > 0)
   prove every haul in hauls {
@@ -327,7 +325,7 @@ pub proof fn order_is_safe(plan: Plan, is_done: [Bool], site: SiteId, soil: Soil
 
   if role_of(plan.road, site) is :yard(_) {
     cuts_are_emptied(plan, site)
-    all_are_matched(plan)
+    prove Rule.piles_are_stocked_on_time.holds(plan.road, plan.hauls)
     prove every outward in done {
       if outward.from == site {
         any inward in done { brings_for(plan.road, inward, outward) }
