@@ -13,23 +13,31 @@ None.
 6. No site is worked outside its dates, no pit or dump goes over its limit, and no machine hauls
    beyond its reach.
 7. A haul's "Finish by" date leaves time for the hauls that wait for it: those to a higher layer of
-   its fill, and those from the pile that it adds to that are listed later and due no sooner.
+   its fill, those from the pile that it adds to that are listed later and due no sooner, and those
+   out of a cut or into a fill that's `after=` its cut.
 8. A crew that keeps the waits and the dates, in whatever order, never finds a pile short.
-9. No soil is due in a pile sooner than its sites, and the haul that takes it out, demand.
+9. No soil is due in a pile sooner than its sites, the haul that takes it out, and the hauls that
+   wait for its cut demand.
 10. A plan is called the cheapest, or a project impossible, only if that's so, given the rules below.
+11. A crew that keeps the waits, in whatever order, never begins a cut or a fill until every cut that
+    it's `after=` is dug out.
+12. Every plan can be worked in its listed order, so no haul waits for itself.
 
 ## Other rules
 - A haul takes no time. Its first and last days may be the same, whatever its volume.
-- The order of digging is given only by dates. Cuts that overlap can be dug in any order, and a fill
-  doesn't wait for a cut in its stretch.
+- The order of digging is given only by dates and `after=`. Sharing a stretch implies no order.
+- A cut is dug out once its soil has left it, even if that's still in a pile. Soil for a fill may be
+  piled before the cuts that the fill is after are dug out.
 - Piles go only in the yards that the project names, and a yard holds any amount.
 - Soil waits in one pile at most, so a road that needs two in turn has no plan.
 - Each cut's compacted volume is rounded by itself, once, to the nearest cubic meter. Two of 105 m³
   at 0.9 make 190, so with a fill of 189 and no dump there's no plan. A pit's limit is rounded down.
 - Each charge on a haul (machine, purchase, fee) is rounded to the nearest cent.
 - Every haul gets the earliest day that it can. On one day, those that are due soonest come first.
+  Among those, the next is always the first whose waits are over: to piles, then to dumps, and then
+  to the fills along the road.
 - If two machines cost the same, the first in the file is used. If a pile costs the same as going
-  direct, the soil goes direct.
+  direct, the soil goes direct, so long as that keeps the order of digging.
 - A pile's soil is followed from its own cut to its own layer or dump. Two cuts' soil isn't swapped
   in the pile to ease a date.
 - A pile is also used as a relay, if two short hauls cost less than one long one or nothing else reaches.
