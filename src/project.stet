@@ -57,8 +57,14 @@ pub data Stretch { from: Meters, to: Meters } where from <= to
 // The first and the last day on which something can be done.
 pub data Window { first: Date, last: Date }
 
-// `offset` is the length of the track from the road to the site.
-pub data Site { name: Text, stretch: Stretch, offset: Meters = 0, window: Window, role: Role }
+pub data Site {
+  name: Text,
+  stretch: Stretch,
+  offset: Meters = 0,  // the length of the track from the road to the site
+  window: Window,
+  after: List<SiteId> = [],  // the earlier cuts that have to be dug out before it's begun
+  role: Role,
+}
 
 pub type Role = cut(Cut) | pit(Pit) | layer(Layer) | dump(Dump) | yard(Yard)
 

@@ -2,14 +2,21 @@
 import time { Date }
 import ./fields { Fields, Mistake }
 import ./project {
-  Bridge, Cut, Dump, Layer, Machine, Pit, Project, Role, Site, Soil, SoilId, Stretch, Window, Yard,
-  first_day, last_day,
+  Bridge, Cut, Dump, Layer, Machine, Pit, Project, Role, Site, SiteId, Soil, SoilId, Stretch,
+  Window, Yard, first_day, last_day,
 }
 
 pub data BadLine { line_number: Int, message: Text }
 
-// A fill has no site of its own. It gives its stretch and dates to each of its layers.
-data Fill { name: Text, line_number: Int, stretch: Stretch, window: Window, layer_count: Size = 0 }
+// A fill has no site of its own. It gives its stretch, its dates and its `after` to each layer.
+data Fill {
+  name: Text,
+  line_number: Int,
+  stretch: Stretch,
+  window: Window,
+  after: List<SiteId>,
+  layer_count: Size = 0,
+}
 
 type Reader {
   project: Project,
@@ -112,7 +119,7 @@ fn Reader.add_cut(edit self, name: Str, edit fields: Fields) {
   stretch = read_stretch(edit fields)
   window = @read_window(edit fields)
   cut = Cut { soil: @soil_named(fields.text("soil")), volume: fields.dug("volume") }
-  @add_site(Site { name, stretch, window, role: Role.cut(cut) })
+  @add_site(Site { name, stretch, window, after: @read_after(edit fields), role: Role.cut(cut) })
 }
 
 fn Reader.add_fill(edit self, name: Str, edit fields: Fields, line_number: Int) {
@@ -126,7 +133,8 @@ fn Reader.add_fill(edit self, name: Str, edit fields: Fields, line_number: Int) 
     }
   }
 
-  @fills.push(Fill { name, line_number, stretch, window: @read_window(edit fields) })
+  window = @read_window(edit fields)
+  @fills.push(Fill { name, line_number, stretch, window, after: @read_after(edit fields) })
 }
 
 fn Reader.add_layer(edit self, name: Str, edit fields: Fields) {
@@ -152,6 +160,7 @@ fn Reader.add_layer(edit self, name: Str, edit fields: Fields) {
     name: "{fill.name}/{name}",
     stretch: fill.stretch,
     window: fill.window,
+    after: fill.after,
     role: :layer(layer),
   }
 
@@ -224,6 +233,22 @@ fn Reader.soil_named(self, name: Str) -> SoilId {
   index = @project.soils.find_where(soil => soil.name == name)
     else fail Mistake { message: "no soil named \"{name}\" comes before this line" }
   SoilId.at(@project.soils, index)
+}
+
+// Only an earlier cut can be named, so the order can't go round in a circle.
+fn Reader.read_after(self, edit fields: Fields) -> List<SiteId> {
+  var cuts = List<SiteId>()
+  if not fields.has("after") { return cuts }
+
+  for name in fields.text("after").split(',') {
+    index = @project.sites.find_where(site => site.role is :cut(_) and site.name == name)
+      else fail Mistake { message: "no cut named \"{name}\" comes before this line" }
+    cut = SiteId.at(@project.sites, index)
+    if cuts.has(cut) { fail Mistake { message: "after= names \"{name}\" twice" } }
+    cuts.push(cut)
+  }
+
+  cuts
 }
 
 fn read_stretch(edit fields: Fields) -> Stretch {

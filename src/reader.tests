@@ -230,3 +230,54 @@ test "every site is on one bank of each river, whichever line comes first" {
     == "5: A has to be on one side of the bridge Mill"
   expect complaint("{bridge}\ncut A from=100 to=101 soil=clay volume=5") == "accepted"
 }
+
+const two_cuts = """
+  cut Strip from=0 to=100 soil=peat volume=5
+  cut Muck from=500 to=600 soil=peat volume=5 after=Strip
+
+  """
+
+test "a cut, and each layer of a fill, knows the cuts that it's after, as they're written" {
+  road = read(
+    header + two_cuts + """
+      fill A from=0 to=100 after=Muck,Strip
+        layer core volume=5 carries_road=yes
+        layer cover volume=5 carries_road=no
+      fill B from=500 to=600
+        layer core volume=5 carries_road=yes
+      """
+  )
+  expect road.sites.map(site => site.after.map(id => Int(id))) == [[], [0], [1, 0], [1, 0], []]
+}
+
+test "after= only names cuts on earlier lines, once each" {
+  before = two_cuts + """
+    dump Tip at=0 price=1
+    pit Farm at=0 soil=clay price=1
+    fill Flat from=0 to=100
+      layer core volume=5 carries_road=yes
+
+    """
+  line = before + each("cut A from=100 to=200 soil=clay volume=5", "fill A from=100 to=200")
+  later = "\ncut Later from=0 to=9 soil=clay volume=5"
+  for name in ["A", "Later", "Tip", "Farm", "Flat", "Flat/core", "clay", "strip", ""] {
+    message = "10: no cut named \"{name}\" comes before this line"
+    expect complaint("{line} after={name}{later}") == message
+    expect complaint("{line} after=Strip,{name}{later}") == message
+  }
+
+  expect complaint("{line} after=Strip,Muck,Strip") == `10: after= names "Strip" twice`
+}
+
+test "no other kind of line takes after=" {
+  line = each(
+    "soil A factor=1 suitable=yes",
+    "machine A load=1 per_km=1",
+    "bridge A at=900 opens=2027-06-14",
+    "fill A from=0 to=9\nlayer core volume=5 carries_road=yes",
+    "pit A at=0 soil=clay price=1",
+    "dump A at=0 price=1",
+    "yard A at=0 price=1",
+  )
+  expect complaint("{two_cuts}{line} after=Strip").ends_with("after= doesn't belong on this line")
+}
