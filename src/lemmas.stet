@@ -110,80 +110,99 @@ spec fn is_matched(road: Project, hauls: [Haul], at: Int) -> Bool {
   haul = hauls.get(at) else return true
   is_matched_anywhere(road, hauls, haul)
     and (role_of(road, haul.from) is not :yard(_)
-      or any earlier in 0..at { brings_for(road, hauls[earlier], haul) })
+      or any earlier in 0..at { brings_for(road, hauls, hauls[earlier], haul) })
 }
 
 spec fn is_matched_anywhere(road: Project, hauls: [Haul], haul: Haul) -> Bool {
   (role_of(road, haul.from) is not :yard(_)
-      or hauls.count(inward => brings_for(road, inward, haul)) == 1)
-    and (role_of(road, haul.to) is not :yard(_) or taken_out(road, hauls, haul) == haul.dug.units)
+      or hauls.count(inward => brings_for(road, hauls, inward, haul)) == 1)
+    and (role_of(road, haul.to) is not :yard(_)
+      or taken_out(road, hauls, hauls, haul) == haul.dug.units)
 }
 
 // What a haul takes out of a pile, once for each chosen haul that brings its soil.
-spec fn drawn(road: Project, hauls: [Haul], is_chosen: fn(Haul) -> Bool, outward: Haul) -> Int {
-  hauls.sum(inward => share(road, is_chosen, inward, outward))
+spec fn drawn(
+  road: Project,
+  whole: [Haul],
+  hauls: [Haul],
+  is_chosen: fn(Haul) -> Bool,
+  outward: Haul,
+) -> Int {
+  hauls.sum(inward => share(road, whole, is_chosen, inward, outward))
 }
 
-spec fn share(road: Project, is_chosen: fn(Haul) -> Bool, inward: Haul, outward: Haul) -> Int {
-  if is_chosen(inward) and brings_for(road, inward, outward) { outward.dug.units } else { 0 }
+spec fn share(
+  road: Project,
+  whole: [Haul],
+  is_chosen: fn(Haul) -> Bool,
+  inward: Haul,
+  outward: Haul,
+) -> Int {
+  if is_chosen(inward) and brings_for(road, whole, inward, outward) { outward.dug.units } else { 0 }
 }
 
 proof fn drawn_is_counted(
   road: Project,
+  whole: [Haul],
   hauls: [Haul],
   is_chosen: fn(Haul) -> Bool,
   outward: Haul,
 ) {
   require outward.dug > 0
 
-  spec amount = drawn(road, hauls, is_chosen, outward)
-  claim 0 <= amount <= outward.dug.units * hauls.count(inward => brings_for(road, inward, outward))
-  claim if hauls.any(inward => is_chosen(inward) and brings_for(road, inward, outward)) {
+  spec amount = drawn(road, whole, hauls, is_chosen, outward)
+  claim 0
+    <= amount
+    <= outward.dug.units * hauls.count(inward => brings_for(road, whole, inward, outward))
+  claim if hauls.any(inward => is_chosen(inward) and brings_for(road, whole, inward, outward)) {
     amount >= outward.dug.units
   } else {
     amount == 0
   }
 
   if hauls.size > 0 {
-    drawn_is_counted(road, hauls[..hauls.size - 1], is_chosen, outward)
+    drawn_is_counted(road, whole, hauls[..hauls.size - 1], is_chosen, outward)
   }
 }
 
 // The soil that some hauls bring to piles can be added up as it goes in, or as it comes out.
-proof fn in_equals_out(road: Project, hauls: [Haul], is_chosen: fn(Haul) -> Bool) {
-  claim hauls.sum(inward => if is_chosen(inward) { taken_out(road, hauls, inward) } else { 0 })
-    == hauls.sum(outward => drawn(road, hauls, is_chosen, outward))
+proof fn in_equals_out(road: Project, whole: [Haul], hauls: [Haul], is_chosen: fn(Haul) -> Bool) {
+  claim hauls.sum(inward => if is_chosen(inward) {
+    taken_out(road, whole, hauls, inward)
+  } else {
+    0
+  }) == hauls.sum(outward => drawn(road, whole, hauls, is_chosen, outward))
 
   sum_by_rows_or_columns(
     hauls,
     hauls,
-    (inward, outward) => share(road, is_chosen, inward, outward),
-    inward => if is_chosen(inward) { taken_out(road, hauls, inward) } else { 0 },
-    outward => drawn(road, hauls, is_chosen, outward),
+    (inward, outward) => share(road, whole, is_chosen, inward, outward),
+    inward => if is_chosen(inward) { taken_out(road, whole, hauls, inward) } else { 0 },
+    outward => drawn(road, whole, hauls, is_chosen, outward),
   )
 }
 
 // Each haul from the pile has its soil brought, and no haul to it is counted on for too much.
-proof fn pile_lasts(road: Project, done: [Haul], yard: SiteId, soil: SoilId) {
+proof fn pile_lasts(road: Project, whole: [Haul], done: [Haul], yard: SiteId, soil: SoilId) {
   require every haul in done { haul.dug > 0 }
   require every outward in done {
     if outward.from == yard {
-      any inward in done { brings_for(road, inward, outward) }
+      any inward in done { brings_for(road, whole, inward, outward) }
     }
   }
 
   require every inward in done {
-    if inward.to == yard { taken_out(road, done, inward) <= inward.dug.units }
+    if inward.to == yard { taken_out(road, whole, done, inward) <= inward.dug.units }
   }
 
   claim piled(done, yard, soil) >= 0
 
-  in_equals_out(road, done, inward => adds_to(inward, yard, soil))
+  in_equals_out(road, whole, done, inward => adds_to(inward, yard, soil))
 
   sums_compare(
     done,
-    haul => if adds_to(haul, yard, soil) { taken_out(road, done, haul) } else { 0 },
-    haul => drawn(road, done, inward => adds_to(inward, yard, soil), haul),
+    haul => if adds_to(haul, yard, soil) { taken_out(road, whole, done, haul) } else { 0 },
+    haul => drawn(road, whole, done, inward => adds_to(inward, yard, soil), haul),
     haul => change_to_pile(haul, yard, soil),
   )
 }
@@ -227,8 +246,8 @@ proof fn less_is_taken_out(
   require 0 <= count <= hauls.size == is_done.size
   require every haul in hauls { haul.dug > 0 }
 
-  claim taken_out(road, finished(hauls, is_done, count), inward)
-    <= taken_out(road, hauls[..count], inward)
+  claim taken_out(road, hauls, finished(hauls, is_done, count), inward)
+    <= taken_out(road, hauls, hauls[..count], inward)
 
   if count > 0 { less_is_taken_out(road, hauls, is_done, inward, count - 1) }
 }

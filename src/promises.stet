@@ -132,20 +132,43 @@ pub proof fn piles_are_temporary(plan: Plan, yard: SiteId, soil: SoilId) {
   prove Rule.piles_are_temporary.holds(plan.road, plan.hauls)
 }
 
+// Whether a haul is out of a cut, or into a fill, that's after a cut.
+pub spec fn is_after(road: Project, haul: Haul, cut: SiteId) -> Bool {
+  (road.sites.get(Int(haul.from)) is some(origin) and origin.after.has(cut))
+    or (road.sites.get(Int(haul.to)) is some(target) and target.after.has(cut))
+}
+
+// The day by which some hauls need a cut to be dug out.
+spec fn needed_by(road: Project, hauls: [Haul], cut: SiteId) -> Date {
+  claim every haul in hauls {
+    if is_after(road, haul, cut) { result <= haul.due }
+  }
+
+  claim result == last_day or any haul in hauls { is_after(road, haul, cut) and haul.due == result }
+
+  haul = hauls.last() else return last_day
+  others = needed_by(road, hauls[..hauls.size - 1], cut)
+  if is_after(road, haul, cut) { min(haul.due, others) } else { others }
+}
+
 // Whether one haul brings the soil that another takes out of a pile, and is due on the soonest of
-// three dates: the last day of each of its own sites, and the other's "Finish by".
-spec fn brings_for(road: Project, inward: Haul, outward: Haul) -> Bool {
+// four dates: the last day of each of its own sites, the other's "Finish by", and the day by which
+// the hauls of the whole list need its cut to be dug out.
+spec fn brings_for(road: Project, whole: [Haul], inward: Haul, outward: Haul) -> Bool {
   inward.from == outward.source
     and inward.to == outward.from
     and inward.soil == outward.soil
     and road.sites.get(Int(inward.from)) is some(origin)
     and road.sites.get(Int(inward.to)) is some(yard)
-    and inward.due == min(outward.due, min(origin.window.last, yard.window.last))
+    and inward.due == min(
+      min(outward.due, needed_by(road, whole, inward.from)),
+      min(origin.window.last, yard.window.last),
+    )
 }
 
 // What some hauls take out of a pile, of the soil that one haul brought to it.
-spec fn taken_out(road: Project, hauls: [Haul], inward: Haul) -> Int {
-  hauls.sum(outward => if brings_for(road, inward, outward) { outward.dug.units } else { 0 })
+spec fn taken_out(road: Project, whole: [Haul], hauls: [Haul], inward: Haul) -> Int {
+  hauls.sum(outward => if brings_for(road, whole, inward, outward) { outward.dug.units } else { 0 })
 }
 
 // All the soil in a haul to a pile has that haul's date, and soil with one date is one haul.
@@ -153,23 +176,32 @@ pub proof fn piled_soil_is_due_on_time(plan: Plan, at: Size, haul: Haul) {
   require plan.hauls.get(at) == haul
 
   claim if role_of(plan.road, haul.to) is :yard(_) {
-    taken_out(plan.road, plan.hauls, haul) == haul.dug.units
+    taken_out(plan.road, plan.hauls, plan.hauls, haul) == haul.dug.units
   }
 
   claim if role_of(plan.road, haul.from) is :yard(_) {
-    plan.hauls.count(inward => brings_for(plan.road, inward, haul)) == 1
-      and any earlier in 0..at { brings_for(plan.road, plan.hauls[earlier], haul) }
+    plan.hauls.count(inward => brings_for(plan.road, plan.hauls, inward, haul)) == 1
+      and any earlier in 0..at { brings_for(plan.road, plan.hauls, plan.hauls[earlier], haul) }
   }
 
   prove Rule.piles_are_stocked_on_time.holds(plan.road, plan.hauls)
 }
 
-// What a haul has to bring to a pile by a day, though both of its sites stay open after that.
-spec fn hurried_in(road: Project, haul: Haul, yard: SiteId, soil: SoilId, day: Date) -> Int {
+// What a haul has to bring to a pile by a day, though both of its sites stay open after that, and
+// nothing that waits for its cut is due by then.
+spec fn hurried_in(
+  road: Project,
+  whole: [Haul],
+  haul: Haul,
+  yard: SiteId,
+  soil: SoilId,
+  day: Date,
+) -> Int {
   could_wait = road.sites.get(Int(haul.from)) is some(origin)
     and road.sites.get(Int(haul.to)) is some(target)
     and day < origin.window.last
     and day < target.window.last
+    and not whole.any(other => is_after(road, other, haul.from) and other.due <= day)
   if haul.to == yard and haul.soil == soil and haul.due <= day and could_wait {
     haul.dug.units
   } else {
@@ -185,19 +217,25 @@ spec fn due_out(haul: Haul, yard: SiteId, soil: SoilId, day: Date) -> Int {
 pub proof fn piles_are_not_hurried(plan: Plan, yard: SiteId, soil: SoilId, day: Date) {
   require role_of(plan.road, yard) is :yard(_)
 
-  claim plan.hauls.sum(haul => hurried_in(plan.road, haul, yard, soil, day))
+  claim plan.hauls.sum(haul => hurried_in(plan.road, plan.hauls, haul, yard, soil, day))
     <= plan.hauls.sum(haul => due_out(haul, yard, soil, day))
 
   spec road = plan.road
   spec hauls = plan.hauls
   cuts_are_emptied(plan, yard)
   prove every haul in hauls { is_matched_anywhere(road, hauls, haul) }
-  in_equals_out(road, hauls, inward => hurried_in(road, inward, yard, soil, day) > 0)
+  in_equals_out(road, hauls, hauls, inward => hurried_in(road, hauls, inward, yard, soil, day) > 0)
   prove every haul in hauls {
-    drawn(road, hauls, inward => hurried_in(road, inward, yard, soil, day) > 0, haul)
+    drawn(road, hauls, hauls, inward => hurried_in(road, hauls, inward, yard, soil, day) > 0, haul)
       <= due_out(haul, yard, soil, day)
   } by {
-    drawn_is_counted(road, hauls, inward => hurried_in(road, inward, yard, soil, day) > 0, haul)
+    drawn_is_counted(
+      road,
+      hauls,
+      hauls,
+      inward => hurried_in(road, hauls, inward, yard, soil, day) > 0,
+      haul,
+    )
   }
 }
 
@@ -262,11 +300,12 @@ pub proof fn layers_are_full(plan: Plan, site: SiteId) {
   prove Rule.layers_are_full.holds(plan.road, plan.hauls)
 }
 
-// A haul waits for those listed before it that fill a layer below its own, or that add to the pile
-// that it takes from and are due no later. `order_is_safe` shows that it needn't wait for any
-// other.
+// A haul waits for those listed before it that fill a layer below its own, that dig a cut that it's
+// after, or that add to the pile that it takes from and are due no later. `order_is_safe` shows
+// that it needn't wait for any other.
 spec fn waits_for(road: Project, later: Haul, earlier: Haul) -> Bool {
   is_beneath(road, earlier.to, later.to)
+    or is_after(road, later, earlier.from)
     or (role_of(road, later.from) is :yard(_)
       and earlier.to == later.from
       and earlier.soil == later.soil
@@ -328,21 +367,23 @@ pub proof fn order_is_safe(plan: Plan, is_done: [Bool], site: SiteId, soil: Soil
     prove Rule.piles_are_stocked_on_time.holds(plan.road, plan.hauls)
     prove every outward in done {
       if outward.from == site {
-        any inward in done { brings_for(plan.road, inward, outward) }
+        any inward in done { brings_for(plan.road, plan.hauls, inward, outward) }
       }
     } by {
       finished_has(plan.hauls, is_done, is_done.size)
     }
 
     prove every inward in done {
-      if inward.to == site { taken_out(plan.road, done, inward) <= inward.dug.units }
+      if inward.to == site {
+        taken_out(plan.road, plan.hauls, done, inward) <= inward.dug.units
+      }
     } by {
       finished_has(plan.hauls, is_done, is_done.size)
       less_is_taken_out(plan.road, plan.hauls, is_done, inward, is_done.size)
     }
 
     finished_has(plan.hauls, is_done, is_done.size)
-    pile_lasts(plan.road, done, site, soil)
+    pile_lasts(plan.road, plan.hauls, done, site, soil)
   }
 
   prove every at, haul in plan.hauls {

@@ -3,7 +3,9 @@
 part promises, lemmas
 
 import time { Date }
-import ./project { Dug, Layer, MachineId, Project, Role, Site, SiteId, Soil, SoilId, product_scale }
+import ./project {
+  Dug, Layer, MachineId, Project, Role, Site, SiteId, Soil, SoilId, last_day, product_scale,
+}
 
 // Moves one soil with one kind of machine.
 pub data Haul {
@@ -31,6 +33,7 @@ pub type Rule =
   | soil_suits_its_layer
   | bridges_are_open
   | lower_layers_come_first
+  | cuts_in_the_way_come_first
   | dates_are_kept
   | deadlines_leave_time
   | limits_are_kept
@@ -57,6 +60,7 @@ fn Rule.holds(self, road: Project, hauls: [Haul]) -> Bool {
     :soil_suits_its_layer => hauls.all(haul => is_soil_suited(road, haul))
     :bridges_are_open => hauls.all(haul => are_bridges_open(road, haul))
     :lower_layers_come_first => are_layers_in_order(road, hauls)
+    :cuts_in_the_way_come_first => is_digging_in_order(road, hauls)
     :dates_are_kept => are_dates_kept(road, hauls)
     :deadlines_leave_time => do_deadlines_leave_time(road, hauls)
     :limits_are_kept => are_limits_kept(road, hauls)
@@ -126,12 +130,13 @@ fn are_piles_stocked_on_time(road: Project, hauls: [Haul]) -> Bool {
 
   for at, haul in hauls {
     if road.sites[haul.from].role is :yard(_) {
-      if not hauls[..at].any(inward => stocks(road, inward, haul)) { return false }
-      if hauls.count(inward => stocks(road, inward, haul)) != 1 { return false }
+      if not hauls[..at].any(inward => stocks(road, hauls, inward, haul)) { return false }
+      if hauls.count(inward => stocks(road, hauls, inward, haul)) != 1 { return false }
     }
 
     if road.sites[haul.to].role is :yard(_) {
-      taken = hauls.sum(outward => if stocks(road, haul, outward) { outward.dug } else { Dug(0) })
+      taken =
+        hauls.sum(outward => if stocks(road, hauls, haul, outward) { outward.dug } else { Dug(0) })
       if taken != haul.dug { return false }
     }
   }
@@ -140,15 +145,30 @@ fn are_piles_stocked_on_time(road: Project, hauls: [Haul]) -> Bool {
 }
 
 // Whether one haul brings the soil that another takes out, and is due just when that has to be in.
-fn stocks(road: Project, inward: Haul, outward: Haul) -> Bool {
-  claim result == brings_for(road, inward, outward)
+fn stocks(road: Project, hauls: [Haul], inward: Haul, outward: Haul) -> Bool {
+  claim result == brings_for(road, hauls, inward, outward)
 
   if (inward.from, inward.to, inward.soil) != (outward.source, outward.from, outward.soil) {
     return false
   }
 
   sites_allow = min(road.sites[inward.from].window.last, road.sites[inward.to].window.last)
-  inward.due == min(sites_allow, outward.due)
+  inward.due == min(sites_allow, min(outward.due, soonest_waiting(road, hauls, inward.from)))
+}
+
+// The soonest that any haul that waits for a cut is due.
+fn soonest_waiting(road: Project, hauls: [Haul], cut: SiteId) -> Date {
+  var soonest = last_day
+  for haul in hauls {
+    if haul.due < soonest and names_cut(road, haul, cut) { soonest = haul.due }
+  }
+
+  soonest
+}
+
+// Whether the site at either end of a haul is after a cut.
+fn names_cut(road: Project, haul: Haul, cut: SiteId) -> Bool {
+  road.sites[haul.from].after.has(cut) or road.sites[haul.to].after.has(cut)
 }
 
 // The placed volume is rounded, so it may be off by less than a cubic meter.
@@ -215,6 +235,19 @@ fn are_layers_in_order(road: Project, hauls: [Haul]) -> Bool {
   true
 }
 
+// Once a haul that waits for a cut is reached, nothing more comes out of that cut, even in that
+// haul.
+fn is_digging_in_order(road: Project, hauls: [Haul]) -> Bool {
+  var dug_out = Set<SiteId>()
+  for haul in hauls {
+    dug_out.extend(road.sites[haul.from].after)
+    dug_out.extend(road.sites[haul.to].after)
+    if dug_out.has(haul.from) { return false }
+  }
+
+  true
+}
+
 // The list has to be in order of its days too, since other rules go by its order.
 fn are_dates_kept(road: Project, hauls: [Haul]) -> Bool {
   claim if result { is_in_order_of_days(hauls) }
@@ -235,7 +268,8 @@ fn are_dates_kept(road: Project, hauls: [Haul]) -> Bool {
   true
 }
 
-// A haul may be left until it's due, so it can't be due after one to a layer above it.
+// A haul may be left until it's due, so it can't be due after one to a layer above it, or one that
+// waits for its cut.
 fn do_deadlines_leave_time(road: Project, hauls: [Haul]) -> Bool {
   every at, later in hauls {
     hauls[..at].all(earlier => earlier.due <= later.due or not must_follow(road, later, earlier))
@@ -243,6 +277,7 @@ fn do_deadlines_leave_time(road: Project, hauls: [Haul]) -> Bool {
 }
 
 fn must_follow(road: Project, later: Haul, earlier: Haul) -> Bool {
+  if names_cut(road, later, earlier.from) { return true }
   road.sites[earlier.to].role is :layer(lower)
     and road.sites[later.to].role is :layer(upper)
     and upper.fill == lower.fill

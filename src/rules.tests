@@ -244,3 +244,53 @@ test "the track at either end counts against a machine's reach" {
     road.sites[each(hauls[0].from, hauls[0].to)].offset = 1
   }) == [:machines_can_reach]
 }
+
+fn put_after(edit road: Project, name: Str, cut: Str) {
+  id = site(road, cut)
+  road.sites[site(road, name)].after.push(id)
+}
+
+test "a cut or a fill can't be begun until the cuts that it's after are dug out" {
+  expect broken_by((road, _) => put_after(edit road, each("Flat/core", "Flat/cover"), "Bog")) == []
+  expect broken_by((road, _) => put_after(edit road, "Bog", "Hill"))
+    .has(:cuts_in_the_way_come_first)
+  expect broken_by((road, hauls) => {
+    put_after(edit road, "Hill", "Bog")
+    hauls[1].due = april
+  }) == []
+
+  expect broken_by((road, hauls) => {
+    put_after(edit road, "Hill", "Bog")
+    hauls[1].due = april
+    hauls.swap(0, 1)
+  }) == [:cuts_in_the_way_come_first]
+}
+
+test "a cut can't go straight into a fill that's after it" {
+  expect broken_by((road, _) => put_after(edit road, "Flat/core", "Hill"))
+    == [:cuts_in_the_way_come_first]
+}
+
+test "a haul can't be due after one that waits for its cut" {
+  expect broken_by((road, hauls) => {
+    put_after(edit road, "Flat/cover", "Hill")
+    hauls[1].due = each(march, june)
+  }) == []
+
+  expect broken_by((road, hauls) => {
+    put_after(edit road, "Flat/cover", "Hill")
+    hauls[1].due = july
+  }) == [:deadlines_leave_time]
+}
+
+test "a pile is due just in time for what waits for its cut" {
+  due = each(march, march.with_day(9), march.with_day(10), march.with_day(11), april)
+  broken = broken_by((road, hauls) => {
+    put_after(edit road, "Hill", "Bog")
+    hauls[0].due = due
+    hauls[1].due = march.with_day(10)
+  })
+
+  expect broken.has(:piles_are_stocked_on_time) == (due != march.with_day(10))
+  expect broken.has(:deadlines_leave_time) == (due > march.with_day(10))
+}
