@@ -88,6 +88,19 @@ pub data Layer {
   only: List<SoilId>,  // If this is empty, the layer doesn't ask for particular soils.
 }
 
+// Visits each site that has to be finished just before this one is begun. An upper layer only waits
+// for the one below, since that has waited for the rest.
+pub fn Project.each_prerequisite(self, id: SiteId, visit: fn(SiteId)) {
+  site = @sites[id]
+  if site.role is :layer(layer) and layer.level > 0 {
+    visit(SiteId.at(@sites, Int(id) - 1))
+  } else {
+    for cut in site.after { visit(cut) }
+  }
+}
+
+pub fn Project.has_digging_order(self) -> Bool { @sites.any(site => not site.after.is_empty()) }
+
 // Stands for "no date" at either end of a window.
 pub const first_day = Date { year: 0, month: 1, day: 1 }
 pub const last_day = Date { year: 9999, month: 12, day: 31 }

@@ -34,7 +34,7 @@ pub fn delivery_days(road: Project, moves: [Move]) -> List<Date> fails Clash {
 // Each cut's moves have to add up to its compacted volume.
 pub fn hauls(road: Project, moves: [Move], days: [Date]) -> List<Haul> {
   var list = List<Haul>()
-  var to_yards = Map<(SiteId, SiteId), Leg>()  // by source and yard
+  var to_yards = Map<(SiteId, SiteId), Haul>()  // by source and yard, with no volume yet
   by_source = List.filled_by(moves.size, at => at).sorted_by(at => Int(moves[at].source))
   for group in by_source.chunks_by(at => Int(moves[at].source)) {
     source = moves[group[0]].source
@@ -61,36 +61,79 @@ pub fn hauls(road: Project, moves: [Move], days: [Date]) -> List<Haul> {
         placed,
       })
 
-      if route.detour is some(detour) { to_yards[(source, detour.yard)] = detour.leg }
+      if route.detour is some(detour) {
+        Leg { machine, window, .. } = detour.leg
+        to_yards[(source, detour.yard)] = Haul {
+          source,
+          from: source,
+          to: detour.yard,
+          soil,
+          machine,
+          day: window.first,
+          due: window.last,
+          dug: 0,
+          placed: 0,
+        }
+      }
     }
   }
 
-  list.sort_by(haul => (haul.day, place_in_order(road, haul)))
+  list = in_working_order(road, list + to_yards.values())
   pass_deadlines_back(road, edit list)
-  list.append(hauls_to_piles(list, to_yards))
+  in_working_order(road, with_piles_stocked(road, list))
+}
 
-  // No haul is due after one that depends on it, so putting urgent ones first keeps those in order.
-  list.sort_by(haul => (haul.day, haul.due, place_in_order(road, haul)))
+// Gives the empty hauls to yards the soil of the hauls that take it out again. Soil that goes from
+// one source to one yard, and is due there on the same date, is a single haul.
+fn with_piles_stocked(road: Project, list: [Haul]) -> List<Haul> {
+  deliveries = list.filter(haul => road.sites[haul.to].role is not :yard(_))
+  to_yards = Map.of(
+    list.filter(haul => road.sites[haul.to].role is :yard(_)),
+    haul => ((haul.source, haul.to), haul),
+  )
+  var found = Map<(SiteId, SiteId, Date), Haul>()
+  for delivery in deliveries {
+    empty = to_yards.get((delivery.source, delivery.from)) else continue
+    due = min(empty.due, delivery.due)
+    found.get_or_insert((empty.from, empty.to, due), Haul { ..empty, due }).dug += delivery.dug
+  }
+
+  deliveries + found.values()
+}
+
+// Goes by day and then by urgency, but holds each haul back until those that it waits for are
+// listed. A haul to a pile sorts before those that take its soil, and they wait for all that it
+// does.
+fn in_working_order(road: Project, take unlisted: List<Haul>) -> List<Haul> {
+  var hauls_left = List.filled(road.sites.size, 0)  // at each site
+  for haul in unlisted {
+    for id in [haul.from, haul.to] { hauls_left[Int(id)] += 1 }
+  }
+
+  unlisted.sort_by(haul => (haul.day, haul.due, place_in_order(road, haul)))
+  unlisted.reverse()
+  var list = List<Haul>()
+  while not unlisted.is_empty() {
+    next = unlisted.find_last_where(haul => is_ready(road, hauls_left, haul))
+      else panic("no haul waits for itself")
+    haul = unlisted.remove(next)
+    for id in [haul.from, haul.to] { hauls_left[Int(id)] -= 1 }
+    list.push(haul)
+  }
+
   list
 }
 
-// The hauls that bring soil to the yards for these deliveries. Soil that goes from one source to
-// one yard, and is due there on the same date, is a single haul.
-fn hauls_to_piles(deliveries: [Haul], to_yards: Map<(SiteId, SiteId), Leg>) -> List<Haul> {
-  var found = Map<(SiteId, SiteId, Date), Haul>()
-  for delivery in deliveries {
-    Haul { source, from: yard, soil, .. } = delivery
-    Leg { machine, window, .. } = to_yards.get((source, yard)) else continue
-    day = window.first
-    due = min(window.last, delivery.due)
-    empty = Haul { source, from: source, to: yard, soil, machine, day, due, dug: 0, placed: 0 }
-    found.get_or_insert((source, yard, due), empty).dug += delivery.dug
+fn is_ready(road: Project, hauls_left: [Int], haul: Haul) -> Bool {
+  var awaited = 0
+  for id in [haul.source, haul.to] {
+    road.each_prerequisite(id, site => awaited += hauls_left[Int(site)])
   }
 
-  found.values()
+  awaited == 0
 }
 
-// Makes each haul due no later than those to the layers above it.
+// Makes each haul due no later than those to the layers above it, and those that wait for its cut.
 fn pass_deadlines_back(road: Project, edit list: List<Haul>) {
   claim leaves_time_from(road, list, 0)
   claim is_only_sooner(list, old list)
@@ -109,11 +152,19 @@ fn pass_deadlines_back(road: Project, edit list: List<Haul>) {
 spec fn leaves_time_from(road: Project, list: [Haul], start: Size) -> Bool {
   every earlier in start..list.size {
     every later in earlier + 1..list.size {
-      if rules.is_beneath(road, list[earlier].to, list[later].to) {
-        list[earlier].due <= list[later].due
-      }
+      if has_to_precede(road, list[earlier], list[later]) { list[earlier].due <= list[later].due }
     }
   }
+}
+
+spec fn has_to_precede(road: Project, haul: Haul, later: Haul) -> Bool {
+  rules.is_beneath(road, haul.to, later.to) or needs_dug(road, later, haul.from)
+}
+
+// A haul from a pile counts too, since its soil has to be dug first.
+spec fn needs_dug(road: Project, haul: Haul, cut: SiteId) -> Bool {
+  rules.is_after(road, haul, cut)
+    or (road.sites.get(Int(haul.source)) is some(site) and site.after.has(cut))
 }
 
 // Whether the hauls are the same, except that some may be due sooner.
@@ -123,10 +174,20 @@ spec fn is_only_sooner(list: [Haul], before: [Haul]) -> Bool {
   }
 }
 
-// The soonest that any of some hauls is due, for each layer that they fill.
-type Deadlines { layers: Map<Int, Map<Int, Date>> = Map() }  // by fill, and then by level
+// The soonest that any of some hauls is due, for each layer that they fill and each cut that they
+// wait for.
+type Deadlines {
+  layers: Map<Int, Map<Int, Date>> = Map(),  // by fill, and then by level
+  cuts: Map<SiteId, Date> = Map(),
+}
 
 spec fn Deadlines.covers(self, road: Project, haul: Haul) -> Bool {
+  @covers_layer(road, haul) and every cut: SiteId {
+    if needs_dug(road, haul, cut) { @cuts.get(cut) is some(due) and due <= haul.due }
+  }
+}
+
+spec fn Deadlines.covers_layer(self, road: Project, haul: Haul) -> Bool {
   road.sites.get(Int(haul.to))?.role is not :layer(layer)
     or (@layers.get(layer.fill) is some(levels)
       and levels.get(layer.level) is some(due)
@@ -143,16 +204,20 @@ fn Deadlines.add(edit self, road: Project, haul: Haul) {
     edit levels = @layers.get_or_insert(layer.fill, Map())
     levels[layer.level] = min(haul.due, levels.get(layer.level) else last_day)
   }
+
+  for id in [haul.source, haul.from, haul.to] {
+    for cut in road.sites[id].after { @cuts[cut] = min(haul.due, @cuts.get(cut) else last_day) }
+  }
 }
 
 // When a haul is due, if it's listed before all of those hauls.
 fn Deadlines.due_for(self, road: Project, haul: Haul) -> Date {
   claim result <= haul.due
   claim every later: Haul {
-    if @covers(road, later) and rules.is_beneath(road, haul.to, later.to) { result <= later.due }
+    if @covers(road, later) and has_to_precede(road, haul, later) { result <= later.due }
   }
 
-  var soonest = haul.due
+  var soonest = min(haul.due, @cuts.get(haul.from) else last_day)
   if road.sites[haul.to].role is :layer(layer) and @layers.get(layer.fill) is some(levels) {
     for level, due in levels {
       invariant every seen, date in levels {

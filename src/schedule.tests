@@ -32,10 +32,16 @@ fn scheduled(road: Project, loads: [(Text, Text, Int)]) -> Plan {
 }
 
 fn describe(text: Str) -> List<Text> {
+  describe_loads(text, [
+    ("Strip", "Flat/cover", 50),
+    ("Strip", "Tip", 30),
+    ("Hill", "Flat/core", 90),
+  ])
+}
+
+fn describe_loads(text: Str, loads: [(Text, Text, Int)]) -> List<Text> {
   road = reader.read(text)
-  plan =
-    scheduled(road, [("Strip", "Flat/cover", 50), ("Strip", "Tip", 30), ("Hill", "Flat/core", 90)])
-  plan.hauls.map(haul => {
+  scheduled(road, loads).hauls.map(haul => {
     due = if haul.due == last_day { "" } else { " by {haul.due}" }
     "{haul.day}{due} {road.sites[haul.from].name} {road.sites[haul.to].name} {haul.dug} {haul.placed}"
   })
@@ -89,6 +95,48 @@ test "each part of a pile is due as soon as the haul that takes it, wherever tha
   plan = scheduled(road, [("Hill", "A/core", a), ("Hill", "B/core", b)])
   expect plan.hauls.map(haul => "{road.sites[haul.from].name} {haul.dug} by {haul.due.day}")
     == ["Hill 10.0 by 10", "Depot 10.0 by 10", "Hill 20.0 by 20", "Depot 20.0 by 20"]
+}
+
+// The hill can only reach the fills by way of the depot.
+const chain_text = """
+  start 2027-03-01
+  soil clay factor=1 suitable=yes
+  machine truck load=3 per_km=1 reach=1000
+  cut Strip from=0 to=100 soil=clay volume=5
+  cut Hill from=0 to=100 soil=clay volume=30 after=Strip
+  cut Crag from=0 to=100 soil=clay volume=7 after=Hill by=2027-03-15
+  dump Tip at=0 price=1
+  yard Depot at=1000 price=1
+  fill A from=1500 to=1600 by=2027-03-10
+    layer core volume=10 carries_road=yes
+  fill B from=1600 to=1700
+    layer core volume=20 carries_road=yes
+  """
+
+const chain_loads: List<(Text, Text, Int)> = [
+  ("Strip", "Tip", 5),
+  ("Hill", "A/core", 10),
+  ("Hill", "B/core", 20),
+  ("Crag", "Tip", 7),
+]
+
+test "a haul is listed after the cuts that it waits for, and they're due in time for it" {
+  expect describe_loads(chain_text, chain_loads) == [
+    "2027-03-01 by 2027-03-10 Strip Tip 5.0 5",
+    "2027-03-01 by 2027-03-10 Hill Depot 10.0 0",
+    "2027-03-01 by 2027-03-10 Depot A/core 10.0 10",
+    "2027-03-01 by 2027-03-15 Hill Depot 20.0 0",
+    "2027-03-01 by 2027-03-15 Crag Tip 7.0 7",
+    "2027-03-01 Depot B/core 20.0 20",
+  ]
+}
+
+test "soil that a waiting cut makes due in a pile on one date is one haul" {
+  expect describe_loads(chain_text.replace("03-15", "03-05"), chain_loads)[..3] == [
+    "2027-03-01 by 2027-03-05 Strip Tip 5.0 5",
+    "2027-03-01 by 2027-03-05 Hill Depot 30.0 0",
+    "2027-03-01 by 2027-03-05 Crag Tip 7.0 7",
+  ]
 }
 
 const layered_text = """
