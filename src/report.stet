@@ -5,7 +5,7 @@ import unicode { Align }
 import ./chart
 import ./costs
 import ./planner { NoPlan, Outcome }
-import ./project { Dug, Project, SiteId, SoilId, last_day, rate_per_cent }
+import ./project { Dug, Project, Site, SiteId, SoilId, last_day, rate_per_cent }
 import ./routes
 import ./rules { Haul, Plan }
 
@@ -13,6 +13,7 @@ import ./rules { Haul, Plan }
 pub fn plan_text(outcome: Outcome, tries: Size) -> Text {
   sections = [
     haul_list(outcome.plan),
+    digging_order(outcome.plan),
     piles(outcome.plan),
     cost_summary(outcome, tries),
     chart.draw(outcome.plan),
@@ -92,15 +93,35 @@ fn events(road: Project, day: Date) -> List<Text> {
     if bridge.opens == day { found.push("the {bridge.name} bridge opens") }
   }
 
-  // A layer is named after its fill, and is ready when that is.
-  ready = Set.of(
-    road.sites.filter(site => site.window.first == day).map(site => Text(site.name.cut('/').0))
-  )
+  ready = Set.of(road.sites.filter(site => site.window.first == day).map(whole_name))
   if not ready.is_empty() {
     found.push("{ready.keys().join(", ")} {if ready.size == 1 { "is" } else { "are" }} ready")
   }
 
   found
+}
+
+// A layer goes by the name of its fill, whose dates and order it has.
+fn whole_name(site: Site) -> Text { site.name.cut('/').0 }
+
+fn digging_order(plan: Plan) -> Text {
+  road = plan.road
+  if not road.has_digging_order() { return "" }
+
+  var rows: List<List<Text>> = [["Site", "After", "Waits for hauls"]]
+  for site in road.sites {
+    if site.after.is_empty() or (site.role is :layer(layer) and layer.level > 0) { continue }
+
+    var numbers = List<Text>()
+    for at, haul in plan.hauls {
+      if site.after.has(haul.from) { numbers.push("{at + 1}") }
+    }
+
+    names = site.after.map(cut => road.sites[cut].name)
+    rows.push([whole_name(site), names.join(", "), numbers.join(", ")])
+  }
+
+  "ORDER OF DIGGING\n{unicode.format_table(rows, [])}"
 }
 
 data Pile { size: Dug = 0, largest: Dug = 0, first_haul: Int, last_haul: Int = 0 }
@@ -197,6 +218,9 @@ pub fn no_plan_text(road: Project, no_plan: NoPlan, tries: Size) -> Text {
   var lines: List<Text> = [
     match no_plan.obstacle {
       :soil => "no plan is possible. At best:"
+      :layer_order if road.has_digging_order() => {
+        "no plan can fill lower layers first, dig in order and keep the dates. The nearest attempt:"
+      }
       :layer_order => "no plan can fill lower layers first and keep the dates. The nearest attempt:"
       :out_of_tries => {
         "no plan was found, but raising {tries_text(tries)} might find one. The nearest attempt:"
@@ -219,5 +243,9 @@ pub fn no_plan_text(road: Project, no_plan: NoPlan, tries: Size) -> Text {
   lines.push(
     "Add a dump, a pit, a yard or a machine that reaches further, or ease a limit or a date."
   )
+  if road.has_digging_order() {
+    lines.push("The order of digging (after=) may also be a cause.")
+  }
+
   lines.join("\n")
 }

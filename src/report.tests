@@ -80,6 +80,29 @@ test "a pile's largest size follows what comes and goes" {
   expect piles(outcome.plan).lines()[2] == "Depot  clay            150.0  haul 1    haul 7"
 }
 
+test "the order of digging has a row for each cut or fill, with every haul that it waits for" {
+  plan = outcome_of("""
+    start 2027-03-01
+    soil clay factor=1 suitable=yes
+    machine truck load=1 per_km=1
+    cut Strip from=0 to=10 soil=clay volume=100
+    cut Muck from=10 to=20 soil=clay volume=50
+    fill Embankment from=1000 to=1100 after=Muck,Strip
+      layer core volume=10 carries_road=yes
+      layer cap volume=10 carries_road=yes
+    cut Hill from=1100 to=1200 soil=clay volume=20 after=Muck
+    dump Near at=0 price=0 limit=50
+    dump Far at=30 price=1
+    """).plan
+  expect digging_order(plan) == """
+    ORDER OF DIGGING
+    Site        After        Waits for hauls
+    Embankment  Muck, Strip  1, 2, 3
+    Hill        Muck         3
+
+    """
+}
+
 test "a road with no earthwork has no piles and no chart" {
   expect plan_text(outcome_of("start 2027-03-01"), 100) == """
     HAUL LIST
@@ -110,6 +133,13 @@ test "a search that gave up doesn't call the project impossible" {
 test "a project that fails on the order of its layers says so" {
   expect no_plan_text(reader.read(road_text), NoPlan { obstacle: :layer_order, gaps: [] }, 7)
     .starts_with("no plan can fill lower layers first")
+}
+
+test "the order of digging is named as a cause of no plan just if the file has one" {
+  no_plan = NoPlan { obstacle: each(planner.Obstacle.all), gaps: [] }
+  ordered = reader.read(road_text.replace("fill Flat", "fill Flat after=Strip"))
+  expect no_plan_text(ordered, no_plan, 7).contains("order of digging")
+  expect not no_plan_text(reader.read(road_text), no_plan, 7).contains("dig")
 }
 
 type Tiny = Int where 1 <= it <= 12
