@@ -9,8 +9,8 @@
 // blame, and going back over all of them would take time that doubles with each. So until it has a
 // plan, the search begins again after each new dead end, and settles those clashes first.
 import time { Date }
-import ./project { Project, Site, SiteId, Window, compacted, first_day, last_day, product_scale }
-import ./routes { Route }
+import ./project { Project, Site, SiteId, Window, always, compacted, product_scale }
+import ./routes { Allowed, Route }
 import ./rules { Plan }
 import ./schedule { Clash, Move }
 import ./transport { Cost, Party, Solution, Transport }
@@ -114,8 +114,10 @@ fn rerouted(road: Project, found: [Move]) -> (List<Move>, List<Date>) {
 fn cheapest_on(road: Project, yards: [SiteId], move: Move, day: Date) -> Move {
   source = road.sites[move.source]
   sink = road.sites[move.sink]
-  route = routes.cheapest(road, yards, source, sink, Window { first: day, last: day })
-    else panic("the move's own route delivers on its day")
+  route = routes.cheapest(road, yards, source, sink, Allowed {
+    delivery: Window { first: day, last: day },
+  }) else panic("the move's own route delivers on its day")
+
   Move { ..move, route }
 }
 
@@ -221,7 +223,6 @@ fn party(road: Project, site: Site, unlimited: Size) -> Party {
 
 fn Problem.first_attempt(self) -> Attempt {
   unlimited = @road.sites.sum(site => party(@road, site, 0).amount)
-  always = Window { first: first_day, last: last_day }
   var transport = Transport(
     @sources.map(id => party(@road, @road.sites[id], unlimited)),
     @sinks.map(id => party(@road, @road.sites[id], unlimited)),
@@ -272,7 +273,9 @@ fn Choice.narrow(self, road: Project, sink: SiteId, allowed: Window) -> Window {
 }
 
 fn Problem.route(self, source: Size, sink: Size, allowed: Window) -> Route? {
-  routes.cheapest(@road, @yards, @road.sites[@sources[source]], @road.sites[@sinks[sink]], allowed)
+  routes.cheapest(@road, @yards, @road.sites[@sources[source]], @road.sites[@sinks[sink]], Allowed {
+    delivery: allowed,
+  })
 }
 
 fn Problem.cost(self, source: Size, sink: Size, allowed: Window) -> Cost? {

@@ -105,6 +105,8 @@ pub fn Project.has_digging_order(self) -> Bool { @sites.any(site => not site.aft
 pub const first_day = Date { year: 0, month: 1, day: 1 }
 pub const last_day = Date { year: 9999, month: 12, day: 31 }
 
+pub const always = Window { first: first_day, last: last_day }
+
 // What a volume makes once it's compacted, to the nearest cubic meter.
 pub fn compacted(volume: DugVolume, factor: Factor) -> Int {
   claim 2 * (result * product_scale - volume.units * factor.units).abs() <= product_scale
@@ -140,6 +142,12 @@ pub fn Layer.accepts(self, id: SoilId, soil: Soil) -> Bool {
 
 pub fn Window.overlaps(self, other: Window) -> Bool {
   @first <= other.last and other.first <= @last
+}
+
+// The days that are in both, if there are any.
+pub fn Window.shared_with(self, other: Window) -> Window? {
+  both = Window { first: max(@first, other.first), last: min(@last, other.last) }
+  if both.first <= both.last { both } else { none }
 }
 
 // Whether the river would leave it unclear which bank a site is on.

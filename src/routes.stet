@@ -3,7 +3,7 @@
 import time { Date }
 import ./project {
   Bridge, Distance, Machine, MachineId, Price, Project, Site, SiteId, SoilId, Stretch, Window,
-  rate_per_cent,
+  always, rate_per_cent,
 }
 
 // One trip between two sites, and the days on which it can be made.
@@ -14,6 +14,16 @@ pub data Detour { yard: SiteId, leg: Leg }
 
 // `delivery` is the trip that ends where the soil stays. `rate` includes every charge on the way.
 pub data Route { detour: Detour?, delivery: Leg, rate: Int }
+
+// What the order of work leaves open to a route: the days on which its soil may be dug, those on
+// which it may be delivered, and whether one haul may do both.
+pub data Allowed { digging: Window = always, delivery: Window = always, may_go_direct: Bool = true }
+
+spec fn Allowed.lets_go_direct(self, day: Date) -> Bool {
+  @may_go_direct
+    and @digging.first <= day <= @digging.last
+    and @delivery.first <= day <= @delivery.last
+}
 
 // From the middle of one site to the middle of the other, along the road and their tracks.
 pub fn distance(origin: Site, target: Site) -> Distance {
@@ -163,14 +173,14 @@ pub fn yards(road: Project) -> List<SiteId> {
   found
 }
 
-// The cheapest route from a cut or a pit to a layer or a dump, among those that can deliver on some
-// day of `allowed`. It only uses a pile if that's cheaper than going direct, or the only way.
+// The cheapest route from a cut or a pit to a layer or a dump, among those that are allowed. It
+// only uses a pile if that's cheaper than going direct, or the only way.
 pub fn cheapest(
   road: Project,
   yard_ids: [SiteId],
   source: Site,
   sink: Site,
-  allowed: Window,
+  allowed: Allowed,
 ) -> Route? {
   // Bought soil is never dumped, with or without a stay in a pile.
   claim if source.role is :pit(_) and sink.role is :dump(_) { result is none }
@@ -179,7 +189,7 @@ pub fn cheapest(
   claim every trip: Trip {
     if may_supply(road, source, sink)
         and trip.is_possible(road, source, sink)
-        and allowed.first <= trip.day <= allowed.last {
+        and allowed.lets_go_direct(trip.day) {
       direct = site_rate(source) + trip.rate(source, sink) + site_rate(sink)
       result is some(route)
         and (route.rate < direct or (route.rate == direct and route.detour is none))
@@ -188,7 +198,7 @@ pub fn cheapest(
 
   // So a pile is needed, whichever of those days it delivers on.
   claim every day: Date {
-    if allowed.first <= day <= allowed.last and result is some(route) {
+    if allowed.lets_go_direct(day) and result is some(route) {
       has_no_needless_pile(road, source, sink, route, day)
     }
   }
@@ -204,7 +214,10 @@ pub fn cheapest(
 
   charges = site_rate(source) + site_rate(sink)
   var best: Route? = none
-  if leg(road, source, sink, road.start) is some(direct) and direct.window.overlaps(allowed) {
+  if allowed.may_go_direct
+      and leg(road, source, sink, road.start) is some(direct)
+      and direct.window.shared_with(allowed.digging) is some(days)
+      and days.overlaps(allowed.delivery) {
     best = Route { detour: none, delivery: direct, rate: charges + direct.rate }
   }
 
@@ -220,7 +233,10 @@ pub fn cheapest(
     delivery = leg(road, yard, sink, inward.window.first) else continue
     rate = charges + inward.rate + site_rate(yard) + delivery.rate
     if best is some(other) and other.rate <= rate { continue }
-    if delivery.window.overlaps(allowed) {
+
+    digging = inward.window.shared_with(allowed.digging) else continue
+    days = delivery.window.shared_with(Window { ..always, first: digging.first }) else continue
+    if days.overlaps(allowed.delivery) {
       best = Route { detour: Detour { yard: id, leg: inward }, delivery, rate }
     }
   }
@@ -257,7 +273,7 @@ spec fn beats_yard(
   source: Site,
   id: SiteId,
   sink: Site,
-  allowed: Window,
+  allowed: Allowed,
 ) -> Bool {
   yard = road.sites.get(Int(id)) else return true
   every inward: Trip {
@@ -265,7 +281,8 @@ spec fn beats_yard(
       if inward.is_possible(road, source, yard)
           and outward.is_possible(road, yard, sink)
           and inward.day <= outward.day
-          and allowed.first <= outward.day <= allowed.last {
+          and allowed.digging.first <= inward.day <= allowed.digging.last
+          and allowed.delivery.first <= outward.day <= allowed.delivery.last {
         best is some(route)
           and route.rate
             <= site_rate(source)

@@ -25,11 +25,7 @@ const road_text = """
 
 // Describes the cheapest route: its yard if it has one, its last machine, its first day and its
 // rate.
-fn describe(
-  from: Str,
-  to: Str,
-  allowed: Window = Window { first: first_day, last: last_day },
-) -> Text {
+fn describe(from: Str, to: Str, allowed: Allowed = Allowed {}) -> Text {
   road = reader.read(road_text) catch e { panic("the sample is valid: {e.message}") }
   source = road.sites.first_where(site => site.name == from) else panic("no such source")
   sink = road.sites.first_where(site => site.name == to) else panic("no such sink")
@@ -51,15 +47,30 @@ test "unsuitable soil has no route to a layer that carries the road" {
 test "a route waits for its bridge, in either direction" {
   expect describe("Hill", "Far/cover") == "truck 2027-06-01 400000"
   expect describe("Quarry", "Near/core") == "truck 2027-06-01 1000000"
-  expect describe("Hill", "Far/cover", Window { first: first_day, last: may }) == "none"
+  expect describe("Hill", "Far/cover", Allowed { delivery: until_may }) == "none"
 }
 
-const may = Date { year: 2027, month: 5, day: 31 }
-const july = Date { year: 2027, month: 7, day: 1 }
+const until_may = Window { first: first_day, last: Date { year: 2027, month: 5, day: 31 } }
+const from_july = Window { first: Date { year: 2027, month: 7, day: 1 }, last: last_day }
 
 test "soil that can't wait in its cut waits in the cheapest yard on its own bank" {
   expect describe("Bog", "Far/cover") == "Depot truck 2027-06-01 740000"
   expect describe("Fen", "Far/cover") == "truck 2027-06-01 380000"
-  expect describe("Fen", "Far/cover", Window { first: july, last: last_day })
+  expect describe("Fen", "Far/cover", Allowed { delivery: from_july })
     == "Across dozer 2027-06-01 524100"
+}
+
+test "soil goes through a pile if it mustn't go direct, or has to be dug before it can be delivered" {
+  expect describe("Hill", "Near/core", Allowed { may_go_direct: false })
+    == "Across truck 2027-06-01 780200"
+  expect describe("Hill", "Far/cover", Allowed { digging: until_may })
+    == "Depot truck 2027-06-01 750000"
+  expect describe("Hill", "Near/core", Allowed { digging: until_may, delivery: from_july })
+    == "Depot truck 2027-03-01 790000"
+}
+
+test "soil can't be dug after its cut closes, or after it has to be delivered" {
+  expect describe("Bog", "Far/cover", Allowed { digging: from_july }) == "none"
+  expect describe("Hill", "Near/core", Allowed { digging: from_july, delivery: until_may })
+    == "none"
 }

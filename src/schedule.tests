@@ -1,5 +1,5 @@
 import random
-import ./project { MachineId, SoilId, Window, first_day }
+import ./project { MachineId, SoilId }
 import ./reader
 import ./rules { Plan }
 
@@ -20,11 +20,15 @@ const road_text = """
 
 // Each load is the names of its source and its sink, and its compacted volume.
 fn scheduled(road: Project, loads: [(Text, Text, Int)]) -> Plan {
-  always = Window { first: first_day, last: last_day }
   moves = loads.map(((from, to, placed)) => {
     (source, sink) = (site_named(road, from), site_named(road, to))
-    route = routes.cheapest(road, routes.yards(road), road.sites[source], road.sites[sink], always)
-      else panic("there's a route")
+    route = routes.cheapest(
+      road,
+      routes.yards(road),
+      road.sites[source],
+      road.sites[sink],
+      routes.Allowed {},
+    ) else panic("there's a route")
     Move { source, sink, placed, route }
   })
 
