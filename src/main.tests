@@ -137,3 +137,56 @@ test "a comment ends at a carriage return" with scenarios {
   expect not case_file("carriage-returns.road").has('\n')
   with_tool(() => expect_case("carriage-returns"))
 }
+
+test "first days and deadlines pass along the order of digging" with scenarios {
+  with_tool(() => expect_case("strip-waits-for-bridge"))
+}
+
+test "soil is due in its pile in time for what waits for its cut" with scenarios {
+  with_tool(() => expect_case("strip-piled-in-time"))
+}
+
+const clay_and_loam = """
+  start 2027-03-01
+  soil clay factor=0.90 suitable=yes
+  soil loam factor=0.80 suitable=no
+  machine truck load=2.00 per_km=1.00
+
+  """
+
+test "a cut that closes before the one that it's after opens has no plan" with scenarios {
+  input = clay_and_loam + """
+    cut Strip from=0 to=200 soil=loam volume=250 ready=2027-04-02
+    cut Hill from=0 to=200 soil=clay volume=1000 after=Strip by=2027-04-01
+    dump Tip at=800 price=1.00
+    yard Depot at=150 off=50 price=0.50
+    """
+  with_tool(() => {
+    expect run_command("-", input: input) == CommandResult {
+      exit_code: 1,
+      stderr: """
+        masshaul: no plan can fill lower layers first, dig in order and keep the dates. The nearest attempt:
+          Strip has 200 m³ (compacted) of loam with nowhere to go
+        Add a dump, a pit, a yard or a machine that reaches further, or ease a limit or a date.
+        The order of digging (after=) may also be a cause.
+
+        """,
+    }
+
+    expect run_command("-", input: input.replace("04-01", "04-02")).exit_code == 0
+  })
+}
+
+test "a cut can't be after one on a later line" with scenarios {
+  input = clay_and_loam + """
+    cut Hill from=0 to=200 soil=clay volume=1000 after=Strip
+    cut Strip from=0 to=200 soil=loam volume=250
+    dump Tip at=800 price=1.00
+    """
+  with_tool(() => {
+    expect run_command("-", input: input) == CommandResult {
+      exit_code: 2,
+      stderr: "masshaul: line 5: no cut named \"Strip\" comes before this line\n",
+    }
+  })
+}

@@ -9,10 +9,11 @@
 // blame, and going back over all of them would take time that doubles with each. So until it has a
 // plan, the search begins again after each new dead end, and settles those clashes first.
 import time { Date }
+import ./order { Order }
 import ./project { Project, Site, SiteId, Window, always, compacted, product_scale }
 import ./routes { Allowed, Route }
 import ./rules { Plan }
-import ./schedule { Clash, Move }
+import ./schedule { Days, Move }
 import ./transport { Cost, Party, Solution, Transport }
 
 // If the search ran out of tries, another plan might cost up to `possible_saving` less, at a rate's
@@ -30,17 +31,18 @@ pub data NoPlan { obstacle: Obstacle, gaps: List<Gap> }
 // The sites in the order of the transportation problem's sources and sinks.
 type Problem { road: read Project, sources: List<SiteId>, sinks: List<SiteId>, yards: List<SiteId> }
 
-// A choice that the search has made about a layer and a day.
-type Choice = finish_below(Clash) | start_after(Clash)
+// A site that isn't finished by a deadline, though some haul needs it to be.
+data Clash { site: SiteId, deadline: Date }
+
+// A choice that the search has made about a clash: whether its site is finished in time.
+type Choice = early(Clash) | late(Clash)
+
+// What some choices come to: an order of sites, and the days on which each site may be worked.
+type Terms { order: Frozen<Order>, days: List<Window> }
 
 // The transportation problem under some choices, and its answer. No plan that keeps those choices
 // costs less.
-type Attempt {
-  choices: List<Choice>,
-  allowed: List<Window>,  // the days on which each sink may get soil
-  transport: Transport,
-  solution: Solution,
-}
+type Attempt { choices: List<Choice>, terms: Terms, transport: Transport, solution: Solution }
 
 // An attempt that's been put aside. It's solved again when its turn comes, which saves memory.
 data Branch { choices: List<Choice>, cost: i128 }
@@ -65,7 +67,8 @@ pub fn default_tries(site_count: Size) -> Size {
 pub fn plan(road: Project, max_tries: Size) -> Outcome fails NoPlan {
   claim if succeeds { result.plan.road == road }
 
-  // Soil only goes through a pile if, on the day that it's delivered, going direct would cost more.
+  // Soil only goes through a pile if, on the day that it's delivered, going direct would cost more,
+  // or something waits for its cut.
   claim before schedule.hauls(_, moves, days) { piles_are_needed(road, moves, days) }
 
   problem = Problem.of(road)
@@ -98,35 +101,44 @@ pub fn plan(road: Project, max_tries: Size) -> Outcome fails NoPlan {
 // A choice about one clash may rule out a route that later choices make possible again. So this
 // gives each move the cheapest route for its day, until that brings no more days forward. It ends
 // because a route is only ever changed for one that `routes.cheapest` prefers.
-fn rerouted(road: Project, found: [Move]) -> (List<Move>, List<Date>) {
+fn rerouted(road: Project, found: [Move]) -> (List<Move>, List<Days>) {
   claim piles_are_needed(road, result.0, result.1)
 
   yards = routes.yards(road)
   var moves = copy found
   loop {
-    days = schedule.delivery_days(road, moves) catch _ { panic("the moves had no clash") }
+    days = schedule.first_days(road, moves) catch _ { panic("the moves had no clash") }
     cheapest = List.filled_by(moves.size, at => cheapest_on(road, yards, moves[at], days[at]))
     if cheapest == moves { return (moves, days) }
     moves = cheapest
   }
 }
 
-fn cheapest_on(road: Project, yards: [SiteId], move: Move, day: Date) -> Move {
+// If something waits for the move's cut, another route might hold that up, so it keeps its own.
+fn cheapest_on(road: Project, yards: [SiteId], move: Move, days: Days) -> Move {
+  if is_awaited(road, move.source) { return move }
+
   source = road.sites[move.source]
   sink = road.sites[move.sink]
-  route = routes.cheapest(road, yards, source, sink, Allowed {
-    delivery: Window { first: day, last: day },
-  }) else panic("the move's own route delivers on its day")
+  allowed = Allowed {
+    digging: Window { ..always, first: days.cleared },
+    delivery: Window { first: days.delivered, last: days.delivered },
+  }
 
+  route = routes.cheapest(road, yards, source, sink, allowed)
+    else panic("the move's own route delivers on its day")
   Move { ..move, route }
 }
 
-spec fn piles_are_needed(road: Project, moves: [Move], days: [Date]) -> Bool {
+fn is_awaited(road: Project, cut: SiteId) -> Bool { road.sites.any(site => site.after.has(cut)) }
+
+spec fn piles_are_needed(road: Project, moves: [Move], days: [Days]) -> Bool {
   every at, move in moves {
     road.sites.get(Int(move.source)) is some(source)
       and road.sites.get(Int(move.sink)) is some(sink)
-      and days.get(at) is some(day)
-      and routes.has_no_needless_pile(road, source, sink, move.route, day)
+      and days.get(at) is some(own)
+      and (is_awaited(road, move.source)
+        or routes.has_no_needless_pile(road, source, sink, move.route, own.delivered))
   }
 }
 
@@ -140,8 +152,8 @@ fn Search.dive(edit self, problem: Problem, start: Attempt) {
     }
 
     clash = @unsettled_dead_end(attempt) else found
-    var better = problem.narrowed(attempt, [:finish_below(clash)])
-    var worse = problem.narrowed(attempt, [:start_after(clash)])
+    var better = problem.narrowed(attempt, [:early(clash)])
+    var worse = problem.narrowed(attempt, [:late(clash)])
     @tries += 2
     if rank(worse.solution) < rank(better.solution) { swap(edit better, edit worse) }
     if @is_promising(worse.solution) {
@@ -223,63 +235,77 @@ fn party(road: Project, site: Site, unlimited: Size) -> Party {
 
 fn Problem.first_attempt(self) -> Attempt {
   unlimited = @road.sites.sum(site => party(@road, site, 0).amount)
+  terms = Terms { order: Frozen.of(Order.of(@road)), days: List.filled(@road.sites.size, always) }
   var transport = Transport(
     @sources.map(id => party(@road, @road.sites[id], unlimited)),
     @sinks.map(id => party(@road, @road.sites[id], unlimited)),
-    (source, sink) => @cost(source, sink, always),
+    (source, sink) => @cost(source, sink, terms),
   )
   solution = transport.solve()
-  Attempt { choices: [], allowed: List.filled(@sinks.size, always), transport, solution }
+  Attempt { choices: [], terms, transport, solution }
 }
 
 fn Problem.narrowed(self, parent: Attempt, choices: [Choice]) -> Attempt {
-  var attempt = copy parent
-  attempt.choices.extend(choices)
-  for sink, id in @sinks {
-    var allowed = parent.allowed[sink]
-    for choice in choices { allowed = choice.narrow(@road, id, allowed) }
-    if allowed == parent.allowed[sink] { continue }
+  var terms = parent.terms
+  for choice in choices { terms.narrow(@road, choice) }
 
-    attempt.allowed[sink] = allowed
-    attempt.transport.raise_costs(sink, source => @cost(source, sink, allowed))
+  var transport = parent.transport
+  sources = List.filled_by(@sources.size, at => at)
+  changed = sources.filter(source => terms.differ_at(parent.terms, @sources[source]))
+  for sink, id in @sinks {
+    if terms.differ_at(parent.terms, id) {
+      transport.raise_costs(sink, source => @cost(source, sink, terms))
+    } else {
+      for source in changed {
+        transport.raise_cost(source, sink, @cost(source, sink, terms))
+      }
+    }
   }
 
-  attempt.solution = attempt.transport.solve()
-  attempt
+  solution = transport.solve()
+  Attempt { choices: parent.choices + choices, terms, transport, solution }
 }
 
 fn Choice.clash(self) -> Clash {
   match self {
-    :finish_below(each) | :start_after(each) => each
+    :early(each) | :late(each) => each
   }
 }
 
-// Every plan keeps one of a clash's two choices, and each rules out a route that clashed.
-fn Choice.narrow(self, road: Project, sink: SiteId, allowed: Window) -> Window {
-  clash = @clash()
-  :layer(pivot) = road.sites[clash.layer].role else panic("only a layer has a clash")
-  :layer(layer) = road.sites[sink].role else return allowed
-  if layer.fill != pivot.fill { return allowed }
-
-  is_below = layer.level < pivot.level
-  match self {
-    :finish_below(_) if is_below => Window { ..allowed, last: min(allowed.last, clash.deadline) }
-    :start_after(_) if not is_below => {
-      next_day = clash.deadline.plus_days(1) else panic("a lower layer has a later day")
-      Window { ..allowed, first: max(allowed.first, next_day) }
+// Every plan keeps one of a clash's two choices.
+fn Terms.narrow(edit self, road: Project, choice: Choice) {
+  Clash { site, deadline } = choice.clash()
+  next_day = deadline.plus_days(1) else panic("some haul is later than the deadline")
+  for id: SiteId, _ in road.sites {
+    edit days = @days[Int(id)]
+    match choice {
+      :early(_) => if @order.is_finished_first(id, site) { days.last = min(days.last, deadline) }
+      :late(_) => if @order.is_finished_before_start(site, id) {
+        days.first = max(days.first, next_day)
+      }
     }
-    else => allowed
   }
 }
 
-fn Problem.route(self, source: Size, sink: Size, allowed: Window) -> Route? {
-  routes.cheapest(@road, @yards, @road.sites[@sources[source]], @road.sites[@sinks[sink]], Allowed {
-    delivery: allowed,
-  })
+fn Terms.differ_at(self, other: Terms, site: SiteId) -> Bool {
+  @days[Int(site)] != other.days[Int(site)]
 }
 
-fn Problem.cost(self, source: Size, sink: Size, allowed: Window) -> Cost? {
-  compacted_rate(@road, @sources[source], try @route(source, sink, allowed))
+fn Problem.route(self, source: Size, sink: Size, terms: Terms) -> Route? {
+  (from, to) = (@sources[source], @sinks[sink])
+  if terms.order.is_finished_before_start(to, from) { return none }
+
+  allowed = Allowed {
+    digging: terms.days[Int(from)],
+    delivery: terms.days[Int(to)],
+    may_go_direct: not terms.order.is_finished_before_start(from, to),
+  }
+
+  routes.cheapest(@road, @yards, @road.sites[from], @road.sites[to], allowed)
+}
+
+fn Problem.cost(self, source: Size, sink: Size, terms: Terms) -> Cost? {
+  compacted_rate(@road, @sources[source], try @route(source, sink, terms))
 }
 
 // The rate for each compacted cubic meter, where a route's is for each one dug.
@@ -293,13 +319,21 @@ fn Problem.moves(self, attempt: Attempt) -> List<Move> {
     source: @sources[shipment.source],
     sink: @sinks[shipment.sink],
     placed: shipment.amount,
-    route: @route(shipment.source, shipment.sink, attempt.allowed[shipment.sink])
+    route: @route(shipment.source, shipment.sink, attempt.terms)
       else panic("a shipment has a route"),
   })
 }
 
+// Something that keeps an attempt from being a plan, and that no choice has settled yet. If every
+// site of a chain had been settled, one of the chain's routes would have been ruled out.
 fn Problem.clash(self, attempt: Attempt) -> Clash? {
-  _ = schedule.delivery_days(@road, @moves(attempt)) catch clash { return clash }
+  _ = schedule.first_days(@road, @moves(attempt)) catch conflict {
+    :late(chain, deadline) = conflict else panic("the search can't break a circle of waits yet")
+    site = chain.first_where(id => deadline < attempt.terms.days[Int(id)].last)
+      else panic("a site with a late haul isn't held to the deadline")
+    return Clash { site, deadline }
+  }
+
   none
 }
 

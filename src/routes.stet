@@ -15,6 +15,9 @@ pub data Detour { yard: SiteId, leg: Leg }
 // `delivery` is the trip that ends where the soil stays. `rate` includes every charge on the way.
 pub data Route { detour: Detour?, delivery: Leg, rate: Int }
 
+// The trip on which the soil is dug.
+pub fn Route.first_leg(self) -> Leg { @detour?.leg else @delivery }
+
 // What the order of work leaves open to a route: the days on which its soil may be dug, those on
 // which it may be delivered, and whether one haul may do both.
 pub data Allowed { digging: Window = always, delivery: Window = always, may_go_direct: Bool = true }

@@ -32,7 +32,7 @@ fn scheduled(road: Project, loads: [(Text, Text, Int)]) -> Plan {
     Move { source, sink, placed, route }
   })
 
-  Plan.checked(road, hauls(road, moves, delivery_days(road, moves)))
+  Plan.checked(road, hauls(road, moves, first_days(road, moves)))
 }
 
 fn describe(text: Str) -> List<Text> {
@@ -60,7 +60,9 @@ test "an upper layer waits for the bridge that the layer below needs" {
 }
 
 test "soil that can't wait for the layer below is a clash" {
-  expect describe(road_text.replace("soil=loam", "soil=loam by=2027-05-31")) fails Clash { .. }
+  expect describe(road_text.replace("soil=loam", "soil=loam by=2027-05-31")) fails Conflict.late(
+    _, _,
+  )
 }
 
 test "soil for two places goes to its pile in one haul" {

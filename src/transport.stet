@@ -73,19 +73,19 @@ fn slack_cost(party: Party) -> i128 {
   if party.is_required { penalty } else { 0 }
 }
 
-// Gives one sink a new cost from each source. None of them may be lower than it was.
+// Gives one sink a new cost from each source.
 pub fn Transport.raise_costs(edit self, sink: Size, cost: fn(Int) -> Cost?) {
-  var column = copy @costs[sink].value
-  for source in 0..column.size - 1 {
-    raised = widened(cost(source))
-    if raised < column[source] { panic("a lower cost would make the potentials wrong") }
-    if raised == column[source] { continue }
+  for source in 0..@supply_left.size - 1 { @raise_cost(source, sink, cost(source)) }
+}
 
-    column[source] = raised
-    @ship(source, sink, -@shipped(source, sink))
-  }
+// The new cost mustn't be lower than the old.
+pub fn Transport.raise_cost(edit self, source: Size, sink: Size, cost: Cost?) {
+  raised = widened(cost)
+  if raised < @costs[sink][source] { panic("a lower cost would make the potentials wrong") }
+  if raised == @costs[sink][source] { return }
 
-  @costs[sink] = Frozen.of(column)
+  @costs[sink].edit_value(column => column[source] = raised)
+  @ship(source, sink, -@shipped(source, sink))
 }
 
 pub fn Transport.solve(edit self) -> Solution {

@@ -1,0 +1,30 @@
+// What's known about the order in which sites are finished. A cut is finished when it's dug out,
+// and a layer when it's full.
+import bitset { BitSet }
+import ./project { Project, SiteId }
+
+// For each site, all the sites that are finished before it's begun, and all that are finished once
+// it is, which includes itself.
+pub type Order { before_start: List<BitSet>, by_finish: List<BitSet> }
+
+// The order that the project itself demands.
+pub fn Order.of(road: Project) -> Order {
+  var order = Order { before_start: [], by_finish: [] }
+  for id: SiteId, _ in road.sites {
+    var finished = BitSet()
+    road.each_prerequisite(id, earlier => finished.add_all(order.by_finish[Int(earlier)]))
+    order.before_start.push(finished)
+    finished.add(Int(id))
+    order.by_finish.push(finished)
+  }
+
+  order
+}
+
+pub fn Order.is_finished_before_start(self, site: SiteId, other: SiteId) -> Bool {
+  @before_start[Int(other)].has(Int(site))
+}
+
+pub fn Order.is_finished_first(self, site: SiteId, other: SiteId) -> Bool {
+  @by_finish[Int(other)].has(Int(site))
+}
