@@ -190,3 +190,23 @@ test "a cut can't be after one on a later line" with scenarios {
     }
   })
 }
+
+test "topsoil from under a fill waits in a pile for its cover, and has no plan without one"
+    with scenarios {
+  with_tool(() => {
+    expect_case("strip-piled-for-its-cover")
+    run = run_command("-", input: case_file("strip-piled-for-its-cover.road").cut_text("yard").0)
+    expect run.exit_code == 1 and run.stdout == "" and run.stderr.contains("order of digging")
+    expect run.stderr.contains("Strip has 200 m³")
+      and run.stderr.contains("cover is short of 200 m³")
+  })
+}
+
+test "one section's topsoil goes straight onto the fill that's built first" with scenarios {
+  with_tool(() => expect_case("one-section-first"))
+}
+
+test "with no yard, topsoil is dumped and bought, and a cut beside the fill isn't waited for"
+    with scenarios {
+  with_tool(() => expect_case("strip-dumped-and-bought"))
+}

@@ -28,3 +28,19 @@ pub fn Order.is_finished_before_start(self, site: SiteId, other: SiteId) -> Bool
 pub fn Order.is_finished_first(self, site: SiteId, other: SiteId) -> Bool {
   @by_finish[Int(other)].has(Int(site))
 }
+
+// Decides that one site is finished before another, with all that follows from that.
+pub fn Order.put_first(edit self, site: SiteId, other: SiteId) {
+  require not @is_finished_first(other, site)
+
+  earlier = copy @by_finish[Int(site)]
+  for at in 0..@by_finish.size {
+    if @by_finish[at].has(Int(other)) { @by_finish[at].add_all(earlier) }
+    if @before_start[at].has(Int(other)) { @before_start[at].add_all(earlier) }
+  }
+}
+
+// Whether a site has just the same sites to wait for in another order.
+pub fn Order.has_same_start(self, other: Order, site: SiteId) -> Bool {
+  @before_start[Int(site)] == other.before_start[Int(site)]
+}

@@ -1,9 +1,10 @@
 // Finds the cheapest plan.
 //
-// If layers could be filled in any order, this would be a transportation problem in compacted cubic
-// meters. So that's solved first. If its answer has soil that must reach a layer before the one
-// below is complete, then either the lower layers must finish sooner or the upper ones must start
-// later. A branch-and-bound search tries both.
+// If the work could be done in any order, this would be a transportation problem in compacted cubic
+// meters. So that's solved first. If its answer has a haul that's due before a site that it waits
+// for is finished, then either that site must finish sooner or whatever waits for it must start
+// later. If it has sites that wait for each other in a circle, then of two of them, either may
+// finish first. A branch-and-bound search tries both.
 //
 // A clash that can't be settled either way is a dead end. Few of the choices that led to it are to
 // blame, and going back over all of them would take time that doubles with each. So until it has a
@@ -31,8 +32,9 @@ pub data NoPlan { obstacle: Obstacle, gaps: List<Gap> }
 // The sites in the order of the transportation problem's sources and sinks.
 type Problem { road: read Project, sources: List<SiteId>, sinks: List<SiteId>, yards: List<SiteId> }
 
-// A site that isn't finished by a deadline, though some haul needs it to be.
-data Clash { site: SiteId, deadline: Date }
+// Some haul needs a site to be finished by a day, or before another site is, and it may not be.
+data Clash { site: SiteId, deadline: Deadline }
+type Deadline = day(Date) | finish_of(SiteId)
 
 // A choice that the search has made about a clash: whether its site is finished in time.
 type Choice = early(Clash) | late(Clash)
@@ -168,7 +170,15 @@ fn Search.dive(edit self, problem: Problem, start: Attempt) {
 // The latest dead end that an attempt has made no choice about, while there's no plan.
 fn Search.unsettled_dead_end(self, attempt: Attempt) -> Clash? {
   if @best is not none { return none }
-  @dead_ends.last_where(clash => not attempt.choices.any(choice => choice.clash() == clash))
+  @dead_ends.last_where(clash => not attempt.has_settled(clash))
+}
+
+fn Attempt.has_settled(self, clash: Clash) -> Bool {
+  match clash.deadline {
+    :day(_) => @choices.any(choice => choice.clash() == clash)
+    :finish_of(other) => @terms.order.is_finished_first(clash.site, other)
+      or @terms.order.is_finished_first(other, clash.site)
+  }
 }
 
 fn Search.note_dead_end(edit self, clash: Clash, miss: Solution) {
@@ -252,13 +262,11 @@ fn Problem.narrowed(self, parent: Attempt, choices: [Choice]) -> Attempt {
   var transport = parent.transport
   sources = List.filled_by(@sources.size, at => at)
   changed = sources.filter(source => terms.differ_at(parent.terms, @sources[source]))
-  for sink, id in @sinks {
-    if terms.differ_at(parent.terms, id) {
-      transport.raise_costs(sink, source => @cost(source, sink, terms))
-    } else {
-      for source in changed {
-        transport.raise_cost(source, sink, @cost(source, sink, terms))
-      }
+  for sink, to in @sinks {
+    for source in if terms.differ_at(parent.terms, to) { sources[..] } else { changed[..] } {
+      from = @sources[source]
+      if terms.allowed(from, to) == parent.terms.allowed(from, to) { continue }
+      transport.raise_cost(source, sink, @cost(source, sink, terms))
     }
   }
 
@@ -275,33 +283,40 @@ fn Choice.clash(self) -> Clash {
 // Every plan keeps one of a clash's two choices.
 fn Terms.narrow(edit self, road: Project, choice: Choice) {
   Clash { site, deadline } = choice.clash()
-  next_day = deadline.plus_days(1) else panic("some haul is later than the deadline")
-  for id: SiteId, _ in road.sites {
-    edit days = @days[Int(id)]
-    match choice {
-      :early(_) => if @order.is_finished_first(id, site) { days.last = min(days.last, deadline) }
-      :late(_) => if @order.is_finished_before_start(site, id) {
-        days.first = max(days.first, next_day)
+  match (choice, deadline) {
+    (:early(_), :finish_of(other)) => @order.edit_value(order => order.put_first(site, other))
+    (:late(_), :finish_of(other)) => @order.edit_value(order => order.put_first(other, site))
+    (:early(_), :day(day)) => for id: SiteId, _ in road.sites {
+      edit days = @days[Int(id)]
+      if @order.is_finished_first(id, site) { days.last = min(days.last, day) }
+    }
+    (:late(_), :day(day)) => {
+      next_day = day.plus_days(1) else panic("some haul is later than the deadline")
+      for id: SiteId, _ in road.sites {
+        edit days = @days[Int(id)]
+        if @order.is_finished_before_start(site, id) { days.first = max(days.first, next_day) }
       }
     }
   }
 }
 
 fn Terms.differ_at(self, other: Terms, site: SiteId) -> Bool {
-  @days[Int(site)] != other.days[Int(site)]
+  @days[Int(site)] != other.days[Int(site)] or not @order.has_same_start(other.order, site)
+}
+
+// It's none if the sink is finished before the source is begun.
+fn Terms.allowed(self, source: SiteId, sink: SiteId) -> Allowed? {
+  if @order.is_finished_before_start(sink, source) { return none }
+  Allowed {
+    digging: @days[Int(source)],
+    delivery: @days[Int(sink)],
+    may_go_direct: not @order.is_finished_before_start(source, sink),
+  }
 }
 
 fn Problem.route(self, source: Size, sink: Size, terms: Terms) -> Route? {
   (from, to) = (@sources[source], @sinks[sink])
-  if terms.order.is_finished_before_start(to, from) { return none }
-
-  allowed = Allowed {
-    digging: terms.days[Int(from)],
-    delivery: terms.days[Int(to)],
-    may_go_direct: not terms.order.is_finished_before_start(from, to),
-  }
-
-  routes.cheapest(@road, @yards, @road.sites[from], @road.sites[to], allowed)
+  routes.cheapest(@road, @yards, @road.sites[from], @road.sites[to], try terms.allowed(from, to))
 }
 
 fn Problem.cost(self, source: Size, sink: Size, terms: Terms) -> Cost? {
@@ -324,14 +339,26 @@ fn Problem.moves(self, attempt: Attempt) -> List<Move> {
   })
 }
 
-// Something that keeps an attempt from being a plan, and that no choice has settled yet. If every
-// site of a chain had been settled, one of the chain's routes would have been ruled out.
+// Something that keeps an attempt from being a plan, and that no choice has settled yet. If a whole
+// conflict had been settled, one of its routes would have been ruled out.
 fn Problem.clash(self, attempt: Attempt) -> Clash? {
   _ = schedule.first_days(@road, @moves(attempt)) catch conflict {
-    :late(chain, deadline) = conflict else panic("the search can't break a circle of waits yet")
-    site = chain.first_where(id => deadline < attempt.terms.days[Int(id)].last)
-      else panic("a site with a late haul isn't held to the deadline")
-    return Clash { site, deadline }
+    open = match conflict {
+      :late(chain, day) => {
+        site = chain.first_where(id => day < attempt.terms.days[Int(id)].last)
+        site.map(id => Clash { site: id, deadline: :day(day) })
+      }
+      :circle(sites) => {
+        links = List.filled_by(sites.size, at => Clash {
+          site: sites[(at + 1) % sites.size],
+          deadline: :finish_of(sites[at]),
+        })
+
+        links.first_where(link => not attempt.has_settled(link))
+      }
+    }
+
+    return open else panic("a conflict has a clash that isn't settled")
   }
 
   none

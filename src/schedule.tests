@@ -298,3 +298,21 @@ test share_out {
   4, [1, 1, 1, 1, 1], 1.25 => [0.8, 0.8, 0.8, 0.8, 0.8]
   1111, [1000], 0.9        => [1111]
 }
+
+test "hauls that wait for each other are a conflict, though neither waits for itself" {
+  text = """
+    start 2027-03-01
+    soil clay factor=1 suitable=yes
+    machine truck load=3 per_km=1
+    cut West from=0 to=100 soil=clay volume=5
+    cut East from=100 to=200 soil=clay volume=5
+    fill A from=0 to=100 after=West
+      layer core volume=5 carries_road=yes
+    fill B from=100 to=200 after=East
+      layer core volume=5 carries_road=yes
+    """
+  loads: List<(Text, Text, Int)> = [("East", "A/core", 5), ("West", "B/core", 5)]
+  expect describe_loads(text, loads) fails Conflict.circle(_)
+  expect describe_loads(text.replace("after=East", ""), loads)
+    == ["2027-03-01 West B/core 5.0 5", "2027-03-01 East A/core 5.0 5"]
+}

@@ -73,11 +73,6 @@ fn slack_cost(party: Party) -> i128 {
   if party.is_required { penalty } else { 0 }
 }
 
-// Gives one sink a new cost from each source.
-pub fn Transport.raise_costs(edit self, sink: Size, cost: fn(Int) -> Cost?) {
-  for source in 0..@supply_left.size - 1 { @raise_cost(source, sink, cost(source)) }
-}
-
 // The new cost mustn't be lower than the old.
 pub fn Transport.raise_cost(edit self, source: Size, sink: Size, cost: Cost?) {
   raised = widened(cost)

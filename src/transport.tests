@@ -22,7 +22,7 @@ test "a source gives up its nearest sink if that's cheaper for all" {
 test "the dearest route is better than a shortfall, and no route is a shortfall at both ends" {
   var transport = Transport([required(5)], [required(3)], (_, _) => max_cost)
   expect transport.solve().unsent == [Shortfall { party: 0, amount: 2 }]
-  transport.raise_costs(0, _ => none)
+  transport.raise_cost(0, 0, none)
   expect transport.solve() == Solution {
     unsent: [Shortfall { party: 0, amount: 5 }],
     unmet: [Shortfall { party: 0, amount: 3 }],
@@ -97,7 +97,7 @@ test "agrees with the library's solver, at first and after each rise in costs" (
 
   for sink in 0..sinks.size {
     for edit cost in costs[sink] { cost = random_cost(edit rng, cost) }
-    transport.raise_costs(sink, source => costs[sink][source])
+    for source, cost in costs[sink] { transport.raise_cost(source, sink, cost) }
     expect_best(transport.solve(), sources, sinks, costs)
   }
 }
