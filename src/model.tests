@@ -7,7 +7,7 @@ import random
 
 const last_day = 4
 
-data Spot { name: Text, at: Int, off: Int, ready: Int, by: Int, price: Int }
+data Spot { name: Text, at: Int, off: Int, ready: Int, by: Int, price: Int, after: List<Text> = [] }
 data Ground { name: Text, factor: Text, dug_per_load: Int, is_suitable: Bool }
 data Vehicle { load: Int, per_km: Int, reach: Int }
 data River { after: Int, opens: Int }  // It's 50 m past a place.
@@ -102,6 +102,32 @@ pub fn World.random(seed: u64) -> World {
   }
 }
 
+// A smaller world, in which most fills and some cuts are after other cuts. It has fewer dates, so
+// that the order of digging often matters.
+pub fn World.random_with_order(seed: u64) -> World {
+  var world = World.random(seed), rng = random.new(seed +% 1)
+  world.supplies = List.filled_by(rng.between(3, 4), n => random_supply(edit rng, "cut{n}", true))
+  names = world.supplies.map(each => each.spot.name)
+  for n, edit cut in world.supplies {
+    cut.spot.after = names[..n].filter(_ => rng.chance(0.25))
+    if rng.chance(0.7) { cut.spot = Spot { ..cut.spot, ready: 1, by: last_day } }
+  }
+
+  world.banks = List.filled_by(2, n => random_bank(edit rng, n))
+  for edit bank in world.banks {
+    bank.spot.after = names.filter(_ => rng.chance(0.35))
+    bank.courses.truncate(2)
+  }
+
+  world.vehicles[1].reach += 8
+  world.supplies.push(random_supply(edit rng, "pit", false))
+  world.wastes.truncate(1)
+  world.wastes[0].loads += 2
+  world.yards =
+    List.filled_by(rng.between(0, 4).ceil_div(3), n => random_spot(edit rng, "yard{n}", false))
+  world
+}
+
 pub fn World.with_vehicles_of(self, other: World) -> World {
   World { ..self, vehicles: other.vehicles }
 }
@@ -122,7 +148,8 @@ pub fn World.add_section(edit self, section: World) {
 }
 
 fn Spot.moved(self, shift: Int) -> Spot {
-  Spot { ..self, name: "{@name}+{shift}", at: @at + shift }
+  after = @after.map(name => "{name}+{shift}")
+  Spot { ..self, name: "{@name}+{shift}", at: @at + shift, after }
 }
 
 fn yes_or_no(is_so: Bool) -> Str {
@@ -132,7 +159,8 @@ fn yes_or_no(is_so: Bool) -> Str {
 fn Spot.dates(self) -> Text { "ready=2027-03-0{@ready} by=2027-03-0{@by}" }
 
 fn Spot.stretch(self) -> Text {
-  "{@name} from={@at * 100 - 10} to={@at * 100 + 10} {@dates()}"
+  after = if @after.is_empty() { "" } else { "after={@after.join(",")}" }
+  "{@name} from={@at * 100 - 10} to={@at * 100 + 10} {@dates()} {after}"
 }
 
 fn Spot.point(self) -> Text {
@@ -224,6 +252,9 @@ data Progress { left: List<Int>, lower_done: Int, latest: Int }
 // The least cost in cents, or none if there's no plan. It fills one slot after another in every
 // way.
 pub fn World.least_cost(self) -> Int? {
+  spots = @supplies.map(each => each.spot) + @banks.map(each => each.spot)
+  if spots.any(spot => not spot.after.is_empty()) { return @least_cost_by_working() }
+
   var slots = List<Slot>()
   for bank in @banks {
     for level, course in bank.courses {
@@ -285,4 +316,112 @@ fn World.fill_slot(self, slot: Slot, costs: Map<Progress, Int>) -> Map<Progress,
   }
 
   next
+}
+
+// How a crew has left the road, in loads. A pile is kept for each yard and each supply.
+data Works { day: Int, left: List<Int>, piled: List<Int>, filled: List<Int>, dumped: List<Int> }
+
+// The same as `least_cost`, by trying each load that a crew could haul next. It's much slower, but
+// it can tell when a cut is dug out.
+pub fn World.least_cost_by_working(self) -> Int? {
+  var known = Map<Works, Int?>()
+  @cost_to_finish(edit known, Works {
+    day: 1,
+    left: @supplies.map(each => each.loads),
+    piled: List.filled(@yards.size * @supplies.size, 0),
+    filled: @banks.map(_ => 0),
+    dumped: @wastes.map(_ => 0),
+  })
+}
+
+fn World.cost_to_finish(self, edit known: Map<Works, Int?>, works: Works) -> Int? {
+  is_finished = works.piled.sum() == 0
+    and (every n, each in @supplies { not each.is_cut or works.left[n] == 0 })
+    and (every n, each in @banks { each.next_course(works.filled[n]) is none })
+  if is_finished { return 0 }
+  if known.get(works) is some(cost) { return cost }
+
+  var best: Int? = none
+  for (next, cost) in @next_steps(works) {
+    best = least(best, @cost_to_finish(edit known, next).map(rest => cost + rest))
+  }
+
+  known[works] = best
+  best
+}
+
+// The lowest layer that isn't full once some loads are in.
+fn Bank.next_course(self, loads: Int) -> Course? {
+  var room = 0
+  for course in @courses {
+    room += course.loads
+    if loads < room { return course }
+  }
+
+  none
+}
+
+fn World.may_begin(self, works: Works, spot: Spot) -> Bool {
+  every n, each in @supplies { works.left[n] == 0 or not spot.after.has(each.spot.name) }
+}
+
+// A crew can wait a day, or haul one load from a supply or a pile.
+fn World.next_steps(self, works: Works) -> List<(Works, Int)> {
+  var steps = List<(Works, Int)>()
+  if works.day < last_day { steps.push((Works { ..works, day: works.day + 1 }, 0)) }
+  for n, supply in @supplies {
+    if works.left[n] > 0 and @may_begin(works, supply.spot) {
+      for (to, next) in @places_for(works, n, may_pile: true) {
+        cost = @trip(supply.spot, to, works.day) else continue
+        var after = copy next
+        after.left[n] -= 1
+        steps.push(
+          (after, (cost + (supply.spot.price + to.price) * 100) * supply.ground.dug_per_load)
+        )
+      }
+    }
+
+    for y, yard in @yards {
+      if works.piled[y * @supplies.size + n] == 0 { continue }
+      for (to, next) in @places_for(works, n, may_pile: false) {
+        cost = @trip(yard, to, works.day) else continue
+        var after = copy next
+        after.piled[y * @supplies.size + n] -= 1
+        steps.push((after, (cost + to.price * 100) * supply.ground.dug_per_load))
+      }
+    }
+  }
+
+  steps
+}
+
+// Where a load of a supply's soil may be put now, and the works once it's there.
+fn World.places_for(self, works: Works, n: Size, may_pile: Bool) -> List<(Spot, Works)> {
+  Supply { ground, is_cut, .. } = @supplies[n]
+  var places = List<(Spot, Works)>()
+  for b, bank in @banks {
+    course = bank.next_course(works.filled[b]) else continue
+    if course.carries_road and not ground.is_suitable { continue }
+    if not course.only.is_empty() and not course.only.has(ground.name) { continue }
+    if not @may_begin(works, bank.spot) { continue }
+    var next = copy works
+    next.filled[b] += 1
+    places.push((bank.spot, next))
+  }
+
+  for w, waste in @wastes {
+    if not is_cut or works.dumped[w] == waste.loads { continue }
+    var next = copy works
+    next.dumped[w] += 1
+    places.push((waste.spot, next))
+  }
+
+  for y, yard in @yards {
+    if not may_pile { continue }
+    var next = copy works
+    next.piled[y * @supplies.size + n] += 1
+    places.push((yard, next))
+  }
+
+  places
 }

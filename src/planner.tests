@@ -211,8 +211,9 @@ fn total_cents(outcome: Outcome) -> i128 {
 }
 
 // Plans a world with a full search, and then with only its first line. Returns how the second did.
-fn compare_with_model(seed: u64) -> Text {
-  world = World.random(seed)
+fn compare_with_model(seed: u64) -> Text { compare_with_least(World.random(seed)) }
+
+fn compare_with_least(world: World) -> Text {
   road = reader.read(world.project_file()) catch e { panic("line {e.line_number}: {e.message}") }
   least = world.least_cost() else {
     expect plan(road, 1_000_000) fails NoPlan { obstacle: :soil | :layer_order, .. }
@@ -236,6 +237,47 @@ test "finds the same least cost as trying everything, and no plan only if there'
   seed: u64,
 ) {
   _ = compare_with_model(seed)
+}
+
+// Most worlds give the search nothing to do, so this goes on to one that does.
+fn ordered_world_with_a_clash(seed: u64) -> World {
+  var rng = random.new(seed)
+  loop {
+    world = World.random_with_order(u64(rng.below(1 << 40)))
+    road = reader.read(world.project_file())
+    problem = Problem.of(road)
+    root = problem.first_attempt()
+    if shortfall(root.solution) == 0 and problem.clash(root) is not none { return world }
+  }
+}
+
+test "with an order of digging, it finds the same least cost as a crew that tries everything" (
+  seed: u64,
+) {
+  set_time_limit(120s)
+  world = if seed % 4 == 0 {
+    World.random_with_order(seed)
+  } else {
+    ordered_world_with_a_clash(seed)
+  }
+
+  _ = compare_with_least(world)
+}
+
+// These were picked from 4,000. Of each pair, one begins with a circle of waits and one with a
+// date.
+test "ordered worlds in which the first line of search isn't the last word" {
+  expect compare_with_least(ordered_world_with_a_clash(each(2, 242))) == "dearer"
+}
+
+test "ordered worlds in which the first line of search finds no plan" {
+  (seed, outcome) = each(
+    (3, "missed"),
+    (1728, "missed"),
+    (34, "no plan: out_of_tries"),
+    (452, "no plan: out_of_tries"),
+  )
+  expect compare_with_least(ordered_world_with_a_clash(u64(seed))) == outcome
 }
 
 // Few seeds make the search go back on a choice, so these were picked from 40,000.
