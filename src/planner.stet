@@ -111,9 +111,31 @@ fn rerouted(road: Project, found: [Move]) -> (List<Move>, List<Days>) {
   loop {
     days = schedule.first_days(road, moves) catch _ { panic("the moves had no clash") }
     cheapest = List.filled_by(moves.size, at => cheapest_on(road, yards, moves[at], days[at]))
-    if cheapest == moves { return (moves, days) }
-    moves = cheapest
+    if cheapest != moves {
+      moves = cheapest
+    } else {
+      moves = with_fewer_piles(road, moves) else return (moves, days)
+    }
   }
+}
+
+// Sends piled soil direct wherever that costs no more and keeps the order of digging, even if it
+// holds other hauls up. It returns none if there's no such soil.
+fn with_fewer_piles(road: Project, found: [Move]) -> List<Move>? {
+  if not road.has_digging_order() { return none }
+
+  var moves = copy found
+  for at, move in found {
+    if move.route.detour is none { continue }
+    direct = routes.cheapest(road, [], road.sites[move.source], road.sites[move.sink], Allowed {})
+      else continue
+    if direct.rate > move.route.rate { continue }
+
+    moves[at].route = direct
+    _ = schedule.first_days(road, moves) catch _ { moves[at] = move }
+  }
+
+  if moves == found { none } else { moves }
 }
 
 // If something waits for the move's cut, another route might hold that up, so it keeps its own.

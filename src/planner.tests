@@ -339,3 +339,99 @@ test "easy sections don't keep the search from finding a plan, or that there's n
   least = sections.sum(section => cents_alone(section) else panic("each section has a plan"))
   expect 0 <= (total_cents(outcome) - least) * 1000 <= outcome.possible_saving
 }
+
+// Whether one haul waits for another, as README.md says, apart from piles.
+fn waits_in_order(road: Project, haul: rules.Haul, other: rules.Haul) -> Bool {
+  is_above = road.sites[haul.to].role is :layer(upper)
+    and road.sites[other.to].role is :layer(lower)
+    and upper.fill == lower.fill
+    and upper.level > lower.level
+  is_above or (road.sites[haul.from].after + road.sites[haul.to].after).has(other.from)
+}
+
+// The days on which a haul's own sites and bridges are open.
+fn own_days(road: Project, haul: rules.Haul) -> Window {
+  (origin, target) = (road.sites[haul.from], road.sites[haul.to])
+  var first = max(origin.window.first, target.window.first)
+  for bridge in road.bridges {
+    if (origin.stretch.from < bridge.station) != (target.stretch.from < bridge.station) {
+      first = max(first, bridge.opens)
+    }
+  }
+
+  Window { first, last: min(origin.window.last, target.window.last) }
+}
+
+test "each haul has the earliest day and the latest deadline that its waits allow" (seed: u64) {
+  road = reader.read(ordered_world_with_a_clash(seed).project_file())
+  outcome = plan(road, each(0, 1000)) catch _ { return }
+  list = outcome.plan.hauls
+  var expected = list.map(haul => own_days(road, haul))
+  for at, haul in list {
+    for other_at, other in list {
+      stocks = other.to == haul.from
+        and other.soil == haul.soil
+        and other_at < at
+        and other.due <= haul.due
+      if not stocks and not waits_in_order(road, haul, other) { continue }
+
+      expect other_at < at
+
+      // Another cut's soil is only waited for because it's listed first, so it excuses no delay.
+      if waits_in_order(road, haul, other) or other.from == haul.source {
+        expected[at].first = max(expected[at].first, other.day)
+      }
+
+      expected[other_at].last = min(expected[other_at].last, haul.due)
+    }
+  }
+
+  expect list.map(haul => Window { first: haul.day, last: haul.due }) == expected
+  expect list.map(haul => (haul.day, haul.due)).is_sorted()
+}
+
+// Whether a crew can do all of some hauls, if it does each as soon as it may.
+fn can_be_worked(road: Project, take left: List<rules.Haul>) -> Bool {
+  for day in 1..=4 {
+    today = road.start.with_day(day)
+    while left.find_where(haul => can_do(road, left, haul, today)) is some(at) {
+      _ = left.remove(at)
+    }
+  }
+
+  left.is_empty()
+}
+
+fn can_do(road: Project, left: [rules.Haul], haul: rules.Haul, day: Date) -> Bool {
+  open = own_days(road, haul)
+  open.first <= day <= open.last and not left.any(other => {
+    waits_in_order(road, haul, other) or (other.from, other.to) == (haul.source, haul.from)
+  })
+}
+
+// Loading and piling are free here, so that a pile on the way costs just what going direct does.
+test "no soil is piled that could go direct for no more, and keep the order" (seed: u64) {
+  var road = reader.read(ordered_world_with_a_clash(seed).project_file())
+  if not road.has_digging_order() { return }
+
+  road.machines = [project.Machine { name: "truck", load: 0, per_km: 1, reach: none }]
+  for edit site in road.sites {
+    if site.role is :yard(_) {
+      site = Site { ..site, offset: 0, role: :yard(project.Yard { price: 0 }) }
+    }
+  }
+
+  outcome = plan(road, each(0, 1000)) catch _ { return }
+  deliveries = outcome.plan.hauls.filter(haul => haul.placed > 0)
+  expect can_be_worked(road, outcome.plan.hauls)
+  for at, delivery in deliveries {
+    if delivery.from == delivery.source { continue }
+
+    var list = copy deliveries
+    list[at].from = delivery.source
+    to_piles = list
+      .filter(haul => haul.from != haul.source)
+      .map(haul => rules.Haul { ..haul, from: haul.source, to: haul.from })
+    expect not can_be_worked(road, list + to_piles)
+  }
+}
