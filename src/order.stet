@@ -44,3 +44,21 @@ pub fn Order.put_first(edit self, site: SiteId, other: SiteId) {
 pub fn Order.has_same_start(self, other: Order, site: SiteId) -> Bool {
   @before_start[Int(site)] == other.before_start[Int(site)]
 }
+
+// The project's own order, with every cut that's waited for dug out before any layer of a fill that
+// waits is finished. That still allows any plan in which the whole road is stripped first.
+pub fn Order.stripping_first(road: Project) -> Order {
+  var order = Order.of(road), stripped = BitSet()
+  for site in road.sites {
+    for cut in site.after { stripped.add(Int(cut)) }
+  }
+
+  for at, site in road.sites {
+    if site.role is :layer(layer) and not site.after.is_empty() {
+      order.by_finish[at].add_all(stripped)
+      if layer.level > 0 { order.before_start[at].add_all(stripped) }
+    }
+  }
+
+  order
+}

@@ -79,11 +79,8 @@ pub fn plan(road: Project, max_tries: Size) -> Outcome fails NoPlan {
 
   var search = Search { branches: Heap() }
   search.dive(problem, root)
-  while search.tries < max_tries and search.least_open_cost() is not none {
-    branch = search.branches.pop(is_cheaper) else panic("a branch is open")
-    search.tries += 1
-    search.dive(problem, problem.narrowed(root, branch.choices))
-  }
+  if road.has_digging_order() { search.try_stripping_first(problem, root, max_tries / 2) }
+  search.explore(problem, root, max_tries)
 
   open_cost = search.least_open_cost()
   best = search.best else {
@@ -164,6 +161,27 @@ spec fn piles_are_needed(road: Project, moves: [Move], days: [Days]) -> Bool {
       and (is_awaited(road, move.source)
         or routes.has_no_needless_pile(road, source, sink, move.route, own.delivered))
   }
+}
+
+// Follows the branches that were put aside, cheapest first.
+fn Search.explore(edit self, problem: Problem, root: Attempt, max_tries: Size) {
+  while @tries < max_tries and @least_open_cost() is not none {
+    branch = @branches.pop(is_cheaper) else panic("a branch is open")
+    @tries += 1
+    @dive(problem, problem.narrowed(root, branch.choices))
+  }
+}
+
+// Searches just the plans that strip the whole road first, in case one is better than the best yet.
+// There are far fewer clashes among those. The search's own branches still cover every plan.
+fn Search.try_stripping_first(edit self, problem: Problem, root: Attempt, max_tries: Size) {
+  terms = Terms { ..root.terms, order: Frozen.of(Order.stripping_first(problem.road)) }
+  start = problem.under(root, terms)
+  var aside = Search { branches: Heap(), best: @best }
+  aside.dive(problem, start)
+  aside.explore(problem, start, max_tries)
+  @best = aside.best
+  @tries += aside.tries
 }
 
 // Settles one clash after another, each in the better way, and puts the other way aside.
@@ -280,7 +298,11 @@ fn Problem.first_attempt(self) -> Attempt {
 fn Problem.narrowed(self, parent: Attempt, choices: [Choice]) -> Attempt {
   var terms = parent.terms
   for choice in choices { terms.narrow(@road, choice) }
+  Attempt { ..@under(parent, terms), choices: parent.choices + choices }
+}
 
+// Solves the problem again, under terms that allow no more than an earlier attempt's.
+fn Problem.under(self, parent: Attempt, take terms: Terms) -> Attempt {
   var transport = parent.transport
   sources = List.filled_by(@sources.size, at => at)
   changed = sources.filter(source => terms.differ_at(parent.terms, @sources[source]))
@@ -293,7 +315,7 @@ fn Problem.narrowed(self, parent: Attempt, choices: [Choice]) -> Attempt {
   }
 
   solution = transport.solve()
-  Attempt { choices: parent.choices + choices, terms, transport, solution }
+  Attempt { choices: [], terms, transport, solution }
 }
 
 fn Choice.clash(self) -> Clash {

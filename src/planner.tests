@@ -273,7 +273,8 @@ test "ordered worlds in which the first line of search isn't the last word" {
 test "ordered worlds in which the first line of search finds no plan" {
   (seed, outcome) = each(
     (3, "missed"),
-    (1728, "missed"),
+    (2558, "missed"),
+    (1728, "dearer"),  // Stripping first finds one.
     (34, "no plan: out_of_tries"),
     (452, "no plan: out_of_tries"),
   )
@@ -434,4 +435,38 @@ test "no soil is piled that could go direct for no more, and keep the order" (se
       .map(haul => rules.Haul { ..haul, from: haul.source, to: haul.from })
     expect not can_be_worked(road, list + to_piles)
   }
+}
+
+// Strips and sections in a row, with a yard, a dump and pits. Each section is after its strip.
+fn stripped_road(seed: u64, strip_terms: Str, section_terms: Str) -> Project {
+  var rng = random.new(seed)
+  var text = header + """
+    yard Depot at={rng.below(1000)} price={rng.below(3)}
+    dump Tip at={rng.below(1000)} price={rng.below(9)}
+    pit Quarry at=0 soil=clay price={rng.below(9)}
+    pit Farm at=0 soil=loam price={rng.below(30)}
+
+    """
+  for n in 0..rng.between(2, 8) {
+    stretch = "from={n * 100} to={n * 100 + 100}"
+    terms = section_terms.replace("?", "Strip{n}")
+    text.add("cut Strip{n} {stretch} soil=loam volume={rng.between(1, 9)}0 {strip_terms}\n")
+    if rng.chance(0.4) {
+      text.add("cut Hill{n} {stretch} soil=clay volume={rng.between(1, 9)}00 {terms}\n")
+    } else {
+      text.add("fill Flat{n} {stretch} {terms}\n")
+      text.add("layer core volume={rng.between(1, 9) * 90} carries_road=yes\n")
+      text.add("layer cover volume={rng.between(1, 9) * 8} carries_road=no only=loam\n")
+    }
+  }
+
+  reader.read(text)
+}
+
+test "even the shortest search is no dearer than using dates to strip the whole road first" (
+  seed: u64,
+) {
+  by_dates = plan(stripped_road(seed, "by=2027-03-14", "ready=2027-03-15"), 1000)
+  expect by_dates.possible_saving == 0
+  expect total_cents(plan(stripped_road(seed, "", "after=?"), 0)) <= total_cents(by_dates)
 }

@@ -22,7 +22,10 @@ pub type Conflict =
 pub fn first_days(road: Project, moves: [Move]) -> List<Days> fails Conflict {
   waits = wait_graph(road, moves)
   in_order = waits.reverse_toposort() catch cycle {
-    fail Conflict.circle(cycle.nodes.map(node => SiteId.at(road.sites, node)))
+    // A short circle takes fewer choices to break.
+    paths = cycle.nodes.filter_map(node => waits.shortest_path(node, other => other == node))
+    shortest = paths.min_by(path => path.size) else panic("a cycle leads back to each of its nodes")
+    fail Conflict.circle(shortest[1..].map(node => SiteId.at(road.sites, node)))
   }
 
   // The first day on which each site can be finished, and then begun.

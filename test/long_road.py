@@ -79,9 +79,12 @@ def claim(pile, dug, due):
 
 def audit(output, bridges, sites):
     dug_from, placed_in, piles = Counter(), Counter(), Counter()
-    last_due = {}  # for each layer, the latest "Finish by" of the hauls into it so far
+    last_due = {}  # for each layer or cut, the latest "Finish by" of its hauls so far
+    numbers = defaultdict(list)  # of the hauls out of each cut
     unclaimed = defaultdict(Counter)  # what's been listed into each pile and not out, by when it's due
     hurried, due_out = Counter(), Counter()  # by pile and date
+    early = []  # the hauls to piles that are due before their sites close
+    needed = set()  # each cut with the "Finish by" of each haul that waits for it
     today, total, count = START, 0, 0
     assert "\nPILES\n" in output, "this road is meant to need piles"
     for line in output[: output.index("\nPILES\n")].splitlines()[2:]:
@@ -92,13 +95,17 @@ def audit(output, bridges, sites):
         if not line.strip()[:1].isdigit():
             continue
 
-        _, source, sink, soil, dug, placed, meters, way, machine, due, cost = line.split()
+        position, source, sink, soil, dug, placed, meters, way, machine, due, cost = line.split()
         origin, target, dug = sites[source], sites[sink], number(dug)
         due = date.max if due == "-" else date.fromisoformat(due)
         assert target.get("ready", START) <= today <= due <= origin.get("by", date.max), line
         here, there = ((site["low"] + site["high"]) // 2 for site in (origin, target))
         assert all(today >= opens for at, opens in bridges if (here < at) != (there < at)), line
         assert way == ("ahead" if there > here else "back" if there < here else "across"), line
+
+        for cut in (site["after"] for site in (origin, target) if "after" in site):
+            assert dug_from[cut] == number(sites[cut]["volume"]) and last_due[cut] <= due, line
+            needed.add((cut, due))
 
         if origin["kind"] == "yard":
             piles[source, soil] -= dug
@@ -107,12 +114,14 @@ def audit(output, bridges, sites):
         else:
             assert origin["soil"] == soil, line
             dug_from[source] += dug
+            last_due[source] = max(due, last_due.get(source, due))
+            numbers[source].append(position)
 
         if target["kind"] == "yard":
             piles[sink, soil] += dug
             unclaimed[sink, soil][due] += dug
             if due < min(origin.get("by", date.max), target.get("by", date.max)):
-                hurried[sink, soil, due] += dug
+                early.append((source, sink, soil, due, dug))
         else:
             assert abs(number(placed) - dug * number(SOILS[soil])) < 1, line
             placed_in[sink] += number(placed)
@@ -136,13 +145,20 @@ def audit(output, bridges, sites):
         count += 1
 
     assert not any(piles.values())
+    for source, yard, soil, due, dug in early:
+        if (source, due) not in needed:
+            hurried[yard, soil, due] += dug
     assert not hurried - due_out, hurried - due_out
     for name, site in sites.items():
         moved = dug_from[name] + placed_in[name]
         assert moved == number(site.get("volume", moved)) <= site.get("limit", moved), name
     [total_line] = [line for line in output.splitlines() if line.startswith("Total ")]
     assert number(total_line.split()[1]) == total
+    rows = {name.split("/")[0]: site["after"] for name, site in sites.items() if "after" in site}
+    table = output.partition("\nORDER OF DIGGING\n")[2].partition("\n\n")[0].splitlines()[1:]
+    assert [row.split(None, 2) for row in table] == [[name, cut, ", ".join(numbers[cut])] for name, cut in rows.items()]
     print(f"{len(sites)} sites, {count} hauls: {total_line.split()[1]}")
+    return total
 
 
 def main():
@@ -157,4 +173,5 @@ def main():
         assert "(this run allowed 2000)" in run.stdout
 
 
-main()
+if __name__ == "__main__":
+    main()

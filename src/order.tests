@@ -1,0 +1,50 @@
+import ./reader
+
+const road_text = """
+  start 2027-03-01
+  soil clay factor=1 suitable=yes
+  cut Strip from=0 to=100 soil=clay volume=5
+  cut Muck from=0 to=100 soil=clay volume=5 after=Strip
+  cut Verge from=100 to=200 soil=clay volume=5
+  cut Hill from=200 to=300 soil=clay volume=5
+  fill A from=0 to=100 after=Muck
+    layer core volume=5 carries_road=yes
+    layer cover volume=5 carries_road=no
+  fill B from=100 to=200 after=Verge
+    layer core volume=5 carries_road=yes
+    layer cover volume=5 carries_road=no
+  """
+
+fn site_named(road: Project, name: Str) -> SiteId {
+  SiteId.at(road.sites, road.sites.find_where(site => site.name == name) else panic("no such site"))
+}
+
+// The sites that are finished before one is begun.
+fn before(road: Project, order: Order, name: Str) -> Text {
+  id = site_named(road, name)
+  road.sites
+    .map(site => site.name)
+    .filter(other => order.is_finished_before_start(site_named(road, other), id))
+    .join(" ")
+}
+
+test "the project's order passes along cuts and layers" {
+  road = reader.read(road_text)
+  expect before(road, Order.of(road), "A/cover") == "Strip Muck A/core"
+  expect before(road, Order.of(road), "Hill") == ""
+}
+
+test "finishing one site before another holds up only what waits for the second" {
+  road = reader.read(road_text)
+  var order = Order.of(road)
+  order.put_first(site_named(road, "B/core"), site_named(road, "Strip"))
+  expect before(road, order, "A/core") == "Strip Muck Verge B/core"
+  expect before(road, order, "Strip") == ""
+  expect order.is_finished_first(site_named(road, "Verge"), site_named(road, "A/cover"))
+}
+
+test "stripping first doesn't hold up a cut, or wait for one that nothing is after" {
+  road = reader.read(road_text)
+  expect before(road, Order.stripping_first(road), "B/cover") == "Strip Muck Verge B/core"
+  expect before(road, Order.stripping_first(road), "Muck") == "Strip"
+}
