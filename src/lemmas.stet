@@ -8,6 +8,12 @@ spec fn is_bottom_up(road: Project, hauls: [Haul]) -> Bool {
   }
 }
 
+spec fn is_dug_in_order(road: Project, hauls: [Haul]) -> Bool {
+  every later in 0..hauls.size {
+    every earlier in 0..=later { not is_after(road, hauls[earlier], hauls[later].from) }
+  }
+}
+
 spec fn is_in_order_of_days(hauls: [Haul]) -> Bool {
   every later in 0..hauls.size {
     every earlier in 0..later { hauls[earlier].day <= hauls[later].day }
@@ -261,4 +267,15 @@ proof fn all_has_arrived(hauls: [Haul], is_done: [Bool], site: SiteId, count: In
   claim received(finished(hauls, is_done, count), site) == received(hauls[..count], site)
 
   if count > 0 { all_has_arrived(hauls, is_done, site, count - 1) }
+}
+
+proof fn all_has_left(hauls: [Haul], is_done: [Bool], site: SiteId, count: Int) {
+  require 0 <= count <= hauls.size == is_done.size
+  require every at, haul in hauls {
+    if haul.from == site { is_done[at] }
+  }
+
+  claim given(finished(hauls, is_done, count), site) == given(hauls[..count], site)
+
+  if count > 0 { all_has_left(hauls, is_done, site, count - 1) }
 }

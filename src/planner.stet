@@ -158,7 +158,7 @@ spec fn piles_are_needed(road: Project, moves: [Move], days: [Days]) -> Bool {
     road.sites.get(Int(move.source)) is some(source)
       and road.sites.get(Int(move.sink)) is some(sink)
       and days.get(at) is some(own)
-      and (is_awaited(road, move.source)
+      and ((any site in road.sites { site.after.has(move.source) })
         or routes.has_no_needless_pile(road, source, sink, move.route, own.delivered))
   }
 }

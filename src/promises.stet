@@ -396,3 +396,51 @@ pub proof fn order_is_safe(plan: Plan, is_done: [Bool], site: SiteId, soil: Soil
     all_has_arrived(plan.hauls, is_done, site, is_done.size)
   }
 }
+
+// The listed order is one in which the plan can be worked.
+pub proof fn cuts_in_the_way_come_first(plan: Plan, at: Size, site: SiteId) {
+  require at < plan.hauls.size and is_after(plan.road, plan.hauls[at], site)
+
+  // When a haul is reached, each cut that it's after has already given its whole volume.
+  claim if role_of(plan.road, site) is :cut(cut) {
+    given(plan.hauls[..at], site) == cut.volume.units
+  }
+
+  // Nothing comes out of that cut in this haul or a later one, from a later day, or by a later
+  // date.
+  claim every position, haul in plan.hauls {
+    if haul.from == site {
+      position < at and haul.day <= plan.hauls[at].day and haul.due <= plan.hauls[at].due
+    }
+  }
+
+  cuts_are_emptied(plan, site)
+  prove Rule.cuts_in_the_way_come_first.holds(plan.road, plan.hauls)
+  prove Rule.dates_are_kept.holds(plan.road, plan.hauls)
+  prove Rule.deadlines_leave_time.holds(plan.road, plan.hauls)
+  prove every haul in plan.hauls[at..] { haul.from != site }
+}
+
+// Whatever else a crew has done, if it has done the hauls that the next one waits for, then every
+// cut that either end of that haul is after has been dug out.
+pub proof fn nothing_is_begun_over_a_cut(plan: Plan, is_done: [Bool], next: Size, site: SiteId) {
+  require next < plan.hauls.size == is_done.size
+  require every earlier in 0..next {
+    if waits_for(plan.road, plan.hauls[next], plan.hauls[earlier]) { is_done[earlier] }
+  }
+
+  spec done = finished(plan.hauls, is_done, is_done.size)
+  claim every end in [plan.hauls[next].from, plan.hauls[next].to] {
+    if plan.road.sites.get(Int(end)) is some(begun)
+        and begun.after.has(site)
+        and role_of(plan.road, site) is :cut(cut) {
+      given(done, site) == cut.volume.units
+    }
+  }
+
+  if is_after(plan.road, plan.hauls[next], site) {
+    cuts_in_the_way_come_first(plan, next, site)
+    cuts_are_emptied(plan, site)
+    all_has_left(plan.hauls, is_done, site, is_done.size)
+  }
+}

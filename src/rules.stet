@@ -158,6 +158,8 @@ fn stocks(road: Project, hauls: [Haul], inward: Haul, outward: Haul) -> Bool {
 
 // The soonest that any haul that waits for a cut is due.
 fn soonest_waiting(road: Project, hauls: [Haul], cut: SiteId) -> Date {
+  claim result == needed_by(road, hauls, cut)
+
   var soonest = last_day
   for haul in hauls {
     if haul.due < soonest and names_cut(road, haul, cut) { soonest = haul.due }
@@ -168,6 +170,8 @@ fn soonest_waiting(road: Project, hauls: [Haul], cut: SiteId) -> Date {
 
 // Whether the site at either end of a haul is after a cut.
 fn names_cut(road: Project, haul: Haul, cut: SiteId) -> Bool {
+  claim result == is_after(road, haul, cut)
+
   road.sites[haul.from].after.has(cut) or road.sites[haul.to].after.has(cut)
 }
 
@@ -238,8 +242,17 @@ fn are_layers_in_order(road: Project, hauls: [Haul]) -> Bool {
 // Once a haul that waits for a cut is reached, nothing more comes out of that cut, even in that
 // haul.
 fn is_digging_in_order(road: Project, hauls: [Haul]) -> Bool {
+  claim if result { is_dug_in_order(road, hauls) }
+
   var dug_out = Set<SiteId>()
-  for haul in hauls {
+  for at, haul in hauls {
+    invariant is_dug_in_order(road, hauls[..at])
+    invariant every done in hauls[..at] {
+      every cut: SiteId {
+        if is_after(road, done, cut) { dug_out.has(cut) }
+      }
+    }
+
     dug_out.extend(road.sites[haul.from].after)
     dug_out.extend(road.sites[haul.to].after)
     if dug_out.has(haul.from) { return false }

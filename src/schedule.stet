@@ -289,9 +289,16 @@ fn Deadlines.add(edit self, road: Project, haul: Haul) {
     levels[layer.level] = min(haul.due, levels.get(layer.level) else last_day)
   }
 
-  for id in [haul.source, haul.from, haul.to] {
-    for cut in road.sites[id].after { @cuts[cut] = min(haul.due, @cuts.get(cut) else last_day) }
-  }
+  awaited = road.sites[haul.source].after + road.sites[haul.from].after + road.sites[haul.to].after
+  bring_forward(edit @cuts, awaited, haul.due)
+}
+
+// Makes some cuts due by a day, if they aren't already.
+fn bring_forward(edit dates: Map<SiteId, Date>, cuts: [SiteId], day: Date) {
+  claim every cut in cuts { dates.get(cut) is some(due) and due <= day }
+  claim every cut, before in old dates { dates.get(cut) is some(due) and due <= before }
+
+  for cut in cuts { dates[cut] = min(day, dates.get(cut) else last_day) }
 }
 
 // When a haul is due, if it's listed before all of those hauls.
@@ -304,6 +311,7 @@ fn Deadlines.due_for(self, road: Project, haul: Haul) -> Date {
   var soonest = min(haul.due, @cuts.get(haul.from) else last_day)
   if road.sites[haul.to].role is :layer(layer) and @layers.get(layer.fill) is some(levels) {
     for level, due in levels {
+      invariant soonest <= haul.due and soonest <= (@cuts.get(haul.from) else last_day)
       invariant every seen, date in levels {
         if seen > layer.level and not _rest.has(seen) { soonest <= date }
       }
