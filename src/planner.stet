@@ -307,9 +307,11 @@ fn Problem.under(self, parent: Attempt, take terms: Terms) -> Attempt {
   sources = List.filled_by(@sources.size, at => at)
   changed = sources.filter(source => terms.differ_at(parent.terms, @sources[source]))
   for sink, to in @sinks {
+    has_same_days = terms.days[Int(to)] == parent.terms.days[Int(to)]
     for source in if terms.differ_at(parent.terms, to) { sources[..] } else { changed[..] } {
       from = @sources[source]
-      if terms.allowed(from, to) == parent.terms.allowed(from, to) { continue }
+      if not transport.has_route(source, sink) { continue }
+      if has_same_days and terms.allowed(from, to) == parent.terms.allowed(from, to) { continue }
       transport.raise_cost(source, sink, @cost(source, sink, terms))
     }
   }

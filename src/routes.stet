@@ -233,8 +233,11 @@ pub fn cheapest(
 
     yard = road.sites[id]
     inward = leg(road, source, yard, road.start) else continue
+    piled_rate = charges + inward.rate + site_rate(yard)
+    if best is some(other) and other.rate <= piled_rate { continue }
+
     delivery = leg(road, yard, sink, inward.window.first) else continue
-    rate = charges + inward.rate + site_rate(yard) + delivery.rate
+    rate = piled_rate + delivery.rate
     if best is some(other) and other.rate <= rate { continue }
 
     digging = inward.window.shared_with(allowed.digging) else continue

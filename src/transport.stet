@@ -73,6 +73,10 @@ fn slack_cost(party: Party) -> i128 {
   if party.is_required { penalty } else { 0 }
 }
 
+pub fn Transport.has_route(self, source: Size, sink: Size) -> Bool {
+  @costs[sink][source] != no_route
+}
+
 // The new cost mustn't be lower than the old.
 pub fn Transport.raise_cost(edit self, source: Size, sink: Size, cost: Cost?) {
   raised = widened(cost)
