@@ -94,7 +94,10 @@ pub fn plan(road: Project, max_tries: Size) -> Outcome fails NoPlan {
   }
 
   cost = moves.sum(move => i128(compacted_rate(road, move.source, move.route)) * move.placed)
-  Outcome { plan: checked, possible_saving: cost - (open_cost else cost) }
+
+  // The branch that begins again after a dead end has no cost of its own, but it has the root's.
+  least = max(open_cost else cost, root.solution.cost)
+  Outcome { plan: checked, possible_saving: cost - least }
 }
 
 // A choice about one clash may rule out a route that later choices make possible again. So this

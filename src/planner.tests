@@ -470,3 +470,13 @@ test "even the shortest search is no dearer than using dates to strip the whole 
   expect by_dates.possible_saving == 0
   expect total_cents(plan(stripped_road(seed, "", "after=?"), 0)) <= total_cents(by_dates)
 }
+
+// The search is about to begin again after a dead end, when stripping first finds it a plan.
+test "a search that stops at a dead end doesn't say that the whole cost might be saved" (
+  seed: u64,
+) {
+  road = reader.read(ordered_world_with_a_clash(each(1728, seed)).project_file())
+  outcome = plan(road, 0) catch _ { return }
+  least = Problem.of(road).first_attempt().solution.cost
+  expect outcome.possible_saving <= total_cents(outcome) * 1000 - least
+}
