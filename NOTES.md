@@ -28,6 +28,8 @@ None.
 - The order of digging is given only by dates and `after=`. Sharing a stretch implies no order.
 - A cut is dug out once its soil has left it, even if that's still in a pile. Soil for a fill may be
   piled before the cuts that the fill is after are dug out.
+- With `after=`, soil goes direct rather than through a pile that costs no less, even if that holds
+  up other hauls within their dates.
 - Piles go only in the yards that the project names, and a yard holds any amount.
 - Soil waits in one pile at most, so a road that needs two in turn has no plan.
 - Each cut's compacted volume is rounded by itself, once, to the nearest cubic meter. Two of 105 m³
