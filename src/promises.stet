@@ -417,7 +417,6 @@ pub proof fn cuts_in_the_way_come_first(plan: Plan, at: Size, site: SiteId) {
   cuts_are_emptied(plan, site)
   prove Rule.cuts_in_the_way_come_first.holds(plan.road, plan.hauls)
   prove Rule.dates_are_kept.holds(plan.road, plan.hauls)
-  prove Rule.deadlines_leave_time.holds(plan.road, plan.hauls)
   prove every haul in plan.hauls[at..] { haul.from != site }
 }
 
@@ -439,7 +438,6 @@ pub proof fn nothing_is_begun_over_a_cut(plan: Plan, is_done: [Bool], next: Size
   }
 
   if is_after(plan.road, plan.hauls[next], site) {
-    cuts_in_the_way_come_first(plan, next, site)
     cuts_are_emptied(plan, site)
     all_has_left(plan.hauls, is_done, site, is_done.size)
   }
