@@ -1,7 +1,10 @@
 # Notes
 
 ## Open questions
-None.
+- Hauls out of a pile that become one are to take the place of the first of them. But some of their
+  soil may only reach the pile after that, and taking it there would break rules 1 and 8. For now
+  they're still one haul, which waits until all of its own soil is in, so a layer may be begun later
+  and the pile grow larger. Would the engineer rather have two hauls there?
 
 ## Rules that always hold
 1. Every cubic meter dug is placed or dumped, at once or after a stay in a pile. Nothing leaves a
@@ -22,6 +25,8 @@ None.
 11. A crew that keeps the waits, in whatever order, never begins a cut or a fill until every cut that
     it's `after=` is dug out.
 12. Every plan can be worked in its listed order, so no haul waits for itself.
+13. No two hauls take the same soil out of the same yard to the same layer or dump.
+14. Making such hauls one changes neither how much of a soil goes between two sites, nor any cost.
 
 ## Other rules
 - A haul takes no time. Its first and last days may be the same, whatever its volume.
@@ -34,7 +39,10 @@ None.
 - Soil waits in one pile at most, so a road that needs two in turn has no plan.
 - Each cut's compacted volume is rounded by itself, once, to the nearest cubic meter. Two of 105 m³
   at 0.9 make 190, so with a fill of 189 and no dump there's no plan. A pit's limit is rounded down.
-- Each charge on a haul (machine, purchase, fee) is rounded to the nearest cent.
+- Each charge on a haul (machine, purchase, fee) is rounded to the nearest cent. In a haul out of a
+  pile, each cut's or pit's share is rounded by itself, in its volumes too, and the haul has the sums.
+- A haul of several shares is listed where the first of them would be, if all their soil is in the
+  pile by then. Otherwise it gets the day of the last, and its usual turn once all their soil is in.
 - Every haul gets the earliest day that it can. On one day, those that are due soonest come first.
   Among those, the next is always the first whose waits are over: to piles, then to dumps, and then
   to the fills along the road.
