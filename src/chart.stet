@@ -63,7 +63,7 @@ pub fn draw(plan: Plan) -> Text {
 
   text.add("Highest: {point_text(highest)}. Lowest: {point_text(lowest)}.\n")
   dumped =
-    plan.hauls.sum(haul => if road.sites[haul.to].role is :dump(_) { haul.placed } else { 0 })
+    plan.hauls.sum(haul => if road.sites[haul.to].role is :dump(_) { haul.placed() } else { 0 })
   bought = dumped - last.surplus  // Every cut is emptied and every layer is filled.
   text.add("It ends at {signed(last.surplus)}: the plan dumps {dumped.with_commas()} ")
   text.add("and buys {bought.with_commas()}.\n")

@@ -1,4 +1,5 @@
-// What a plan costs. Each charge on a haul is rounded to the cent, so every total adds up exactly.
+// What a plan costs. Each charge on each share of a haul is rounded to the cent, so every total
+// adds up exactly.
 import ./project { Dug, Project, rate_per_cent }
 import ./routes
 import ./rules { Haul }
@@ -12,12 +13,14 @@ pub fn charges(road: Project, haul: Haul) -> Charges {
   origin = road.sites[haul.from]
   target = road.sites[haul.to]
   Charges {
-    machine: cents(haul.dug, road.machines[haul.machine].rate(routes.distance(origin, target))),
+    machine: charge(haul, road.machines[haul.machine].rate(routes.distance(origin, target))),
     // A yard is paid once, as the soil goes in.
-    purchase: if origin.role is :pit(_) { cents(haul.dug, routes.site_rate(origin)) } else { 0 },
-    fee: cents(haul.dug, routes.site_rate(target)),
+    purchase: if origin.role is :pit(_) { charge(haul, routes.site_rate(origin)) } else { 0 },
+    fee: charge(haul, routes.site_rate(target)),
   }
 }
+
+fn charge(haul: Haul, rate: Int) -> i128 { haul.shares.sum(share => cents(share.dug, rate)) }
 
 fn cents(volume: Dug, rate: Int) -> i128 {
   (i128(volume.units) * rate).div_round(10 * rate_per_cent, :half_up)

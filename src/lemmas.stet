@@ -32,8 +32,9 @@ spec fn is_on_open_days(road: Project, haul: Haul) -> Bool {
 
 // A pile that this haul takes from has enough by then, and one that it adds to ends up empty.
 spec fn keeps_piles(road: Project, hauls: [Haul], at: Int) -> Bool {
-  Haul { from, to, soil, dug, .. } = hauls.get(at) else return true
-  (role_of(road, from) is not :yard(_) or piled(hauls[..at], from, soil) >= dug.units)
+  haul = hauls.get(at) else return true
+  Haul { from, to, soil, .. } = haul
+  (role_of(road, from) is not :yard(_) or piled(hauls[..at], from, soil) >= dug_in(haul))
     and (role_of(road, to) is not :yard(_) or piled(hauls, to, soil) == 0)
 }
 
@@ -44,9 +45,9 @@ spec fn outflow(road: Project, haul: Haul, soil: SoilId, count: Int) -> Int {
   if haul.soil != soil or leaves == arrives {
     0
   } else if leaves {
-    haul.dug.units
+    dug_in(haul)
   } else {
-    -haul.dug.units
+    -dug_in(haul)
   }
 }
 
@@ -74,8 +75,7 @@ proof fn sites_are_cleared(plan: Plan, soil: SoilId, count: Int) {
       cuts_are_emptied(plan, site)
       prove every haul in plan.hauls {
         outflow(road, haul, soil, count)
-          == outflow(road, haul, soil, count - 1)
-            + if haul.from == site { haul.dug.units } else { 0 }
+          == outflow(road, haul, soil, count - 1) + if haul.from == site { dug_in(haul) } else { 0 }
       }
     }
   }
@@ -94,39 +94,44 @@ proof fn sum_of_parts(
 proof fn roundings_add_up(road: Project, hauls: [Haul], soil: SoilId, factor: Int) {
   require every haul in hauls {
     if comes_to_rest(road, haul, soil) {
-      (haul.placed - 1) * 10_000 < haul.dug.units * factor < (haul.placed + 1) * 10_000
+      every share in haul.shares {
+        (share.placed - 1) * 10_000 < share.dug.units * factor < (share.placed + 1) * 10_000
+      }
     } else {
-      haul.soil != soil or haul.placed == 0
+      haul.soil != soil or placed_by(haul) == 0
     }
   }
 
   spec dug = hauls.sum(haul => delivered(road, haul, soil))
-  spec placed = hauls.sum(haul => if haul.soil == soil { haul.placed } else { 0 })
-  spec deliveries = hauls.count(haul => comes_to_rest(road, haul, soil))
-  claim (placed - deliveries) * 10_000 <= dug * factor <= (placed + deliveries) * 10_000
+  spec placed = hauls.sum(haul => if haul.soil == soil { placed_by(haul) } else { 0 })
+  spec shares =
+    hauls.sum(haul => if comes_to_rest(road, haul, soil) { haul.shares.size } else { 0 })
+  claim (placed - shares) * 10_000 <= dug * factor <= (placed + shares) * 10_000
 
   if hauls.size > 0 {
     roundings_add_up(road, hauls[..hauls.size - 1], soil, factor)
   }
 }
 
-// If this haul takes from a pile, one earlier haul brings its soil. If it adds to one, all that it
-// brings is taken out again.
+// If this haul takes from a pile, one earlier haul brings each share. If it adds to one, all that
+// it brings is taken out again.
 spec fn is_matched(road: Project, hauls: [Haul], at: Int) -> Bool {
   haul = hauls.get(at) else return true
   is_matched_anywhere(road, hauls, haul)
-    and (role_of(road, haul.from) is not :yard(_)
-      or any earlier in 0..at { brings_for(road, hauls, hauls[earlier], haul) })
+    and (role_of(road, haul.from) is not :yard(_) or every share in haul.shares {
+      any earlier in 0..at { brings_for(road, hauls, hauls[earlier], haul, share) }
+    })
 }
 
 spec fn is_matched_anywhere(road: Project, hauls: [Haul], haul: Haul) -> Bool {
-  (role_of(road, haul.from) is not :yard(_)
-      or hauls.count(inward => brings_for(road, hauls, inward, haul)) == 1)
+  (role_of(road, haul.from) is not :yard(_) or every share in haul.shares {
+    hauls.count(inward => brings_for(road, hauls, inward, haul, share)) == 1
+  })
     and (role_of(road, haul.to) is not :yard(_)
-      or taken_out(road, hauls, hauls, haul) == haul.dug.units)
+      or taken_out(road, hauls, hauls, haul) == dug_in(haul))
 }
 
-// What a haul takes out of a pile, once for each chosen haul that brings its soil.
+// What a haul takes out of a pile, of the soil that the chosen hauls bring.
 spec fn drawn(
   road: Project,
   whole: [Haul],
@@ -134,17 +139,7 @@ spec fn drawn(
   is_chosen: fn(Haul) -> Bool,
   outward: Haul,
 ) -> Int {
-  hauls.sum(inward => share(road, whole, is_chosen, inward, outward))
-}
-
-spec fn share(
-  road: Project,
-  whole: [Haul],
-  is_chosen: fn(Haul) -> Bool,
-  inward: Haul,
-  outward: Haul,
-) -> Int {
-  if is_chosen(inward) and brings_for(road, whole, inward, outward) { outward.dug.units } else { 0 }
+  hauls.sum(inward => if is_chosen(inward) { passed_on(road, whole, inward, outward) } else { 0 })
 }
 
 proof fn drawn_is_counted(
@@ -154,17 +149,10 @@ proof fn drawn_is_counted(
   is_chosen: fn(Haul) -> Bool,
   outward: Haul,
 ) {
-  require outward.dug > 0
-
-  spec amount = drawn(road, whole, hauls, is_chosen, outward)
-  claim 0
-    <= amount
-    <= outward.dug.units * hauls.count(inward => brings_for(road, whole, inward, outward))
-  claim if hauls.any(inward => is_chosen(inward) and brings_for(road, whole, inward, outward)) {
-    amount >= outward.dug.units
-  } else {
-    amount == 0
-  }
+  claim drawn(road, whole, hauls, is_chosen, outward) == outward.shares.sum(share => {
+    share.dug.units
+      * hauls.count(inward => is_chosen(inward) and brings_for(road, whole, inward, outward, share))
+  })
 
   if hauls.size > 0 {
     drawn_is_counted(road, whole, hauls[..hauls.size - 1], is_chosen, outward)
@@ -182,7 +170,11 @@ proof fn in_equals_out(road: Project, whole: [Haul], hauls: [Haul], is_chosen: f
   sum_by_rows_or_columns(
     hauls,
     hauls,
-    (inward, outward) => share(road, whole, is_chosen, inward, outward),
+    (inward, outward) => if is_chosen(inward) {
+      passed_on(road, whole, inward, outward)
+    } else {
+      0
+    },
     inward => if is_chosen(inward) { taken_out(road, whole, hauls, inward) } else { 0 },
     outward => drawn(road, whole, hauls, is_chosen, outward),
   )
@@ -190,15 +182,20 @@ proof fn in_equals_out(road: Project, whole: [Haul], hauls: [Haul], is_chosen: f
 
 // Each haul from the pile has its soil brought, and no haul to it is counted on for too much.
 proof fn pile_lasts(road: Project, whole: [Haul], done: [Haul], yard: SiteId, soil: SoilId) {
-  require every haul in done { haul.dug > 0 }
+  require every haul in done {
+    every share in haul.shares { share.dug > 0 }
+  }
+
   require every outward in done {
     if outward.from == yard {
-      any inward in done { brings_for(road, whole, inward, outward) }
+      every share in outward.shares {
+        any inward in done { brings_for(road, whole, inward, outward, share) }
+      }
     }
   }
 
   require every inward in done {
-    if inward.to == yard { taken_out(road, whole, done, inward) <= inward.dug.units }
+    if inward.to == yard { taken_out(road, whole, done, inward) <= dug_in(inward) }
   }
 
   claim piled(done, yard, soil) >= 0
@@ -250,7 +247,9 @@ proof fn less_is_taken_out(
   count: Int,
 ) {
   require 0 <= count <= hauls.size == is_done.size
-  require every haul in hauls { haul.dug > 0 }
+  require every haul in hauls {
+    every share in haul.shares { share.dug > 0 }
+  }
 
   claim taken_out(road, hauls, finished(hauls, is_done, count), inward)
     <= taken_out(road, hauls, hauls[..count], inward)

@@ -22,7 +22,7 @@ fn planned(lines: Str, max_tries: Size = 100) -> List<Text> {
 }
 
 fn describe(road: Project, haul: rules.Haul) -> Text {
-  "{haul.day} {road.sites[haul.from].name} {road.sites[haul.to].name} {haul.dug} {haul.placed}"
+  "{haul.day} {road.sites[haul.from].name} {road.sites[haul.to].name} {haul.dug()} {haul.placed()}"
 }
 
 const hill_and_flat = """
@@ -193,7 +193,7 @@ test "the largest volumes, prices and distances don't overflow" {
     dump Tip at=10000+000 off=10000000 price=1000000
     """
   road = reader.read(header.replace("load=3 per_km=1", "load=1000000 per_km=1000000") + sites)
-  expect plan(road, 0).plan.hauls.map(haul => haul.placed) == [0, 500_000_000]
+  expect plan(road, 0).plan.hauls.map(haul => haul.placed()) == [0, 500_000_000]
 }
 
 test default_tries {
@@ -350,6 +350,10 @@ fn waits_in_order(road: Project, haul: rules.Haul, other: rules.Haul) -> Bool {
   is_above or (road.sites[haul.from].after + road.sites[haul.to].after).has(other.from)
 }
 
+fn has_soil_of(haul: rules.Haul, source: SiteId) -> Bool {
+  haul.shares.any(share => share.source == source)
+}
+
 // The days on which a haul's own sites and bridges are open.
 fn own_days(road: Project, haul: rules.Haul) -> Window {
   (origin, target) = (road.sites[haul.from], road.sites[haul.to])
@@ -379,7 +383,7 @@ test "each haul has the earliest day and the latest deadline that its waits allo
       expect other_at < at
 
       // Another cut's soil is only waited for because it's listed first, so it excuses no delay.
-      if waits_in_order(road, haul, other) or other.from == haul.source {
+      if waits_in_order(road, haul, other) or has_soil_of(haul, other.from) {
         expected[at].first = max(expected[at].first, other.day)
       }
 
@@ -406,7 +410,7 @@ fn can_be_worked(road: Project, take left: List<rules.Haul>) -> Bool {
 fn can_do(road: Project, left: [rules.Haul], haul: rules.Haul, day: Date) -> Bool {
   open = own_days(road, haul)
   open.first <= day <= open.last and not left.any(other => {
-    waits_in_order(road, haul, other) or (other.from, other.to) == (haul.source, haul.from)
+    waits_in_order(road, haul, other) or (other.to == haul.from and has_soil_of(haul, other.from))
   })
 }
 
@@ -423,16 +427,18 @@ test "no soil is piled that could go direct for no more, and keep the order" (se
   }
 
   outcome = plan(road, each(0, 1000)) catch _ { return }
-  deliveries = outcome.plan.hauls.filter(haul => haul.placed > 0)
+  deliveries = outcome.plan.hauls
+    .filter(haul => haul.placed() > 0)
+    .flat_map(haul => haul.shares.map(share => rules.Haul { ..haul, shares: [share] }))
   expect can_be_worked(road, outcome.plan.hauls)
   for at, delivery in deliveries {
-    if delivery.from == delivery.source { continue }
+    if delivery.from == delivery.shares[0].source { continue }
 
     var list = copy deliveries
-    list[at].from = delivery.source
+    list[at].from = delivery.shares[0].source
     to_piles = list
-      .filter(haul => haul.from != haul.source)
-      .map(haul => rules.Haul { ..haul, from: haul.source, to: haul.from })
+      .filter(haul => haul.from != haul.shares[0].source)
+      .map(haul => rules.Haul { ..haul, from: haul.shares[0].source, to: haul.from })
     expect not can_be_worked(road, list + to_piles)
   }
 }

@@ -29,9 +29,14 @@ pub proof fn does_no_harm(plan: Plan, haul: Haul, origin: Site, target: Site, so
 
 spec fn role_of(road: Project, site: SiteId) -> Role? { road.sites.get(Int(site))?.role }
 
+// Dug volumes are in tenths of a cubic meter, here and below.
+spec fn dug_in(haul: Haul) -> Int { haul.shares.sum(share => share.dug.units) }
+
+spec fn placed_by(haul: Haul) -> Int { haul.shares.sum(share => share.placed) }
+
 // The compacted volume that some hauls put in a site.
 spec fn received(hauls: [Haul], site: SiteId) -> Int {
-  hauls.sum(haul => if haul.to == site { haul.placed } else { 0 })
+  hauls.sum(haul => if haul.to == site { placed_by(haul) } else { 0 })
 }
 
 // Whether both are layers of one fill, and the first is anywhere below the second.
@@ -67,9 +72,9 @@ pub proof fn lower_layers_come_first(plan: Plan, at: Size, below: SiteId) {
   prove every haul in plan.hauls[at..] { haul.to != below }
 }
 
-// What some hauls take from a site. Dug volumes are in tenths of a cubic meter, here and below.
+// What some hauls take from a site.
 spec fn given(hauls: [Haul], site: SiteId) -> Int {
-  hauls.sum(haul => if haul.from == site { haul.dug.units } else { 0 })
+  hauls.sum(haul => if haul.from == site { dug_in(haul) } else { 0 })
 }
 
 spec fn midpoint(site: Site) -> Int { (site.stretch.from + site.stretch.to) / 2 }
@@ -108,18 +113,20 @@ pub proof fn limits_are_kept(plan: Plan, site: SiteId) {
 
 // What a haul adds to one pile, which is negative if it takes from it.
 spec fn change_to_pile(haul: Haul, yard: SiteId, soil: SoilId) -> Int {
-  (if haul.to == yard and haul.soil == soil { haul.dug.units } else { 0 })
-    - (if haul.from == yard and haul.soil == soil { haul.dug.units } else { 0 })
+  (if haul.to == yard and haul.soil == soil { dug_in(haul) } else { 0 })
+    - (if haul.from == yard and haul.soil == soil { dug_in(haul) } else { 0 })
 }
 
 spec fn piled(hauls: [Haul], yard: SiteId, soil: SoilId) -> Int {
   hauls.sum(haul => change_to_pile(haul, yard, soil))
 }
 
-// A cut is dug to exactly its volume, and no haul is empty or negative.
+// A cut is dug to exactly its volume, and no haul or share is empty or negative.
 pub proof fn cuts_are_emptied(plan: Plan, site: SiteId) {
   claim if role_of(plan.road, site) is :cut(cut) { given(plan.hauls, site) == cut.volume.units }
-  claim every haul in plan.hauls { haul.dug > 0 }
+  claim every haul in plan.hauls {
+    dug_in(haul) > 0 and every share in haul.shares { share.dug > 0 }
+  }
 }
 
 // At no point in the list has more left a pile than has come to it, and at the end it's gone.
@@ -151,11 +158,17 @@ spec fn needed_by(road: Project, hauls: [Haul], cut: SiteId) -> Date {
   if is_after(road, haul, cut) { min(haul.due, others) } else { others }
 }
 
-// Whether one haul brings the soil that another takes out of a pile, and is due on the soonest of
+// Whether one haul brings a share that another takes out of a pile, and is due on the soonest of
 // four dates: the last day of each of its own sites, the other's "Finish by", and the day by which
 // the hauls of the whole list need its cut to be dug out.
-spec fn brings_for(road: Project, whole: [Haul], inward: Haul, outward: Haul) -> Bool {
-  inward.from == outward.source
+spec fn brings_for(
+  road: Project,
+  whole: [Haul],
+  inward: Haul,
+  outward: Haul,
+  share: Share,
+) -> Bool {
+  inward.from == share.source
     and inward.to == outward.from
     and inward.soil == outward.soil
     and road.sites.get(Int(inward.from)) is some(origin)
@@ -166,9 +179,17 @@ spec fn brings_for(road: Project, whole: [Haul], inward: Haul, outward: Haul) ->
     )
 }
 
-// What some hauls take out of a pile, of the soil that one haul brought to it.
+// What one haul takes out of a pile, of the soil that another brought to it.
+spec fn passed_on(road: Project, whole: [Haul], inward: Haul, outward: Haul) -> Int {
+  outward.shares.sum(share => if brings_for(road, whole, inward, outward, share) {
+    share.dug.units
+  } else {
+    0
+  })
+}
+
 spec fn taken_out(road: Project, whole: [Haul], hauls: [Haul], inward: Haul) -> Int {
-  hauls.sum(outward => if brings_for(road, whole, inward, outward) { outward.dug.units } else { 0 })
+  hauls.sum(outward => passed_on(road, whole, inward, outward))
 }
 
 // All the soil in a haul to a pile has that haul's date, and soil with one date is one haul.
@@ -176,12 +197,16 @@ pub proof fn piled_soil_is_due_on_time(plan: Plan, at: Size, haul: Haul) {
   require plan.hauls.get(at) == haul
 
   claim if role_of(plan.road, haul.to) is :yard(_) {
-    taken_out(plan.road, plan.hauls, plan.hauls, haul) == haul.dug.units
+    taken_out(plan.road, plan.hauls, plan.hauls, haul) == dug_in(haul)
   }
 
   claim if role_of(plan.road, haul.from) is :yard(_) {
-    plan.hauls.count(inward => brings_for(plan.road, plan.hauls, inward, haul)) == 1
-      and any earlier in 0..at { brings_for(plan.road, plan.hauls, plan.hauls[earlier], haul) }
+    every share in haul.shares {
+      plan.hauls.count(inward => brings_for(plan.road, plan.hauls, inward, haul, share)) == 1
+        and any earlier in 0..at {
+          brings_for(plan.road, plan.hauls, plan.hauls[earlier], haul, share)
+        }
+    }
   }
 
   prove Rule.piles_are_stocked_on_time.holds(plan.road, plan.hauls)
@@ -203,14 +228,14 @@ spec fn hurried_in(
     and day < target.window.last
     and not whole.any(other => is_after(road, other, haul.from) and other.due <= day)
   if haul.to == yard and haul.soil == soil and haul.due <= day and could_wait {
-    haul.dug.units
+    dug_in(haul)
   } else {
     0
   }
 }
 
 spec fn due_out(haul: Haul, yard: SiteId, soil: SoilId, day: Date) -> Int {
-  if haul.from == yard and haul.soil == soil and haul.due <= day { haul.dug.units } else { 0 }
+  if haul.from == yard and haul.soil == soil and haul.due <= day { dug_in(haul) } else { 0 }
 }
 
 // By any day, no more soil is hurried into a pile than has to be taken out of it.
@@ -246,7 +271,7 @@ spec fn in_cuts(sites: [Site], soil: SoilId) -> Int {
 
 // This goes by what the pit has, and not by what the haul is said to carry.
 spec fn bought(road: Project, haul: Haul, soil: SoilId) -> Int {
-  if role_of(road, haul.from) is :pit(pit) and pit.soil == soil { haul.dug.units } else { 0 }
+  if role_of(road, haul.from) is :pit(pit) and pit.soil == soil { dug_in(haul) } else { 0 }
 }
 
 spec fn comes_to_rest(road: Project, haul: Haul, soil: SoilId) -> Bool {
@@ -254,7 +279,7 @@ spec fn comes_to_rest(road: Project, haul: Haul, soil: SoilId) -> Bool {
 }
 
 spec fn delivered(road: Project, haul: Haul, soil: SoilId) -> Int {
-  if comes_to_rest(road, haul, soil) { haul.dug.units } else { 0 }
+  if comes_to_rest(road, haul, soil) { dug_in(haul) } else { 0 }
 }
 
 // Of each soil, exactly what the cuts hold and the pits sell ends up in layers and dumps.
@@ -270,23 +295,29 @@ pub proof fn compaction_is_applied_once(plan: Plan, id: SoilId, soil: Soil) {
   require plan.road.soils.get(Int(id)) == soil
 
   // Soil isn't compacted in a pile. Where it comes to rest it's compacted by its own factor, and
-  // then rounded up or down to a whole cubic meter.
+  // then each cut's or pit's share is rounded up or down to a whole cubic meter.
   claim every haul in plan.hauls {
-    if role_of(plan.road, haul.to) is :yard(_) { haul.placed == 0 }
+    if role_of(plan.road, haul.to) is :yard(_) { placed_by(haul) == 0 }
   }
 
   claim every haul in plan.hauls {
     if comes_to_rest(plan.road, haul, id) {
-      (haul.placed - 1) * 10_000 < haul.dug.units * soil.factor.units < (haul.placed + 1) * 10_000
+      every share in haul.shares {
+        (share.placed - 1) * 10_000
+            < share.dug.units * soil.factor.units
+            < (share.placed + 1) * 10_000
+          and haul.shares.count(other => other.source == share.source) == 1
+      }
     }
   }
 
   // So however the soil travels, all that's placed is all that's dug times the factor, to within
   // that rounding.
   spec dug = in_cuts(plan.road.sites, id) + plan.hauls.sum(haul => bought(plan.road, haul, id))
-  spec placed = plan.hauls.sum(haul => if haul.soil == id { haul.placed } else { 0 })
-  spec deliveries = plan.hauls.count(haul => comes_to_rest(plan.road, haul, id))
-  claim (placed - deliveries) * 10_000 <= dug * soil.factor.units <= (placed + deliveries) * 10_000
+  spec placed = plan.hauls.sum(haul => if haul.soil == id { placed_by(haul) } else { 0 })
+  spec shares =
+    plan.hauls.sum(haul => if comes_to_rest(plan.road, haul, id) { haul.shares.size } else { 0 })
+  claim (placed - shares) * 10_000 <= dug * soil.factor.units <= (placed + shares) * 10_000
 
   prove Rule.compaction_is_applied_once.holds(plan.road, plan.hauls)
   every_cubic_meter_is_accounted_for(plan, id)
@@ -367,7 +398,9 @@ pub proof fn order_is_safe(plan: Plan, is_done: [Bool], site: SiteId, soil: Soil
     prove Rule.piles_are_stocked_on_time.holds(plan.road, plan.hauls)
     prove every outward in done {
       if outward.from == site {
-        any inward in done { brings_for(plan.road, plan.hauls, inward, outward) }
+        every share in outward.shares {
+          any inward in done { brings_for(plan.road, plan.hauls, inward, outward, share) }
+        }
       }
     } by {
       finished_has(plan.hauls, is_done, is_done.size)
@@ -375,7 +408,7 @@ pub proof fn order_is_safe(plan: Plan, is_done: [Bool], site: SiteId, soil: Soil
 
     prove every inward in done {
       if inward.to == site {
-        taken_out(plan.road, plan.hauls, done, inward) <= inward.dug.units
+        taken_out(plan.road, plan.hauls, done, inward) <= dug_in(inward)
       }
     } by {
       finished_has(plan.hauls, is_done, is_done.size)

@@ -70,8 +70,8 @@ fn cell(road: Project, column: Column, number: Int, haul: Haul) -> Text {
     :from => origin.name
     :to => target.name
     :soil => road.soils[haul.soil].name
-    :dug => volume_text(haul.dug)
-    :placed => if target.role is :yard(_) { "piled" } else { haul.placed.with_commas() }
+    :dug => volume_text(haul.dug())
+    :placed => if target.role is :yard(_) { "piled" } else { haul.placed().with_commas() }
     :meters => routes.distance(origin, target).with_commas()
     :direction => direction(routes.middle(target.stretch) - routes.middle(origin.stretch))
     :machine => road.machines[haul.machine].name
@@ -132,10 +132,10 @@ fn piles(plan: Plan) -> Text {
   for at, haul in plan.hauls {
     if road.sites[haul.to].role is :yard(_) {
       edit pile = found.get_or_insert((haul.to, haul.soil), Pile { first_haul: at + 1 })
-      pile.size += haul.dug
+      pile.size += haul.dug()
       pile.largest = max(pile.largest, pile.size)
     } else if edit found.get((haul.from, haul.soil)) is some(pile) {
-      pile.size -= haul.dug
+      pile.size -= haul.dug()
       pile.last_haul = at + 1
     }
   }
@@ -166,7 +166,7 @@ table Expense | label: Str {
 data Subtotal { dug: Dug = 0, cents: i128 = 0 }
 
 fn Subtotal.add(edit self, haul: Haul, cents: i128) {
-  @dug += haul.dug
+  @dug += haul.dug()
   @cents += cents
 }
 

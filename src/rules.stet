@@ -9,15 +9,32 @@ import ./project {
 
 // Moves one soil with one kind of machine.
 pub data Haul {
-  source: SiteId,  // where the soil is dug, which differs from `from` if it has been piled
   from: SiteId,
   to: SiteId,
   soil: SoilId,
   machine: MachineId,
-  day: Date,  // the first day on which it can be done
-  due: Date,  // and the last
+  day: Date,            // the first day on which it can be done
+  due: Date,            // and the last
+  shares: List<Share>,  // Only a haul out of a pile can have more than one.
+}
+
+// The soil in a haul that comes from one cut or pit. It's rounded and charged by itself.
+pub data Share {
+  source: SiteId,  // where it's dug, which differs from the haul's `from` if it has been piled
   dug: Dug,
   placed: Int,  // the compacted volume, which is 0 on the way to a pile
+}
+
+pub fn Haul.dug(self) -> Dug {
+  claim result.units == dug_in(self)
+
+  @shares.sum(share => share.dug)
+}
+
+pub fn Haul.placed(self) -> Int {
+  claim result == placed_by(self)
+
+  @shares.sum(share => share.placed)
 }
 
 // The hauls are in the order in which they're to be done.
@@ -51,7 +68,8 @@ pub fn Plan.checked(road: Project, take hauls: List<Haul>) -> Plan fails Rule {
 fn Rule.holds(self, road: Project, hauls: [Haul]) -> Bool {
   match self {
     :all_soil_is_accounted_for => {
-      hauls.all(haul => has_proper_ends(road, haul)) and are_cuts_emptied(road, hauls)
+      hauls.all(haul => has_proper_ends(road, haul) and has_proper_shares(haul))
+        and are_cuts_emptied(road, hauls)
     }
     :piles_are_temporary => are_piles_temporary(road, hauls)
     :piles_are_stocked_on_time => are_piles_stocked_on_time(road, hauls)
@@ -69,32 +87,42 @@ fn Rule.holds(self, road: Project, hauls: [Haul]) -> Bool {
 }
 
 fn dug_from(hauls: [Haul], site: SiteId) -> Dug {
-  hauls.sum(haul => if haul.from == site { haul.dug } else { Dug(0) })
+  hauls.sum(haul => if haul.from == site { haul.dug() } else { Dug(0) })
 }
 
 fn placed_in(hauls: [Haul], site: SiteId) -> Int {
-  hauls.sum(haul => if haul.to == site { haul.placed } else { 0 })
+  hauls.sum(haul => if haul.to == site { haul.placed() } else { 0 })
 }
 
 // How much of a soil is in a yard after these hauls.
 fn pile_size(hauls: [Haul], yard: SiteId, soil: SoilId) -> Dug {
   claim result.units == piled(hauls, yard, soil)
 
-  arrived = hauls.sum(haul => if haul.to == yard and haul.soil == soil { haul.dug } else { Dug(0) })
-  left = hauls.sum(haul => if haul.from == yard and haul.soil == soil { haul.dug } else { Dug(0) })
+  arrived =
+    hauls.sum(haul => if haul.to == yard and haul.soil == soil { haul.dug() } else { Dug(0) })
+  left =
+    hauls.sum(haul => if haul.from == yard and haul.soil == soil { haul.dug() } else { Dug(0) })
   arrived - left
 }
 
 // Whether a haul takes some soil from where it's found to where it can be left.
 fn has_proper_ends(road: Project, haul: Haul) -> Bool {
+  is_dug_there = haul.shares.all(share => share.source == haul.from)
   is_found_there = match road.sites[haul.from].role {
-    :cut(cut) => cut.soil == haul.soil
-    :pit(pit) => pit.soil == haul.soil
+    :cut(cut) => cut.soil == haul.soil and is_dug_there
+    :pit(pit) => pit.soil == haul.soil and is_dug_there
     :yard(_) => true
     :layer(_) | :dump(_) => false
   }
 
-  haul.dug > 0 and is_found_there and road.sites[haul.to].role is :layer(_) | :dump(_) | :yard(_)
+  is_found_there and road.sites[haul.to].role is :layer(_) | :dump(_) | :yard(_)
+}
+
+// Whether a haul carries something, and has just one share for each cut or pit that it comes from.
+fn has_proper_shares(haul: Haul) -> Bool {
+  not haul.shares.is_empty() and haul.shares.all(share => {
+    share.dug > 0 and haul.shares.count(other => other.source == share.source) == 1
+  })
 }
 
 fn are_cuts_emptied(road: Project, hauls: [Haul]) -> Bool {
@@ -112,7 +140,7 @@ fn are_piles_temporary(road: Project, hauls: [Haul]) -> Bool {
 
   for at, haul in hauls {
     is_overdrawn = road.sites[haul.from].role is :yard(_)
-      and pile_size(hauls[..at], haul.from, haul.soil) < haul.dug
+      and pile_size(hauls[..at], haul.from, haul.soil) < haul.dug()
     is_left_behind =
       road.sites[haul.to].role is :yard(_) and pile_size(hauls, haul.to, haul.soil) != 0
     if is_overdrawn or is_left_behind { return false }
@@ -121,8 +149,8 @@ fn are_piles_temporary(road: Project, hauls: [Haul]) -> Bool {
   true
 }
 
-// Each haul from a pile has one earlier haul that brings its soil, and that brings nothing but the
-// soil of such hauls.
+// Each share of a haul from a pile has one earlier haul that brings it, and that brings nothing but
+// such shares.
 fn are_piles_stocked_on_time(road: Project, hauls: [Haul]) -> Bool {
   claim if result {
     every at in 0..hauls.size { is_matched(road, hauls, at) }
@@ -130,25 +158,29 @@ fn are_piles_stocked_on_time(road: Project, hauls: [Haul]) -> Bool {
 
   for at, haul in hauls {
     if road.sites[haul.from].role is :yard(_) {
-      if not hauls[..at].any(inward => stocks(road, hauls, inward, haul)) { return false }
-      if hauls.count(inward => stocks(road, hauls, inward, haul)) != 1 { return false }
+      for share in haul.shares {
+        if not hauls[..at].any(inward => stocks(road, hauls, inward, haul, share)) { return false }
+        if hauls.count(inward => stocks(road, hauls, inward, haul, share)) != 1 { return false }
+      }
     }
 
     if road.sites[haul.to].role is :yard(_) {
-      taken =
-        hauls.sum(outward => if stocks(road, hauls, haul, outward) { outward.dug } else { Dug(0) })
-      if taken != haul.dug { return false }
+      taken = hauls.sum(outward => outward.shares.sum(share => {
+        if stocks(road, hauls, haul, outward, share) { share.dug } else { Dug(0) }
+      }))
+
+      if taken != haul.dug() { return false }
     }
   }
 
   true
 }
 
-// Whether one haul brings the soil that another takes out, and is due just when that has to be in.
-fn stocks(road: Project, hauls: [Haul], inward: Haul, outward: Haul) -> Bool {
-  claim result == brings_for(road, hauls, inward, outward)
+// Whether one haul brings a share that another takes out, and is due just when that has to be in.
+fn stocks(road: Project, hauls: [Haul], inward: Haul, outward: Haul, share: Share) -> Bool {
+  claim result == brings_for(road, hauls, inward, outward, share)
 
-  if (inward.from, inward.to, inward.soil) != (outward.source, outward.from, outward.soil) {
+  if (inward.from, inward.to, inward.soil) != (share.source, outward.from, outward.soil) {
     return false
   }
 
@@ -175,11 +207,13 @@ fn names_cut(road: Project, haul: Haul, cut: SiteId) -> Bool {
   road.sites[haul.from].after.has(cut) or road.sites[haul.to].after.has(cut)
 }
 
-// The placed volume is rounded, so it may be off by less than a cubic meter.
+// Each share's placed volume is rounded, so it may be off by less than a cubic meter.
 fn is_compacted_once(road: Project, haul: Haul) -> Bool {
-  if road.sites[haul.to].role is :yard(_) { return haul.placed == 0 }
-  exact = haul.dug.units * road.soils[haul.soil].factor.units
-  (haul.placed * product_scale - exact).abs() < product_scale
+  if road.sites[haul.to].role is :yard(_) { return haul.shares.all(share => share.placed == 0) }
+  factor = road.soils[haul.soil].factor
+  haul.shares.all(share => {
+    (share.placed * product_scale - share.dug.units * factor.units).abs() < product_scale
+  })
 }
 
 fn are_layers_full(road: Project, hauls: [Haul]) -> Bool {

@@ -28,16 +28,19 @@ fn site(road: Project, name: Str) -> SiteId {
 // A haul by truck.
 fn haul(road: Project, from: Str, to: Str, soil: Size, day: Date, dug: Dug, placed: Int) -> Haul {
   Haul {
-    source: site(road, from),
     from: site(road, from),
     to: site(road, to),
     soil: SoilId.at(road.soils, soil),
     machine: MachineId.at(road.machines, 0),
     day,
     due: day,
-    dug,
-    placed,
+    shares: [Share { source: site(road, from), dug, placed }],
   }
+}
+
+// The same haul, of soil that was dug somewhere else.
+fn Haul.dug_at(self, source: SiteId) -> Haul {
+  Haul { ..self, shares: [Share { ..@shares[0], source }] }
 }
 
 // The rules that a sound plan breaks once it has been changed.
@@ -47,7 +50,7 @@ fn broken_by(change: fn(edit Project, edit List<Haul>)) -> List<Rule> {
     Haul { ..haul(road, "Bog", "Depot", 1, march, 100, 0), due: april },
     haul(road, "Hill", "Tip", 0, march, 100, 90),
     haul(road, "Hill", "Flat/core", 0, june, 100, 90),
-    Haul { ..haul(road, "Depot", "Flat/cover", 1, june, 100, 90), source: site(road, "Bog") },
+    haul(road, "Depot", "Flat/cover", 1, june, 100, 90).dug_at(site(road, "Bog")),
   ]
   change(edit road, edit hauls)
   Rule.all.filter(rule => not rule.holds(road, hauls))
@@ -60,17 +63,17 @@ test "a sound plan is accepted, and no hauls at all are not" {
 
 test "soil can't vanish, appear or change its kind" {
   expect broken_by((_, hauls) => _ = hauls.remove(1)) == [:all_soil_is_accounted_for]
-  expect broken_by((_, hauls) => hauls[1].dug += 0.1) == [:all_soil_is_accounted_for]
+  expect broken_by((_, hauls) => hauls[1].shares[0].dug += 0.1) == [:all_soil_is_accounted_for]
   expect broken_by((_, hauls) => hauls[1].soil = hauls[0].soil) == [:all_soil_is_accounted_for]
   expect broken_by((_, hauls) => hauls[1].to = hauls[0].from) == [:all_soil_is_accounted_for]
 }
 
 test "a pit's peat can't pass as clay" {
   broken = broken_by((road, hauls) => {
-    hauls[1].dug += 10
-    hauls[1].placed += 9
-    hauls[2].dug -= 10
-    hauls[2].placed -= 9
+    hauls[1].shares[0].dug += 10
+    hauls[1].shares[0].placed += 9
+    hauls[2].shares[0].dug -= 10
+    hauls[2].shares[0].placed -= 9
     hauls.insert(3, haul(road, "Quarry", "Flat/core", 0, june, 10, 9))
     if edit road.sites[hauls[1].to].role is :dump(tip) { tip.limit = none }
     if edit road.sites[hauls[3].from].role is :pit(pit) { pit.soil = hauls[0].soil }
@@ -85,7 +88,7 @@ test "soil that has been dumped can't be dug up again" {
 }
 
 test "a pile can't be left behind, or used before it's made" {
-  expect broken_by((_, hauls) => hauls[3].dug -= 0.1)
+  expect broken_by((_, hauls) => hauls[3].shares[0].dug -= 0.1)
     == [:piles_are_temporary, :piles_are_stocked_on_time]
   expect broken_by((_, hauls) => hauls.push(hauls.remove(0))).has(:piles_are_temporary)
 }
@@ -96,13 +99,14 @@ test "peat can't go into a pile and come out as clay" {
 }
 
 test "compaction can't be skipped, doubled or applied in a pile" {
-  expect broken_by((_, hauls) => hauls[1].placed = 100).has(:compaction_is_applied_once)
-  expect broken_by((_, hauls) => hauls[1].placed = each(81, 89)) == [:compaction_is_applied_once]
-  expect broken_by((_, hauls) => hauls[0].placed = 90) == [:compaction_is_applied_once]
+  expect broken_by((_, hauls) => hauls[1].shares[0].placed = 100).has(:compaction_is_applied_once)
+  expect broken_by((_, hauls) => hauls[1].shares[0].placed = each(81, 89))
+    == [:compaction_is_applied_once]
+  expect broken_by((_, hauls) => hauls[0].shares[0].placed = 90) == [:compaction_is_applied_once]
 }
 
 test "a layer can't be short or overfull" {
-  expect broken_by((_, hauls) => hauls[2].placed += each(-1, 1)).has(:layers_are_full)
+  expect broken_by((_, hauls) => hauls[2].shares[0].placed += each(-1, 1)).has(:layers_are_full)
 }
 
 test "peat can't carry the road, even by way of a pile" {
@@ -188,9 +192,59 @@ test "a pile can't be due sooner than its sites and the haul that takes from it 
 
 test "soil that's due in a pile on one date can't be split into two hauls" {
   expect broken_by((_, hauls) => {
-    hauls[0].dug = 50
+    hauls[0].shares[0].dug = 50
     hauls.insert(0, hauls[0])
   }) == [:piles_are_stocked_on_time]
+}
+
+// A second cut's peat joins the bog's in the pile, and one haul takes both out. Each share makes
+// half a cubic meter more than it should, so together they make a whole one.
+fn add_second_share(edit road: Project, edit hauls: List<Haul>) {
+  var fen = Site { ..road.sites[hauls[0].from], name: "Fen" }
+  if edit fen.role is :cut(cut) { cut.volume = 5 }
+  if edit road.sites[hauls[0].from].role is :cut(bog) { bog.volume = 105 }
+  if edit road.sites[hauls[3].to].role is :layer(cover) { cover.volume = 100 }
+  road.sites.push(fen)
+  hauls[0].shares[0].dug = 105
+  hauls[3].shares = [
+    Share { source: site(road, "Bog"), dug: 105, placed: 95 },
+    Share { source: site(road, "Fen"), dug: 5, placed: 5 },
+  ]
+  hauls.insert(1, Haul { ..haul(road, "Fen", "Depot", 1, march, 5, 0), due: april })
+}
+
+test "each share of a haul is compacted and rounded by itself" {
+  expect broken_by((road, hauls) => add_second_share(edit road, edit hauls)) == []
+  expect broken_by((road, hauls) => {
+    add_second_share(edit road, edit hauls)
+    hauls[4].shares[0].placed -= 1
+    hauls[4].shares[1].placed += 1
+  }) == [:compaction_is_applied_once]
+}
+
+test "each share of a haul has to be brought to the pile, and before it" {
+  expect broken_by((road, hauls) => {
+    add_second_share(edit road, edit hauls)
+    hauls[4].shares[0].dug -= 0.1
+    hauls[4].shares[1].dug += 0.1
+  }) == [:piles_are_stocked_on_time]
+
+  expect broken_by((road, hauls) => {
+    add_second_share(edit road, edit hauls)
+    hauls.push(hauls.remove(each(0, 1)))
+  }).has(:piles_are_stocked_on_time)
+}
+
+test "a haul has one share for each source, and only a pile has another site's soil" {
+  expect broken_by((_, hauls) => {
+    half = Share { ..hauls[3].shares[0], dug: 50, placed: 45 }
+    hauls[3].shares = [half, half]
+  }) == [:all_soil_is_accounted_for]
+
+  expect broken_by((_, hauls) => hauls.insert(1, Haul { ..hauls[1], shares: [] }))
+    == [:all_soil_is_accounted_for]
+  expect broken_by((_, hauls) => hauls[1].shares[0].source = hauls[0].from)
+    == [:all_soil_is_accounted_for]
 }
 
 // In the listed order the pile is never short. But the second haul to it is listed after one haul
@@ -198,10 +252,10 @@ test "soil that's due in a pile on one date can't be split into two hauls" {
 test "two hauls from a pile can't count on the same soil" {
   expect broken_by((road, hauls) => {
     road.sites[hauls[0].from].window.last = july
-    hauls[0].dug = 50
+    hauls[0].shares[0].dug = 50
     hauls[0].due = june
-    hauls[3].dug = 50
-    hauls[3].placed = 45
+    hauls[3].shares[0].dug = 50
+    hauls[3].shares[0].placed = 45
     hauls.insert(3, Haul { ..hauls[3], due: july })
     hauls.insert(4, Haul { ..hauls[0], day: june, due: july })
   }) == [:piles_are_stocked_on_time]
@@ -211,9 +265,9 @@ test "a haul can be due after those that don't wait for it" {
   expect broken_by((_, hauls) => hauls[1].due = july) == []
   expect broken_by((road, hauls) => {
     hauls[1].to = hauls[0].to
-    hauls[1].placed = 0
+    hauls[1].shares[0].placed = 0
     hauls[1].due = july
-    hauls.push(Haul { ..haul(road, "Depot", "Tip", 0, july, 100, 90), source: hauls[1].from })
+    hauls.push(haul(road, "Depot", "Tip", 0, july, 100, 90).dug_at(hauls[1].from))
   }) == []
 
   road = reader.read(two_fills)

@@ -3,7 +3,7 @@ import graph { Graph }
 import time { Date }
 import ./project { Dug, Factor, Project, SiteId, last_day, product_scale }
 import ./routes { Leg, Route }
-import ./rules { Haul }
+import ./rules { Haul, Share }
 
 // Soil on its way from a cut or a pit to a layer or a dump. `placed` is its compacted volume.
 pub data Move { source: SiteId, sink: SiteId, placed: Int, route: Route }
@@ -134,29 +134,25 @@ pub fn hauls(road: Project, moves: [Move], days: [Days]) -> List<Haul> {
       Move { sink, placed, route, .. } = moves[group[position]]
       Days { cleared, delivered } = days[group[position]]
       list.push(Haul {
-        source,
         from: route.detour?.yard else source,
         to: sink,
         soil,
         machine: route.delivery.machine,
         day: delivered,
         due: route.delivery.window.last,
-        dug,
-        placed,
+        shares: [Share { source, dug, placed }],
       })
 
       if route.detour is some(detour) {
         Leg { machine, window, .. } = detour.leg
         to_yards[(source, detour.yard)] = Haul {
-          source,
           from: source,
           to: detour.yard,
           soil,
           machine,
           day: max(window.first, cleared),
           due: window.last,
-          dug: 0,
-          placed: 0,
+          shares: [Share { source, dug: 0, placed: 0 }],
         }
       }
     }
@@ -173,13 +169,16 @@ fn with_piles_stocked(road: Project, list: [Haul]) -> List<Haul> {
   deliveries = list.filter(haul => road.sites[haul.to].role is not :yard(_))
   to_yards = Map.of(
     list.filter(haul => road.sites[haul.to].role is :yard(_)),
-    haul => ((haul.source, haul.to), haul),
+    haul => ((haul.from, haul.to), haul),
   )
   var found = Map<(SiteId, SiteId, Date), Haul>()
   for delivery in deliveries {
-    empty = to_yards.get((delivery.source, delivery.from)) else continue
-    due = min(empty.due, delivery.due)
-    found.get_or_insert((empty.from, empty.to, due), Haul { ..empty, due }).dug += delivery.dug
+    for share in delivery.shares {
+      empty = to_yards.get((share.source, delivery.from)) else continue
+      due = min(empty.due, delivery.due)
+      edit inward = found.get_or_insert((empty.from, empty.to, due), Haul { ..empty, due })
+      inward.shares[0].dug += share.dug
+    }
   }
 
   deliveries + found.values()
@@ -210,8 +209,9 @@ fn in_working_order(road: Project, take unlisted: List<Haul>) -> List<Haul> {
 
 fn is_ready(road: Project, hauls_left: [Int], haul: Haul) -> Bool {
   var awaited = 0
-  for id in [haul.source, haul.to] {
-    road.each_prerequisite(id, site => awaited += hauls_left[Int(site)])
+  road.each_prerequisite(haul.to, site => awaited += hauls_left[Int(site)])
+  for share in haul.shares {
+    road.each_prerequisite(share.source, site => awaited += hauls_left[Int(site)])
   }
 
   awaited == 0
@@ -247,8 +247,9 @@ spec fn has_to_precede(road: Project, haul: Haul, later: Haul) -> Bool {
 
 // A haul from a pile counts too, since its soil has to be dug first.
 spec fn needs_dug(road: Project, haul: Haul, cut: SiteId) -> Bool {
-  rules.is_after(road, haul, cut)
-    or (road.sites.get(Int(haul.source)) is some(site) and site.after.has(cut))
+  rules.is_after(road, haul, cut) or any share in haul.shares {
+    road.sites.get(Int(share.source)) is some(site) and site.after.has(cut)
+  }
 }
 
 // Whether the hauls are the same, except that some may be due sooner.
@@ -289,7 +290,8 @@ fn Deadlines.add(edit self, road: Project, haul: Haul) {
     levels[layer.level] = min(haul.due, levels.get(layer.level) else last_day)
   }
 
-  awaited = road.sites[haul.source].after + road.sites[haul.from].after + road.sites[haul.to].after
+  var awaited = road.sites[haul.from].after + road.sites[haul.to].after
+  for share in haul.shares { awaited.extend(road.sites[share.source].after) }
   bring_forward(edit @cuts, awaited, haul.due)
 }
 
@@ -328,7 +330,7 @@ fn Deadlines.due_for(self, road: Project, haul: Haul) -> Date {
 fn place_in_order(road: Project, haul: Haul) -> (Int, Int, Int, Int) {
   target = road.sites[haul.to]
   phase = if target.role is :yard(_) { 0 } else if target.role is :dump(_) { 1 } else { 2 }
-  (phase, target.stretch.from, Int(haul.to), Int(haul.source))
+  (phase, target.stretch.from, Int(haul.to), Int(haul.shares[0].source))
 }
 
 // What has to be dug to make a compacted volume, to the nearest tenth.

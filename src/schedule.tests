@@ -47,7 +47,7 @@ fn describe_loads(text: Str, loads: [(Text, Text, Int)]) -> List<Text> {
   road = reader.read(text)
   scheduled(road, loads).hauls.map(haul => {
     due = if haul.due == last_day { "" } else { " by {haul.due}" }
-    "{haul.day}{due} {road.sites[haul.from].name} {road.sites[haul.to].name} {haul.dug} {haul.placed}"
+    "{haul.day}{due} {road.sites[haul.from].name} {road.sites[haul.to].name} {haul.dug()} {haul.placed()}"
   })
 }
 
@@ -99,7 +99,7 @@ test "each part of a pile is due as soon as the haul that takes it, wherever tha
       layer core volume={b} carries_road=yes
     """)
   plan = scheduled(road, [("Hill", "A/core", a), ("Hill", "B/core", b)])
-  expect plan.hauls.map(haul => "{road.sites[haul.from].name} {haul.dug} by {haul.due.day}")
+  expect plan.hauls.map(haul => "{road.sites[haul.from].name} {haul.dug()} by {haul.due.day}")
     == ["Hill 10.0 by 10", "Depot 10.0 by 10", "Hill 20.0 by 20", "Depot 20.0 by 20"]
 }
 
@@ -167,15 +167,13 @@ const layered_text = """
 fn passed_back(trips: [(Str, Str, Int, Int)]) -> List<Int> {
   road = reader.read(layered_text)
   var list = trips.map(((from, to, soil, day)) => Haul {
-    source: site_named(road, "Hill"),
     from: site_named(road, from),
     to: site_named(road, to),
     soil: SoilId.at(road.soils, soil),
     machine: MachineId.at(road.machines, 0),
     day: road.start,
     due: road.start.with_day(day),
-    dug: 1,
-    placed: 1,
+    shares: [Share { source: site_named(road, "Hill"), dug: 1, placed: 1 }],
   })
 
   pass_deadlines_back(road, edit list)
@@ -261,14 +259,15 @@ test "soil is due in its pile just when its sites, or the haul that takes it out
   var expected = Map<(SiteId, SiteId, Date), Int>()
   for (from, _, volume) in loads {
     cut = site_named(road, from)
-    outward = list.first_where(haul => haul.placed == volume) else panic("each load is delivered")
+    outward = list.first_where(haul => haul.shares.any(share => share.placed == volume))
+      else panic("each load is delivered")
     sites_allow = min(road.sites[cut].window.last, road.sites[outward.from].window.last)
     expected.get_or_insert((cut, outward.from, min(sites_allow, outward.due)), 0) += volume * 10
   }
 
-  inward = list.filter(haul => haul.placed == 0)
+  inward = list.filter(haul => haul.placed() == 0)
   expect inward.size == expected.size
-  expect Map.of(inward, haul => ((haul.from, haul.to, haul.due), haul.dug.units)) == expected
+  expect Map.of(inward, haul => ((haul.from, haul.to, haul.due), haul.dug().units)) == expected
   expect list.map(haul => (haul.day, haul.due)).is_sorted()
 }
 
@@ -277,15 +276,18 @@ test "whichever hauls from a pile are done first, those that they wait for bring
 ) {
   (road, loads) = road_with_piles(seed)
   list = scheduled(road, loads).hauls
-  for pile in list.filter(haul => haul.placed == 0).group_by(haul => (haul.to, haul.soil)).keys() {
+  for pile in list
+      .filter(haul => haul.placed() == 0)
+      .group_by(haul => (haul.to, haul.soil))
+      .keys() {
     outward =
       List.filled_by(list.size, at => at).filter(at => (list[at].from, list[at].soil) == pile)
     for choice in 0..1 << outward.size {
       done = outward.filter(at => (choice >> outward.count(other => other < at)) % 2 == 1)
-      var size = -done.sum(at => list[at].dug.units)
+      var size = -done.sum(at => list[at].dug().units)
       for at, haul in list {
         is_waited_for = done.any(later => at < later and haul.due <= list[later].due)
-        if (haul.to, haul.soil) == pile and is_waited_for { size += haul.dug.units }
+        if (haul.to, haul.soil) == pile and is_waited_for { size += haul.dug().units }
       }
 
       expect size >= 0
