@@ -210,3 +210,22 @@ test "with no yard, topsoil is dumped and bought, and a cut beside the fill isn'
     with scenarios {
   with_tool(() => expect_case("strip-dumped-and-bought"))
 }
+
+test "soil from several cuts leaves its pile in one haul, in the place of the first"
+    with scenarios {
+  with_tool(() => expect_case(each("pile-from-two-cuts", "pile-before-a-direct-haul")))
+}
+
+test "hauls of other soils, from other yards, to other layers or into a pile stay apart"
+    with scenarios {
+  with_tool(() => expect_case(each("piles-of-two-soils-and-yards", "pile-for-two-fills")))
+}
+
+test "a haul out of a pile has the sums of its shares, with no new rounding" with scenarios {
+  with_tool(() => expect_case("pile-of-rounded-shares"))
+}
+
+test "dug and bought soil leave a pile together, and the tables go by the new numbers"
+    with scenarios {
+  with_tool(() => expect_case("pile-dug-and-bought"))
+}

@@ -77,7 +77,7 @@ test "a pile's largest size follows what comes and goes" {
     fill Far from=1100 to=1200 ready=2027-08-01
       layer core volume=100 carries_road=yes
     """)
-  expect piles(outcome.plan).lines()[2] == "Depot  clay            150.0  haul 1    haul 7"
+  expect piles(outcome.plan).lines()[2] == "Depot  clay            150.0  haul 1    haul 5"
 }
 
 test "the order of digging has a row for each cut or fill, with every haul that it waits for" {

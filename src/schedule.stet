@@ -1,7 +1,7 @@
 // Turns moves, which say what goes where, into a haul list with days, an order and dug volumes.
 import graph { Graph }
 import time { Date }
-import ./project { Dug, Factor, Project, SiteId, last_day, product_scale }
+import ./project { Dug, Factor, Project, SiteId, SoilId, last_day, product_scale }
 import ./routes { Leg, Route }
 import ./rules { Haul, Share }
 
@@ -158,9 +158,22 @@ pub fn hauls(road: Project, moves: [Move], days: [Days]) -> List<Haul> {
     }
   }
 
-  list = in_working_order(road, list + to_yards.values())
+  list = in_working_order(road, combined(list) + to_yards.values())
   pass_deadlines_back(road, edit list)
   in_working_order(road, with_piles_stocked(road, list))
+}
+
+// Makes one haul of those that take the same soil between the same two sites, which only hauls out
+// of a pile can do. The sites decide the machine and the deadline, so those are the same too.
+fn combined(deliveries: [Haul]) -> List<Haul> {
+  var found = Map<(SiteId, SiteId, SoilId), Haul>()
+  for haul in deliveries {
+    edit whole = found.get_or_insert((haul.from, haul.to, haul.soil), Haul { ..haul, shares: [] })
+    whole.shares.extend(haul.shares)
+    whole.day = max(whole.day, haul.day)  // It can't leave until all of its soil is in the pile.
+  }
+
+  found.values()
 }
 
 // Gives the empty hauls to yards the soil of the hauls that take it out again. Soil that goes from

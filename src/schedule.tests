@@ -1,5 +1,5 @@
 import random
-import ./project { MachineId, SoilId }
+import ./project { MachineId }
 import ./reader
 import ./rules { Plan }
 
@@ -101,6 +101,60 @@ test "each part of a pile is due as soon as the haul that takes it, wherever tha
   plan = scheduled(road, [("Hill", "A/core", a), ("Hill", "B/core", b)])
   expect plan.hauls.map(haul => "{road.sites[haul.from].name} {haul.dug()} by {haul.due.day}")
     == ["Hill 10.0 by 10", "Depot 10.0 by 10", "Hill 20.0 by 20", "Depot 20.0 by 20"]
+}
+
+// Both cuts can only reach the fill by way of the depot.
+const relay_text = """
+  start 2027-03-01
+  soil clay factor=1 suitable=yes
+  machine truck load=3 per_km=1 reach=1000
+  cut Strip from=1500 to=1600 soil=clay volume=5
+  cut West from=0 to=100 soil=clay volume=10
+  cut East from=100 to=200 soil=clay volume=20
+  yard Depot at=1000 price=1
+  fill A from=1500 to=1600
+    layer core volume=30 carries_road=yes
+  fill B from=1600 to=1700
+    layer core volume=5 carries_road=yes
+  """
+
+const relay_loads: List<(Text, Text, Int)> = [
+  ("Strip", "B/core", 5),
+  ("West", "A/core", 10),
+  ("East", "A/core", 20),
+]
+
+test "a haul out of a pile has its usual turn, if all of its soil is in by then" {
+  expect describe_loads(relay_text, relay_loads) == [
+    "2027-03-01 West Depot 10.0 0",
+    "2027-03-01 East Depot 20.0 0",
+    "2027-03-01 Depot A/core 30.0 30",
+    "2027-03-01 Strip B/core 5.0 5",
+  ]
+}
+
+test "a haul out of a pile waits for the day on which the last of its soil comes" {
+  expect describe_loads(relay_text.replace("cut East", "cut East ready=2027-04-01"), relay_loads)
+    == [
+      "2027-03-01 West Depot 10.0 0",
+      "2027-03-01 Strip B/core 5.0 5",
+      "2027-04-01 East Depot 20.0 0",
+      "2027-04-01 Depot A/core 30.0 30",
+    ]
+
+  expect describe_loads(
+    relay_text.replace("cut West", "cut West ready=2027-04-01"),
+    relay_loads,
+  )[2..] == ["2027-04-01 West Depot 10.0 0", "2027-04-01 Depot A/core 30.0 30"]
+}
+
+test "a haul out of a pile waits for soil that the order of digging holds up on the same day" {
+  expect describe_loads(relay_text.replace("cut East", "cut East after=Strip"), relay_loads) == [
+    "2027-03-01 West Depot 10.0 0",
+    "2027-03-01 Strip B/core 5.0 5",
+    "2027-03-01 East Depot 20.0 0",
+    "2027-03-01 Depot A/core 30.0 30",
+  ]
 }
 
 // The hill can only reach the fills by way of the depot.

@@ -85,6 +85,7 @@ def audit(output, bridges, sites):
     hurried, due_out = Counter(), Counter()  # by pile and date
     early = []  # the hauls to piles that are due before their sites close
     needed = set()  # each cut with the "Finish by" of each haul that waits for it
+    feeders = defaultdict(set)  # the cuts and pits that have added to each pile so far
     today, total, count = START, 0, 0
     assert "\nPILES\n" in output, "this road is meant to need piles"
     for line in output[: output.index("\nPILES\n")].splitlines()[2:]:
@@ -107,7 +108,9 @@ def audit(output, bridges, sites):
             assert dug_from[cut] == number(sites[cut]["volume"]) and last_due[cut] <= due, line
             needed.add((cut, due))
 
+        shares = 1  # the most that it can have, each of which is rounded by itself
         if origin["kind"] == "yard":
+            shares = len(feeders[source, soil])
             piles[source, soil] -= dug
             assert piles[source, soil] >= 0 and claim(unclaimed[source, soil], dug, due), line
             due_out[source, soil, due] += dug
@@ -119,11 +122,12 @@ def audit(output, bridges, sites):
 
         if target["kind"] == "yard":
             piles[sink, soil] += dug
+            feeders[sink, soil].add(source)
             unclaimed[sink, soil][due] += dug
             if due < min(origin.get("by", date.max), target.get("by", date.max)):
                 early.append((source, sink, soil, due, dug))
         else:
-            assert abs(number(placed) - dug * number(SOILS[soil])) < 1, line
+            assert abs(number(placed) - dug * number(SOILS[soil])) < shares, line
             placed_in[sink] += number(placed)
 
         if target["kind"] == "layer":
@@ -140,7 +144,7 @@ def audit(output, bridges, sites):
         assert length == number(meters) <= reach, line
         rate = number(load) + number(per_km) * length / 1000 + number(target["price"])
         rate += origin["price"] if origin["kind"] == "pit" else 0
-        assert abs(number(cost) - dug * rate) <= Fraction(3, 200), line  # three roundings
+        assert abs(number(cost) - dug * rate) <= shares * Fraction(3, 200), line  # three roundings
         total += number(cost)
         count += 1
 
