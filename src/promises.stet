@@ -212,6 +212,19 @@ pub proof fn piled_soil_is_due_on_time(plan: Plan, at: Size, haul: Haul) {
   prove Rule.piles_are_stocked_on_time.holds(plan.road, plan.hauls)
 }
 
+// No two hauls take the same soil out of the same yard to the same place.
+pub proof fn piled_soil_leaves_together(plan: Plan, one: Size, other: Size) {
+  require one < plan.hauls.size, other < plan.hauls.size, one != other
+
+  spec a = plan.hauls[one]
+  spec b = plan.hauls[other]
+  claim if role_of(plan.road, a.from) is :yard(_) {
+    a.from != b.from or a.soil != b.soil or a.to != b.to
+  }
+
+  prove Rule.piled_soil_leaves_together.holds(plan.road, plan.hauls)
+}
+
 // What a haul has to bring to a pile by a day, though both of its sites stay open after that, and
 // nothing that waits for its cut is due by then.
 spec fn hurried_in(

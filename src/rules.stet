@@ -45,6 +45,7 @@ pub type Rule =
   | all_soil_is_accounted_for
   | piles_are_temporary
   | piles_are_stocked_on_time
+  | piled_soil_leaves_together
   | compaction_is_applied_once
   | layers_are_full
   | soil_suits_its_layer
@@ -73,6 +74,7 @@ fn Rule.holds(self, road: Project, hauls: [Haul]) -> Bool {
     }
     :piles_are_temporary => are_piles_temporary(road, hauls)
     :piles_are_stocked_on_time => are_piles_stocked_on_time(road, hauls)
+    :piled_soil_leaves_together => does_piled_soil_leave_together(road, hauls)
     :compaction_is_applied_once => hauls.all(haul => is_compacted_once(road, haul))
     :layers_are_full => are_layers_full(road, hauls)
     :soil_suits_its_layer => hauls.all(haul => is_soil_suited(road, haul))
@@ -205,6 +207,15 @@ fn names_cut(road: Project, haul: Haul, cut: SiteId) -> Bool {
   claim result == is_after(road, haul, cut)
 
   road.sites[haul.from].after.has(cut) or road.sites[haul.to].after.has(cut)
+}
+
+fn does_piled_soil_leave_together(road: Project, hauls: [Haul]) -> Bool {
+  every at, haul in hauls {
+    road.sites[haul.from].role is not :yard(_)
+      or hauls[..at].all(
+        other => (other.from, other.to, other.soil) != (haul.from, haul.to, haul.soil)
+      )
+  }
 }
 
 // Each share's placed volume is rounded, so it may be off by less than a cubic meter.

@@ -247,6 +247,15 @@ test "a haul has one share for each source, and only a pile has another site's s
     == [:all_soil_is_accounted_for]
 }
 
+test "two hauls can't take the same soil out of a yard to the same place, even on different days" {
+  day = each(june, july)
+  expect broken_by((road, hauls) => {
+    add_second_share(edit road, edit hauls)
+    fen = hauls[4].shares.remove(1)
+    hauls.push(Haul { ..hauls[4], day, due: day, shares: [fen] })
+  }) == [:piled_soil_leaves_together]
+}
+
 // In the listed order the pile is never short. But the second haul to it is listed after one haul
 // from it and is due after the other, so neither waits for it.
 test "two hauls from a pile can't count on the same soil" {
@@ -258,7 +267,7 @@ test "two hauls from a pile can't count on the same soil" {
     hauls[3].shares[0].placed = 45
     hauls.insert(3, Haul { ..hauls[3], due: july })
     hauls.insert(4, Haul { ..hauls[0], day: june, due: july })
-  }) == [:piles_are_stocked_on_time]
+  }) == [:piles_are_stocked_on_time, :piled_soil_leaves_together]
 }
 
 test "a haul can be due after those that don't wait for it" {

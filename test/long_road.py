@@ -86,6 +86,7 @@ def audit(output, bridges, sites):
     early = []  # the hauls to piles that are due before their sites close
     needed = set()  # each cut with the "Finish by" of each haul that waits for it
     feeders = defaultdict(set)  # the cuts and pits that have added to each pile so far
+    ways_out = set()  # each yard, soil and layer or dump that has had its one haul
     today, total, count = START, 0, 0
     assert "\nPILES\n" in output, "this road is meant to need piles"
     for line in output[: output.index("\nPILES\n")].splitlines()[2:]:
@@ -111,6 +112,8 @@ def audit(output, bridges, sites):
         shares = 1  # the most that it can have, each of which is rounded by itself
         if origin["kind"] == "yard":
             shares = len(feeders[source, soil])
+            assert (source, soil, sink) not in ways_out, line
+            ways_out.add((source, soil, sink))
             piles[source, soil] -= dug
             assert piles[source, soil] >= 0 and claim(unclaimed[source, soil], dug, due), line
             due_out[source, soil, due] += dug
