@@ -1,6 +1,7 @@
 import random
 import ./costs
 import ./model { World }
+import ./project { SoilId }
 import ./reader
 
 const header = """
@@ -485,4 +486,81 @@ test "a search that stops at a dead end doesn't say that the whole cost might be
   outcome = plan(road, 0) catch _ { return }
   least = Problem.of(road).first_attempt().solution.cost
   expect outcome.possible_saving <= total_cents(outcome) * 1000 - least
+}
+
+// The list with a haul for each cut's or pit's soil. It plans the road as if each of them had a
+// soil of its own, which differs from the real one only in its id.
+fn listed_apart(road: Project) -> List<rules.Haul> {
+  var apart = copy road, real = Map<SoilId, SoilId>()
+  for at, site in road.sites {
+    if site.role is not :cut(_) | :pit(_) { continue }
+    soil = routes.soil_of(site)
+    apart.soils.push(road.soils[soil])
+    own = SoilId.at(apart.soils, apart.soils.size - 1)
+    real[own] = soil
+    if edit apart.sites[at].role is :cut(cut) { cut.soil = own }
+    if edit apart.sites[at].role is :pit(pit) { pit.soil = own }
+    for edit other in apart.sites {
+      if edit other.role is :layer(layer) and layer.only.has(soil) { layer.only.push(own) }
+    }
+  }
+
+  plan(apart, 100).plan.hauls.map(haul => rules.Haul { ..haul, soil: real[haul.soil] })
+}
+
+// Compares a plan with that list, merged by hand. Returns whether some soil reached its pile after
+// the first of the hauls that it's merged with, or none if nothing was merged.
+fn compare_with_listed_apart(road: Project) -> Bool? {
+  list = plan(road, 100).plan.hauls
+  apart = listed_apart(road)
+  var in_place = List<rules.Haul>(), held_up = List<rules.Haul>()
+  for at, haul in apart {
+    parts = if road.sites[haul.from].role is :yard(_) {
+      apart.filter(other => (other.from, other.soil, other.to) == (haul.from, haul.soil, haul.to))
+    } else {
+      List.filled(1, haul)
+    }
+
+    if haul != parts[0] { continue }
+    expect parts.all(part => (part.machine, part.due) == (haul.machine, haul.due))
+    whole = rules.Haul {
+      ..haul,
+      day: parts[parts.size - 1].day,
+      shares: parts.flat_map(part => part.shares).sorted_by(share => Int(share.source)),
+    }
+
+    expect costs.charges(road, whole).total()
+      == parts.sum(part => costs.charges(road, part).total())
+    is_held_up = apart[at..].any(later => {
+      later.to == haul.from and later.due <= haul.due and has_soil_of(whole, later.from)
+    })
+
+    if is_held_up { held_up.push(whole) } else { in_place.push(whole) }
+  }
+
+  expect list.filter(haul => not held_up.has(haul)) == in_place
+  expect list.size == in_place.size + held_up.size and held_up.all(haul => list.has(haul))
+  expect list.map(haul => (haul.day, haul.due)).is_sorted()
+  if list.size == apart.size { none } else { not held_up.is_empty() }
+}
+
+// Few worlds merge any hauls, so this goes on to one that does.
+test "hauls out of a pile are merged in the place of the first, unless soil is still to come" (
+  seed: u64,
+) {
+  var rng = random.new(seed)
+  (has_order, has_late_soil) = (rng.chance(0.5), rng.chance(0.5))
+  loop {
+    next = u64(rng.below(1 << 40))
+    world = if has_order { World.random_with_order(next) } else { World.random(next) }
+    road = reader.read(world.project_file())
+    _ = plan(road, 100) catch _ { continue }
+    if compare_with_listed_apart(road) == has_late_soil { return }
+  }
+}
+
+// Unlike a world's, these costs aren't whole cents.
+test "merging a stripped road's topsoil changes no volume or cost" (seed: u64) {
+  (strip_terms, section_terms) = each(("by=2027-03-14", "ready=2027-03-15"), ("", "after=?"))
+  _ = compare_with_listed_apart(stripped_road(seed, strip_terms, section_terms))
 }
