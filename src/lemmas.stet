@@ -110,7 +110,21 @@ proof fn roundings_add_up(road: Project, hauls: [Haul], soil: SoilId, factor: In
 
   if hauls.size > 0 {
     roundings_add_up(road, hauls[..hauls.size - 1], soil, factor)
+    last = hauls[hauls.size - 1]
+    if comes_to_rest(road, last, soil) { shares_add_up(last.shares, factor) }
   }
+}
+
+proof fn shares_add_up(shares: [Share], factor: Int) {
+  require every share in shares {
+    (share.placed - 1) * 10_000 < share.dug.units * factor < (share.placed + 1) * 10_000
+  }
+
+  spec dug = shares.sum(share => share.dug.units)
+  spec placed = shares.sum(share => share.placed)
+  claim (placed - shares.size) * 10_000 <= dug * factor <= (placed + shares.size) * 10_000
+
+  if shares.size > 0 { shares_add_up(shares[..shares.size - 1], factor) }
 }
 
 // If this haul takes from a pile, one earlier haul brings each share. If it adds to one, all that
@@ -118,15 +132,23 @@ proof fn roundings_add_up(road: Project, hauls: [Haul], soil: SoilId, factor: In
 spec fn is_matched(road: Project, hauls: [Haul], at: Int) -> Bool {
   haul = hauls.get(at) else return true
   is_matched_anywhere(road, hauls, haul)
-    and (role_of(road, haul.from) is not :yard(_) or every share in haul.shares {
-      any earlier in 0..at { brings_for(road, hauls, hauls[earlier], haul, share) }
-    })
+    and (role_of(road, haul.from) is not :yard(_) or is_brought_before(road, hauls, haul, at))
+}
+
+spec fn is_brought_before(road: Project, hauls: [Haul], haul: Haul, at: Int) -> Bool {
+  every share in haul.shares {
+    any earlier in 0..min(at, hauls.size) { brings_for(road, hauls, hauls[earlier], haul, share) }
+  }
+}
+
+spec fn is_brought_once(road: Project, hauls: [Haul], haul: Haul) -> Bool {
+  every share in haul.shares {
+    hauls.count(inward => brings_for(road, hauls, inward, haul, share)) == 1
+  }
 }
 
 spec fn is_matched_anywhere(road: Project, hauls: [Haul], haul: Haul) -> Bool {
-  (role_of(road, haul.from) is not :yard(_) or every share in haul.shares {
-    hauls.count(inward => brings_for(road, hauls, inward, haul, share)) == 1
-  })
+  (role_of(road, haul.from) is not :yard(_) or is_brought_once(road, hauls, haul))
     and (role_of(road, haul.to) is not :yard(_)
       or taken_out(road, hauls, hauls, haul) == dug_in(haul))
 }
@@ -149,14 +171,69 @@ proof fn drawn_is_counted(
   is_chosen: fn(Haul) -> Bool,
   outward: Haul,
 ) {
-  claim drawn(road, whole, hauls, is_chosen, outward) == outward.shares.sum(share => {
-    share.dug.units
-      * hauls.count(inward => is_chosen(inward) and brings_for(road, whole, inward, outward, share))
-  })
+  require every share in outward.shares { share.dug > 0 }
 
-  if hauls.size > 0 {
-    drawn_is_counted(road, whole, hauls[..hauls.size - 1], is_chosen, outward)
+  spec amount = drawn(road, whole, hauls, is_chosen, outward)
+  claim amount >= 0
+  claim if every share in outward.shares {
+    hauls.count(inward => brings_for(road, whole, inward, outward, share)) <= 1
+  } {
+    amount <= dug_in(outward)
   }
+
+  claim if every share in outward.shares {
+    hauls.any(inward => is_chosen(inward) and brings_for(road, whole, inward, outward, share))
+  } {
+    amount >= dug_in(outward)
+  }
+
+  claim if every share in outward.shares {
+    not hauls.any(inward => is_chosen(inward) and brings_for(road, whole, inward, outward, share))
+  } {
+    amount == 0
+  }
+
+  sum_by_rows_or_columns(
+    hauls,
+    outward.shares,
+    (inward, share) => if is_chosen(inward) and brings_for(road, whole, inward, outward, share) {
+      share.dug.units
+    } else {
+      0
+    },
+    inward => if is_chosen(inward) { passed_on(road, whole, inward, outward) } else { 0 },
+    share => share_drawn(road, whole, hauls, is_chosen, outward, share),
+  )
+}
+
+// The same for one share, which counts once for each chosen haul that brings it.
+spec fn share_drawn(
+  road: Project,
+  whole: [Haul],
+  hauls: [Haul],
+  is_chosen: fn(Haul) -> Bool,
+  outward: Haul,
+  share: Share,
+) -> Int {
+  claim if share.dug > 0 { result >= 0 }
+  claim if share.dug > 0
+      and hauls.count(inward => brings_for(road, whole, inward, outward, share)) <= 1 {
+    result <= share.dug.units
+  }
+
+  claim if hauls.any(
+    inward => is_chosen(inward) and brings_for(road, whole, inward, outward, share)
+  ) {
+    share.dug <= 0 or result >= share.dug.units
+  } else {
+    result == 0
+  }
+
+  hauls.sum(inward => if is_chosen(inward) and brings_for(road, whole, inward, outward, share) {
+    share.dug.units
+  } else {
+    0
+  })
 }
 
 // The soil that some hauls bring to piles can be added up as it goes in, or as it comes out.
@@ -201,6 +278,12 @@ proof fn pile_lasts(road: Project, whole: [Haul], done: [Haul], yard: SiteId, so
   claim piled(done, yard, soil) >= 0
 
   in_equals_out(road, whole, done, inward => adds_to(inward, yard, soil))
+  prove every haul in done {
+    drawn(road, whole, done, inward => adds_to(inward, yard, soil), haul)
+      >= if haul.from == yard and haul.soil == soil { dug_in(haul) } else { 0 }
+  } by {
+    drawn_is_counted(road, whole, done, inward => adds_to(inward, yard, soil), haul)
+  }
 
   sums_compare(
     done,

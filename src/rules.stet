@@ -159,12 +159,7 @@ fn are_piles_stocked_on_time(road: Project, hauls: [Haul]) -> Bool {
   }
 
   for at, haul in hauls {
-    if road.sites[haul.from].role is :yard(_) {
-      for share in haul.shares {
-        if not hauls[..at].any(inward => stocks(road, hauls, inward, haul, share)) { return false }
-        if hauls.count(inward => stocks(road, hauls, inward, haul, share)) != 1 { return false }
-      }
-    }
+    if road.sites[haul.from].role is :yard(_) and not is_stocked(road, hauls, at) { return false }
 
     if road.sites[haul.to].role is :yard(_) {
       taken = hauls.sum(outward => outward.shares.sum(share => {
@@ -173,6 +168,20 @@ fn are_piles_stocked_on_time(road: Project, hauls: [Haul]) -> Bool {
 
       if taken != haul.dug() { return false }
     }
+  }
+
+  true
+}
+
+fn is_stocked(road: Project, hauls: [Haul], at: Size) -> Bool {
+  claim if result {
+    is_brought_once(road, hauls, hauls[at]) and is_brought_before(road, hauls, hauls[at], at)
+  }
+
+  haul = hauls[at]
+  for share in haul.shares {
+    if not hauls[..at].any(inward => stocks(road, hauls, inward, haul, share)) { return false }
+    if hauls.count(inward => stocks(road, hauls, inward, haul, share)) != 1 { return false }
   }
 
   true

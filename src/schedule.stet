@@ -1,7 +1,7 @@
 // Turns moves, which say what goes where, into a haul list with days, an order and dug volumes.
 import graph { Graph }
 import time { Date }
-import ./project { Dug, Factor, Project, SiteId, SoilId, last_day, product_scale }
+import ./project { Dug, Factor, MachineId, Project, SiteId, SoilId, last_day, product_scale }
 import ./routes { Leg, Route }
 import ./rules { Haul, Share }
 
@@ -163,17 +163,43 @@ pub fn hauls(road: Project, moves: [Move], days: [Days]) -> List<Haul> {
   in_working_order(road, with_piles_stocked(road, list))
 }
 
+// All that a share's cost depends on, apart from its volume.
+data Way { from: SiteId, to: SiteId, soil: SoilId, machine: MachineId }
+
+fn way_of(haul: Haul) -> Way {
+  Way { from: haul.from, to: haul.to, soil: haul.soil, machine: haul.machine }
+}
+
 // Makes one haul of those that take the same soil between the same two sites, which only hauls out
 // of a pile can do. The sites decide the machine and the deadline, so those are the same too.
 fn combined(deliveries: [Haul]) -> List<Haul> {
-  var found = Map<(SiteId, SiteId, SoilId), Haul>()
-  for haul in deliveries {
-    edit whole = found.get_or_insert((haul.from, haul.to, haul.soil), Haul { ..haul, shares: [] })
+  // No share is lost, added, resized or sent another way, so no total volume or cost changes.
+  claim every way: Way {
+    every share: Share {
+      carried(result, way, share) == carried(deliveries, way, share)
+    }
+  }
+
+  var found = Map<Way, Haul>()
+  for at, haul in deliveries {
+    invariant every way, whole in found { way_of(whole) == way }
+    invariant every way: Way {
+      every share: Share {
+        carried(found.values(), way, share) == carried(deliveries[..at], way, share)
+      }
+    }
+
+    edit whole = found.get_or_insert(way_of(haul), Haul { ..haul, shares: [] })
     whole.shares.extend(haul.shares)
     whole.day = max(whole.day, haul.day)  // It can't leave until all of its soil is in the pile.
   }
 
   found.values()
+}
+
+// How many times some hauls take a share one way.
+spec fn carried(list: [Haul], way: Way, share: Share) -> Int {
+  list.sum(haul => if way_of(haul) == way { haul.shares.count(each => each == share) } else { 0 })
 }
 
 // Gives the empty hauls to yards the soil of the hauls that take it out again. Soil that goes from
@@ -303,8 +329,8 @@ fn Deadlines.add(edit self, road: Project, haul: Haul) {
     levels[layer.level] = min(haul.due, levels.get(layer.level) else last_day)
   }
 
-  var awaited = road.sites[haul.from].after + road.sites[haul.to].after
-  for share in haul.shares { awaited.extend(road.sites[share.source].after) }
+  sources = haul.shares.flat_map(share => road.sites[share.source].after)
+  awaited = sources + road.sites[haul.from].after + road.sites[haul.to].after
   bring_forward(edit @cuts, awaited, haul.due)
 }
 
