@@ -508,6 +508,11 @@ fn listed_apart(road: Project) -> List<rules.Haul> {
   plan(apart, 100).plan.hauls.map(haul => rules.Haul { ..haul, soil: real[haul.soil] })
 }
 
+fn can_go_direct(road: Project, haul: rules.Haul, day: Date) -> Bool {
+  open = own_days(road, rules.Haul { ..haul, from: haul.shares[0].source })
+  open.first <= day <= open.last
+}
+
 // Compares a plan with that list, merged by hand. Returns whether some soil reached its pile after
 // the first of the hauls that it's merged with, or none if nothing was merged.
 fn compare_with_listed_apart(road: Project) -> Bool? {
@@ -536,6 +541,15 @@ fn compare_with_listed_apart(road: Project) -> Bool? {
     })
 
     if is_held_up { held_up.push(whole) } else { in_place.push(whole) }
+  }
+
+  // Waiting opens no way to go direct that wasn't there before, so no pile becomes needless.
+  for whole in held_up {
+    for part in apart.filter(
+      haul => (haul.from, haul.soil, haul.to) == (whole.from, whole.soil, whole.to)
+    ) {
+      if can_go_direct(road, part, whole.day) { expect can_go_direct(road, part, part.day) }
+    }
   }
 
   expect list.filter(haul => not held_up.has(haul)) == in_place
