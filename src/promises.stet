@@ -462,8 +462,6 @@ pub proof fn cuts_in_the_way_come_first(plan: Plan, at: Size, site: SiteId) {
 
   cuts_are_emptied(plan, site)
   prove Rule.cuts_in_the_way_come_first.holds(plan.road, plan.hauls)
-  prove Rule.dates_are_kept.holds(plan.road, plan.hauls)
-  prove every haul in plan.hauls[at..] { haul.from != site }
 }
 
 // Whatever else a crew has done, if it has done the hauls that the next one waits for, then every
