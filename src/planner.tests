@@ -558,6 +558,9 @@ fn compare_with_listed_apart(road: Project) -> Bool? {
   if list.size == apart.size { none } else { not held_up.is_empty() }
 }
 
+// With this, much of a world's soil goes through one pile, on whichever day it's dug.
+const cheap_relay = "\nmachine belt load=0 per_km=0 reach=400\nyard Hub at=500 price=0"
+
 // Few worlds merge any hauls, so this goes on to one that does.
 test "hauls out of a pile are merged in the place of the first, unless soil is still to come" (
   seed: u64,
@@ -567,7 +570,7 @@ test "hauls out of a pile are merged in the place of the first, unless soil is s
   loop {
     next = u64(rng.below(1 << 40))
     world = if has_order { World.random_with_order(next) } else { World.random(next) }
-    road = reader.read(world.project_file())
+    road = reader.read(world.project_file() + if has_late_soil { cheap_relay } else { "" })
     _ = plan(road, 100) catch _ { continue }
     if compare_with_listed_apart(road) == has_late_soil { return }
   }
