@@ -1,11 +1,5 @@
 # Notes
 
-## Open questions
-- Hauls out of a pile that become one are to take the place of the first of them. But some of their
-  soil may only reach the pile after that, and taking it there would break rules 1 and 8. For now
-  they're still one haul, which waits until all of its own soil is in, so a layer may be begun later
-  and the pile grow larger. Would the engineer rather have two hauls there?
-
 ## Rules that always hold
 1. Every cubic meter dug is placed or dumped, at once or after a stay in a pile. Nothing leaves a
    pile before it arrives, and every pile is gone at the end.
@@ -42,7 +36,8 @@
 - Each charge on a haul (machine, purchase, fee) is rounded to the nearest cent. In a haul out of a
   pile, each cut's or pit's share is rounded by itself, in its volumes too, and the haul has the sums.
 - A haul of several shares is listed where the first of them would be, if all their soil is in the
-  pile by then. Otherwise it gets the day of the last, and its usual turn once all their soil is in.
+  pile by then. Otherwise it stays one haul, which gets the day of the last, and its usual turn once
+  all their soil is in.
 - Every haul gets the earliest day that it can. On one day, those that are due soonest come first.
   Among those, the next is always the first whose waits are over: to piles, then to dumps, and then
   to the fills along the road.
