@@ -229,3 +229,38 @@ test "dug and bought soil leave a pile together, and the tables go by the new nu
     with scenarios {
   with_tool(() => expect_case("pile-dug-and-bought"))
 }
+
+const one_river = """
+  start 2027-03-01
+  soil clay factor=1 suitable=yes
+  machine truck load=3 per_km=1
+  bridge Mill at=1000 opens=2027-06-01
+  cut Hill from=0 to=100 soil=clay volume=500
+  fill Flat from=2000 to=2100
+  layer core volume=500 carries_road=yes
+
+  """
+
+test "a comment can't hide a bridge behind what looks like a line break" with scenarios {
+  (comment, ending, problem) = each(
+    ("\n# The river\u{b}", "\n", "line 4: the comment has a vertical tab (U+000B)"),
+    ("  # hired\u{2028}", "\n", "line 3: the comment has a line separator (U+2028)"),
+    ("\n# The river\u{85}", "\r\n", "line 4: the comment has a next-line character (U+0085)"),
+  )
+  input = one_river.replace("\nbridge", "{comment}bridge").replace("\n", ending)
+  with_tool(() => {
+    expect run_command("-", input: input) == CommandResult {
+      exit_code: 2,
+      stderr: "masshaul: {problem}, which some editors show as a line break\n",
+    }
+  })
+}
+
+test "a form feed outside a comment, or other signs in one, change nothing" with scenarios {
+  input = one_river.replace("bridge", "\u{c}\n# The river – 500 m³ must cross it\nbridge")
+  with_tool(() => {
+    run = run_command("-", input: input)
+    expect run == run_command("-", input: one_river)
+    expect run.stdout.contains("From 2027-06-01, when the Mill bridge opens:\n  1  Hill")
+  })
+}
