@@ -66,6 +66,36 @@ test "any mix of line endings gives the same lines, with the same numbers" (
   expect read("{text}oops") fails BadLine { line_number, .. } and line_number == lines.size + 2
 }
 
+// Apart from LF and CR, Unicode has these five characters that break a line.
+const other_breaks: List<Char> = ['\u{b}', '\u{c}', '\u{85}', '\u{2028}', '\u{2029}']
+
+test "a comment is ignored unless it has a line break, wherever it is" (
+  words: Text,
+  other: Char,
+  ending: Ending,
+) {
+  sign = each(other_breaks + [other])
+  if sign is '\n' | '\r' { return }
+
+  var plain = ""
+  for c in words.chars {
+    if c is not '\n' | '\r' and not other_breaks.has(c) { plain.push_char(c) }
+  }
+
+  lines: List<Text> = [" ", "start 2027-03-01", " ", "soil clay factor=1 suitable=yes"]
+  at = each(0..lines.size)
+  var commented = copy lines
+  commented[at].add(each("#{sign}{plain}", "#{plain}{sign}", "# a # {sign}{plain}"))
+  text = commented.join(ending.text())
+  if other_breaks.has(sign) {
+    expect read(text) fails BadLine { line_number, message }
+      and line_number == at + 1
+      and message.contains("U+{Int(sign).hex(4).upper_ascii()}")
+  } else {
+    expect read(text) == read(lines.join("\n"))
+  }
+}
+
 test "a project begins with its start" {
   expect read(each("", "soil clay", "start 2027-02-30", "start")) fails BadLine {
     line_number: 1,
