@@ -30,7 +30,13 @@ pub fn read(text: Str) -> Project {
   with_line_feeds = text.replace("\r\n", "\n").replace("\r", "\n")  // A lone CR ends a line too.
   for index, line in with_line_feeds.trim_prefix("\u{feff}").lines() {
     line_number = index + 1
-    words = line.cut('#').0.words().list()
+    (content, comment) = line.cut('#')
+    if (comment else "").chars.filter_map(line_break_name).first() is some(name) {
+      message = "the comment has {name}, which some editors show as a line break"
+      fail BadLine { line_number, message }
+    }
+
+    words = content.words().list()
     if words.is_empty() { continue }
 
     {
@@ -50,6 +56,16 @@ pub fn read(text: Str) -> Project {
   }
 
   finished.project
+}
+
+// These don't end a line here, so in a comment they would hide what looks like the next one.
+table line_break_name(c: Char) -> Str? {
+  '\u{b}'    => "a vertical tab (U+000B)"
+  '\u{c}'    => "a form feed (U+000C)"
+  '\u{85}'   => "a next-line character (U+0085)"
+  '\u{2028}' => "a line separator (U+2028)"
+  '\u{2029}' => "a paragraph separator (U+2029)"
+  else       => none
 }
 
 const start_message = "a project begins with its first day, as in \"start 2027-03-01\""
