@@ -581,3 +581,11 @@ test "merging a stripped road's topsoil changes no volume or cost" (seed: u64) {
   (strip_terms, section_terms) = each(("by=2027-03-14", "ready=2027-03-15"), ("", "after=?"))
   _ = compare_with_listed_apart(stripped_road(seed, strip_terms, section_terms))
 }
+
+const stripped_4km: [u8] = embed "cases/stripped-4km.road"
+
+test "raising the tries doesn't make the stripped 4 km road dearer" {
+  set_time_limit(120s)
+  road = reader.read(stripped_4km.utf8_lossy())
+  expect total_cents(plan(road, 2000)) <= total_cents(plan(road, 1000))
+}
