@@ -589,3 +589,25 @@ test "raising the tries doesn't make the stripped 4 km road dearer" {
   road = reader.read(stripped_4km.utf8_lossy())
   expect total_cents(plan(road, 2000)) <= total_cents(plan(road, 1000))
 }
+
+// Each number of tries has to give a plan if a lower one did, and no dearer, but for a cent a haul.
+fn expect_no_harm_in_trying_more(road: Project) {
+  var least: i128? = none
+  for tries in [0, 1, 4, 10, 20, 40, 80, 160] {
+    outcome = plan(road, tries) catch _ {
+      expect least is none
+      continue
+    }
+
+    cost = total_cents(outcome)
+    if least is some(before) { expect cost <= before + outcome.plan.hauls.size }
+    least = min(cost, least else cost)
+  }
+}
+
+test "more tries never give a dearer plan, or lose one" (seed: u64) {
+  set_time_limit(120s)
+  expect_no_harm_in_trying_more(stripped_road(seed, "", "after=?"))
+  expect_no_harm_in_trying_more(reader.read(ordered_world_with_a_clash(seed).project_file()))
+  expect_no_harm_in_trying_more(reader.read(World.random(seed).project_file()))
+}
