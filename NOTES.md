@@ -22,6 +22,7 @@
 13. No two hauls take the same soil out of the same yard to the same layer or dump.
 14. Making such hauls one changes neither how much of a soil goes between two sites, nor any cost.
 15. No comment hides a line behind a vertical tab, a form feed, U+0085, U+2028 or U+2029.
+16. More tries never give a dearer plan, apart from rounding, and never lose one.
 
 ## Other rules
 - A haul takes no time. Its first and last days may be the same, whatever its volume.

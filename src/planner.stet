@@ -49,9 +49,13 @@ type Attempt { choices: List<Choice>, terms: Terms, transport: Transport, soluti
 // An attempt that's been put aside. It's solved again when its turn comes, which saves memory.
 data Branch { choices: List<Choice>, cost: i128 }
 
+// A plan's moves, on their final routes, and what they cost.
+data Found { moves: List<Move>, days: List<Days>, cost: i128, wins_ties: Bool = false }
+
+// It isn't told how many tries it has, so a longer search always begins with a shorter one.
 type Search {
   branches: Heap<Branch>,
-  best: Attempt? = none,
+  best: Found? = none,
   nearest_miss: Solution? = none,
   dead_ends: List<Clash> = [],
   tries: Int = 0,
@@ -79,21 +83,20 @@ pub fn plan(road: Project, max_tries: Size) -> Outcome fails NoPlan {
 
   var search = Search { branches: Heap() }
   search.dive(problem, root)
-  if road.has_digging_order() { search.try_stripping_first(problem, root, max_tries / 2) }
-  search.explore(problem, root, max_tries)
+  if road.has_digging_order() { search.try_stripping_first(problem, root) }
+  while search.tries < max_tries and search.least_open_cost() is not none {
+    search.go_on(problem, root)
+  }
 
   open_cost = search.least_open_cost()
-  best = search.best else {
+  Found { moves, days, cost, .. } = search.best else {
     miss = search.nearest_miss else panic("a dive ends in a plan or a miss")
     fail problem.no_plan(if open_cost is none { :layer_order } else { :out_of_tries }, miss)
   }
 
-  (moves, days) = rerouted(road, problem.moves(best))
   checked = Plan.checked(road, schedule.hauls(road, moves, days)) catch rule {
     panic("the planner broke the rule {rule.name}")
   }
-
-  cost = moves.sum(move => i128(compacted_rate(road, move.source, move.route)) * move.placed)
 
   // The branch that begins again after a dead end has no cost of its own, but it has the root's.
   least = max(open_cost else cost, root.solution.cost)
@@ -166,25 +169,28 @@ spec fn piles_are_needed(road: Project, moves: [Move], days: [Days]) -> Bool {
   }
 }
 
-// Follows the branches that were put aside, cheapest first.
-fn Search.explore(edit self, problem: Problem, root: Attempt, max_tries: Size) {
-  while @tries < max_tries and @least_open_cost() is not none {
-    branch = @branches.pop(is_cheaper) else panic("a branch is open")
-    @tries += 1
-    @dive(problem, problem.narrowed(root, branch.choices))
-  }
+// Follows the cheapest of the branches that were put aside.
+fn Search.go_on(edit self, problem: Problem, root: Attempt) {
+  branch = @branches.pop(is_cheaper) else panic("a branch is open")
+  @tries += 1
+  @dive(problem, problem.narrowed(root, branch.choices))
 }
 
-// Searches just the plans that strip the whole road first, in case one is better than the best yet.
-// There are far fewer clashes among those. The search's own branches still cover every plan.
-fn Search.try_stripping_first(edit self, problem: Problem, root: Attempt, max_tries: Size) {
+// Dives among just the plans that strip the whole road first, in case one is better than the best
+// yet. There are far fewer clashes among those. The search's own branches still cover every plan.
+fn Search.try_stripping_first(edit self, problem: Problem, root: Attempt) {
   terms = Terms { ..root.terms, order: Frozen.of(Order.stripping_first(problem.road)) }
-  start = problem.under(root, terms)
   var aside = Search { branches: Heap(), best: @best }
-  aside.dive(problem, start)
-  aside.explore(problem, start, max_tries)
+  aside.dive(problem, problem.under(root, terms))
   @best = aside.best
   @tries += aside.tries
+}
+
+// Rerouting saves more on some plans than on others, so they're only compared after it.
+fn Search.offer(edit self, road: Project, found: [Move]) {
+  (moves, days) = rerouted(road, found)
+  cost = moves.sum(move => i128(compacted_rate(road, move.source, move.route)) * move.placed)
+  if @would_improve(cost) { @best = Found { moves, days, cost } }
 }
 
 // Settles one clash after another, each in the better way, and puts the other way aside.
@@ -192,7 +198,8 @@ fn Search.dive(edit self, problem: Problem, start: Attempt) {
   var attempt = start
   while @is_promising(attempt.solution) {
     found = problem.clash(attempt) else {
-      @best = attempt
+      @offer(problem.road, problem.moves(attempt))
+      if edit @best is some(best) { best.wins_ties = best.cost == attempt.solution.cost }
       return
     }
 
@@ -239,8 +246,11 @@ fn Search.is_promising(self, solution: Solution) -> Bool {
   shortfall(solution) == 0 and @would_improve(solution.cost)
 }
 
+// Of plans that tie, the one to print is the first that a dive comes to at that cost. So how soon
+// the others are found doesn't change it, or its rounding.
 fn Search.would_improve(self, cost: i128) -> Bool {
-  @best.map(best => cost < best.solution.cost) else true
+  best = @best else return true
+  cost < best.cost or (cost == best.cost and not best.wins_ties)
 }
 
 // The least that a plan in an untried branch could cost, or none if none could be an improvement.
