@@ -87,4 +87,5 @@ def main():
         assert audited_cost(km, seed, uses_after=True) <= audited_cost(km, seed, uses_after=False), seed
 
 
-main()
+if __name__ == "__main__":
+    main()
