@@ -45,20 +45,21 @@ pub fn Order.has_same_start(self, other: Order, site: SiteId) -> Bool {
   @before_start[Int(site)] == other.before_start[Int(site)]
 }
 
-// The project's own order, with every cut that's waited for dug out before any layer of a fill that
-// waits is finished. That still allows any plan in which the whole road is stripped first.
-pub fn Order.stripping_first(road: Project) -> Order {
-  var order = Order.of(road), stripped = BitSet()
+// The order in which a crew would strip the whole road first: all the cuts that are waited for and
+// wait for nothing, then all that only wait for those, and so on.
+pub type Stages { of_site: List<Size>, awaited: BitSet }
+
+pub fn Stages.of(road: Project) -> Stages {
+  var stages = Stages { of_site: [], awaited: BitSet() }
   for site in road.sites {
-    for cut in site.after { stripped.add(Int(cut)) }
+    stage = site.after.map(cut => stages.of_site[Int(cut)] + 1).max() else 0
+    stages.of_site.push(stage)
+    for cut in site.after { stages.awaited.add(Int(cut)) }
   }
 
-  for at, site in road.sites {
-    if site.role is :layer(layer) and not site.after.is_empty() {
-      order.by_finish[at].add_all(stripped)
-      if layer.level > 0 { order.before_start[at].add_all(stripped) }
-    }
-  }
+  stages
+}
 
-  order
+pub fn Stages.is_stripped_before(self, cut: SiteId, site: SiteId) -> Bool {
+  @awaited.has(Int(cut)) and @of_site[Int(cut)] < @of_site[Int(site)]
 }

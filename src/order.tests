@@ -43,8 +43,17 @@ test "finishing one site before another holds up only what waits for the second"
   expect order.is_finished_first(site_named(road, "Verge"), site_named(road, "A/cover"))
 }
 
-test "stripping first doesn't hold up a cut, or wait for one that nothing is after" {
+test "stripping first goes stage by stage, and doesn't wait for a cut that nothing is after" {
   road = reader.read(road_text)
-  expect before(road, Order.stripping_first(road), "B/cover") == "Strip Muck Verge B/core"
-  expect before(road, Order.stripping_first(road), "Muck") == "Strip"
+  (name, expected) = each(
+    ("A/core", "Strip Muck Verge"),
+    ("B/cover", "Strip Verge"),
+    ("Muck", "Strip Verge"),
+    ("Hill", ""),
+  )
+  stages = Stages.of(road)
+  stripped = road.sites
+    .map(site => site.name)
+    .filter(cut => stages.is_stripped_before(site_named(road, cut), site_named(road, name)))
+  expect stripped.join(" ") == expected
 }

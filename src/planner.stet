@@ -10,7 +10,7 @@
 // blame, and going back over all of them would take time that doubles with each. So until it has a
 // plan, the search begins again after each new dead end, and settles those clashes first.
 import time { Date }
-import ./order { Order }
+import ./order { Order, Stages }
 import ./project { Project, Site, SiteId, Window, always, compacted, product_scale }
 import ./routes { Allowed, Route }
 import ./rules { Plan }
@@ -39,8 +39,9 @@ type Deadline = day(Date) | finish_of(SiteId)
 // A choice that the search has made about a clash: whether its site is finished in time.
 type Choice = early(Clash) | late(Clash)
 
-// What some choices come to: an order of sites, and the days on which each site may be worked.
-type Terms { order: Frozen<Order>, days: List<Window> }
+// What some choices come to: an order of sites, and the days on which each site may be worked. With
+// `stages`, no soil goes direct to a site that its cut is stripped before.
+type Terms { order: Frozen<Order>, days: List<Window>, stages: Frozen<Stages>? = none }
 
 // The transportation problem under some choices, and its answer. No plan that keeps those choices
 // costs less.
@@ -82,8 +83,7 @@ pub fn plan(road: Project, max_tries: Size) -> Outcome fails NoPlan {
   if shortfall(root.solution) > 0 { fail problem.no_plan(:soil, root.solution) }
 
   var search = Search { branches: Heap() }
-  search.dive(problem, root)
-  if road.has_digging_order() { search.try_stripping_first(problem, root) }
+  search.begin(problem, root)
   while search.tries < max_tries and search.least_open_cost() is not none {
     search.go_on(problem, root)
   }
@@ -169,21 +169,22 @@ spec fn piles_are_needed(road: Project, moves: [Move], days: [Days]) -> Bool {
   }
 }
 
+// Follows the first line of search, which is all that a search with no tries does. A dive from the
+// root of a long stripped road can take minutes, so stripping first goes before that.
+fn Search.begin(edit self, problem: Problem, root: Attempt) {
+  if problem.stripped_first(root) is some(attempt) and shortfall(attempt.solution) == 0 {
+    @branches.push(Branch { choices: [], cost: root.solution.cost }, is_cheaper)
+    @offer(problem.road, problem.moves(attempt))
+  } else {
+    @dive(problem, root)
+  }
+}
+
 // Follows the cheapest of the branches that were put aside.
 fn Search.go_on(edit self, problem: Problem, root: Attempt) {
   branch = @branches.pop(is_cheaper) else panic("a branch is open")
   @tries += 1
   @dive(problem, problem.narrowed(root, branch.choices))
-}
-
-// Dives among just the plans that strip the whole road first, in case one is better than the best
-// yet. There are far fewer clashes among those. The search's own branches still cover every plan.
-fn Search.try_stripping_first(edit self, problem: Problem, root: Attempt) {
-  terms = Terms { ..root.terms, order: Frozen.of(Order.stripping_first(problem.road)) }
-  var aside = Search { branches: Heap(), best: @best }
-  aside.dive(problem, problem.under(root, terms))
-  @best = aside.best
-  @tries += aside.tries
 }
 
 // Rerouting saves more on some plans than on others, so they're only compared after it.
@@ -297,8 +298,39 @@ fn party(road: Project, site: Site, unlimited: Size) -> Party {
 }
 
 fn Problem.first_attempt(self) -> Attempt {
+  @solved(Terms { order: Frozen.of(Order.of(@road)), days: List.filled(@road.sites.size, always) })
+}
+
+// A plan among those that strip the whole road first, which have far fewer clashes, or a dead end.
+// It's none if the road has no need of that, or can't be stripped first.
+fn Problem.stripped_first(self, root: Attempt) -> Attempt? {
+  if not @road.has_digging_order() or @clash(root) is none { return none }
+
+  var terms = Terms { ..root.terms, stages: Frozen.of(Stages.of(@road)) }
+
+  // Every plan meets these deadlines, and each that's set now is a clash the less.
+  for id: SiteId, site in @road.sites {
+    terms.narrow(@road, :early(Clash { site: id, deadline: :day(site.window.last) }))
+  }
+
+  var attempt = @solved(terms)
+  if shortfall(attempt.solution) > 0 { return none }
+
+  while shortfall(attempt.solution) == 0 and @clash(attempt) is some(clash) {
+    var better = @narrowed(attempt, [:early(clash)])
+    if rank(better.solution) > rank(attempt.solution) {
+      late = @narrowed(attempt, [:late(clash)])
+      if rank(late.solution) < rank(better.solution) { better = late }
+    }
+
+    attempt = better
+  }
+
+  attempt
+}
+
+fn Problem.solved(self, take terms: Terms) -> Attempt {
   unlimited = @road.sites.sum(site => party(@road, site, 0).amount)
-  terms = Terms { order: Frozen.of(Order.of(@road)), days: List.filled(@road.sites.size, always) }
   var transport = Transport(
     @sources.map(id => party(@road, @road.sites[id], unlimited)),
     @sinks.map(id => party(@road, @road.sites[id], unlimited)),
@@ -366,10 +398,12 @@ fn Terms.differ_at(self, other: Terms, site: SiteId) -> Bool {
 // It's none if the sink is finished before the source is begun.
 fn Terms.allowed(self, source: SiteId, sink: SiteId) -> Allowed? {
   if @order.is_finished_before_start(sink, source) { return none }
+  is_dug_first = @order.is_finished_before_start(source, sink)
+    or (@stages is some(stages) and stages.is_stripped_before(source, sink))
   Allowed {
     digging: @days[Int(source)],
     delivery: @days[Int(sink)],
-    may_go_direct: not @order.is_finished_before_start(source, sink),
+    may_go_direct: not is_dug_first,
   }
 }
 

@@ -268,14 +268,15 @@ test "with an order of digging, it finds the same least cost as a crew that trie
 // These were picked from 4,000. Of each pair, one begins with a circle of waits and one with a
 // date.
 test "ordered worlds in which the first line of search isn't the last word" {
-  expect compare_with_least(ordered_world_with_a_clash(each(2, 242))) == "dearer"
+  expect compare_with_least(ordered_world_with_a_clash(each(2, 25))) == "dearer"
 }
 
-test "ordered worlds in which the first line of search finds no plan" {
+test "ordered worlds in which a dive from the root goes astray" {
   (seed, outcome) = each(
-    (3, "missed"),
-    (2558, "missed"),
-    (1728, "dearer"),  // Stripping first finds one.
+    (242, "cheapest"),
+    (3, "cheapest"),
+    (2558, "cheapest"),
+    (1728, "dearer"),
     (34, "no plan: out_of_tries"),
     (452, "no plan: out_of_tries"),
   )
@@ -478,7 +479,7 @@ test "even the shortest search is no dearer than using dates to strip the whole 
   expect total_cents(plan(stripped_road(seed, "", "after=?"), 0)) <= total_cents(by_dates)
 }
 
-// The search is about to begin again after a dead end, when stripping first finds it a plan.
+// A dive in the first of these worlds comes to a dead end, and stripping first finds it a plan.
 test "a search that stops at a dead end doesn't say that the whole cost might be saved" (
   seed: u64,
 ) {
