@@ -1,9 +1,44 @@
 #!/usr/bin/env python3
 """Roads with no yard, whose dates and limits were drawn closely around a plan, have to get one."""
+from collections import Counter
 from concurrent.futures import ThreadPoolExecutor
+from datetime import date, timedelta
 from pathlib import Path
 
+from long_road import number
 from program import run, total
+from stripped_road import make_road
+
+
+def tight_road(km, seed, spare_days, spare_share, spare_volume):
+    """Plans a stripped road with no yard, and then gives it dates and limits that the plan just fits."""
+    lines = [line for line in make_road(km, seed, True)[0] if not line.startswith("yard")]
+    plan = run("\n".join(lines), "--tries", "1000", seconds=30).stdout
+    last_days, handled = {}, Counter()
+    for line in plan[: plan.index("\nORDER OF DIGGING\n")].splitlines()[2:]:
+        if line.startswith("From "):
+            today = date.fromisoformat(line[5:15])
+        elif line:
+            _, source, sink, _, dug, placed, *_ = line.split()
+            last_days[source] = last_days[sink.split("/")[0]] = today
+            handled[source] += number(dug)
+            handled[sink] += number(placed)
+
+    def tightened(line):
+        kind, name, *_ = line.split()
+        if kind in ("cut", "fill") and " by=" not in line:
+            return f"{line} by={last_days[name] + timedelta(spare_days)}"
+        if kind in ("pit", "dump"):
+            return f"{line} limit={int(handled[name] * (1 + spare_share)) + spare_volume}"
+        return line
+
+    return "\n".join(map(tightened, lines))
+
+
+def expect_plan_for_drawn_road(seed):
+    spare = (14, 0.1, 100) if seed % 4 < 2 else (0, 0, 3)
+    road = tight_road(8 if seed % 3 == 0 else 4, seed, *spare)
+    total(run(road, "--tries", "2000", seconds=30))
 
 
 def main():
@@ -11,6 +46,7 @@ def main():
     assert len(roads) == 9
     with ThreadPoolExecutor(3) as pool:
         list(pool.map(lambda road: total(run(road.read_text(), seconds=30)), roads))
+        list(pool.map(expect_plan_for_drawn_road, range(24)))
 
 
 if __name__ == "__main__":
