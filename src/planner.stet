@@ -357,7 +357,7 @@ fn Problem.under(self, parent: Attempt, take terms: Terms) -> Attempt {
       from = @sources[source]
       if not transport.has_route(source, sink) { continue }
       if has_same_days and terms.allowed(from, to) == parent.terms.allowed(from, to) { continue }
-      transport.raise_cost(source, sink, @cost(source, sink, terms))
+      transport.set_cost(source, sink, @cost(source, sink, terms))
     }
   }
 

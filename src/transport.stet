@@ -1,7 +1,7 @@
 // Solves the transportation problem: how much each source should send to each sink, at least cost.
 //
 // It uses successive shortest paths, and keeps its potentials between calls. So after some costs
-// have risen it only reroutes what they affect, which is what makes the planner's search cheap.
+// have changed it only reroutes what they affect, which is what makes the planner's search cheap.
 // The library's min_cost_flow would start again each time, and its costs are too narrow.
 
 pub const max_cost = 1 << 60
@@ -77,14 +77,36 @@ pub fn Transport.has_route(self, source: Size, sink: Size) -> Bool {
   @costs[sink][source] != no_route
 }
 
-// The new cost mustn't be lower than the old.
-pub fn Transport.raise_cost(edit self, source: Size, sink: Size, cost: Cost?) {
-  raised = widened(cost)
-  if raised < @costs[sink][source] { panic("a lower cost would make the potentials wrong") }
-  if raised == @costs[sink][source] { return }
+pub fn Transport.set_cost(edit self, source: Size, sink: Size, cost: Cost?) {
+  new_cost = widened(cost)
+  if new_cost == @costs[sink][source] { return }
 
-  @costs[sink].edit_value(column => column[source] = raised)
+  @costs[sink].edit_value(column => column[source] = new_cost)
   @ship(source, sink, -@shipped(source, sink))
+
+  // The source's potential has to fall with a cost, which leaves all of its shipments too dear.
+  saving = @source_potentials[source] + @sink_potentials[sink] - new_cost
+  if saving > 0 {
+    @source_potentials[source] -= saving
+    for shipment in copy @shipments[source] { @ship(source, shipment.sink, -shipment.amount) }
+  }
+}
+
+pub type Aim = less_shortfall | less_cost
+
+// The pairs of a source and a sink that might help the last solution, if they had their costs in
+// `cheaper`. No other pairs could, even all together.
+pub fn Transport.wanted_routes(self, cheaper: Transport, aim: Aim) -> List<(Size, Size)> {
+  least_saving: i128 = if aim is :less_shortfall { penalty / 2 } else { 0 }
+  var wanted = List<(Size, Size)>()
+  for sink, costs in cheaper.costs {
+    worth = @sink_potentials[sink] - least_saving
+    for source, cost in costs.value {
+      if cost < worth + @source_potentials[source] { wanted.push((source, sink)) }
+    }
+  }
+
+  wanted
 }
 
 pub fn Transport.solve(edit self) -> Solution {

@@ -22,7 +22,7 @@ test "a source gives up its nearest sink if that's cheaper for all" {
 test "the dearest route is better than a shortfall, and no route is a shortfall at both ends" {
   var transport = Transport([required(5)], [required(3)], (_, _) => max_cost)
   expect transport.solve().unsent == [Shortfall { party: 0, amount: 2 }]
-  transport.raise_cost(0, 0, none)
+  transport.set_cost(0, 0, none)
   expect transport.solve() == Solution {
     unsent: [Shortfall { party: 0, amount: 5 }],
     unmet: [Shortfall { party: 0, amount: 3 }],
@@ -91,13 +91,67 @@ test "agrees with the library's solver, at first and after each rise in costs" (
   var rng = random.new(seed)
   sources = random_parties(edit rng)
   sinks = random_parties(edit rng)
-  var costs = sinks.map(_ => sources.map(_ => random_cost(edit rng, rng.below(9))))
+  var costs = random_costs(edit rng, sources, sinks)
   var transport = Transport(sources, sinks, (source, sink) => costs[sink][source])
   expect_best(transport.solve(), sources, sinks, costs)
 
   for sink in 0..sinks.size {
     for edit cost in costs[sink] { cost = random_cost(edit rng, cost) }
-    for source, cost in costs[sink] { transport.raise_cost(source, sink, cost) }
+    for source, cost in costs[sink] { transport.set_cost(source, sink, cost) }
     expect_best(transport.solve(), sources, sinks, costs)
   }
+}
+
+fn random_costs(edit rng: random.Rng, sources: [Party], sinks: [Party]) -> List<List<Cost?>> {
+  sinks.map(_ => sources.map(_ => random_cost(edit rng, rng.below(9))))
+}
+
+test "agrees with the library's solver after costs fall too" (seed: u64) {
+  var rng = random.new(seed)
+  sources = random_parties(edit rng)
+  sinks = random_parties(edit rng)
+  var costs = random_costs(edit rng, sources, sinks)
+  var transport = Transport(sources, sinks, (source, sink) => costs[sink][source])
+  for _ in 0..5 {
+    for sink, column in random_costs(edit rng, sources, sinks) {
+      for source, cost in column {
+        if rng.chance(0.7) { continue }
+        costs[sink][source] = cost
+        transport.set_cost(source, sink, cost)
+      }
+    }
+
+    expect_best(transport.solve(), sources, sinks, costs)
+  }
+}
+
+test "only the routes that are wanted can help" (seed: u64) {
+  var rng = random.new(seed)
+  sources = random_parties(edit rng)
+  sinks = random_parties(edit rng)
+  costs = random_costs(edit rng, sources, sinks)
+  cheaper = Transport(sources, sinks, (source, sink) => costs[sink][source])
+  var transport = Transport(sources, sinks, (source, sink) => if rng.chance(0.5) {
+    none
+  } else {
+    costs[sink][source]
+  })
+
+  before = transport.solve()
+  aim = each(Aim.all)
+  wanted = transport.wanted_routes(cheaper, aim)
+  for sink, column in costs {
+    for source, cost in column {
+      if wanted.has((source, sink)) {
+        expect cost is not none and not transport.has_route(source, sink)
+      } else {
+        transport.set_cost(source, sink, cost)
+      }
+    }
+  }
+
+  after = transport.solve()
+  expect (after.unsent + after.unmet).sum(each => each.amount)
+    == (before.unsent + before.unmet).sum(each => each.amount)
+  if aim is :less_cost { expect after.cost == before.cost }
 }
