@@ -22,6 +22,15 @@ pub fn Route.first_leg(self) -> Leg { @detour?.leg else @delivery }
 // which it may be delivered, and whether one haul may do both.
 pub data Allowed { digging: Window = always, delivery: Window = always, may_go_direct: Bool = true }
 
+// Something that limits when each site is worked.
+pub trait Timing {
+  // It's none if the sink is finished before the source is begun.
+  allowed(self, source: SiteId, sink: SiteId) -> Allowed?
+
+  // Two timings allow the same between any two sites at which they don't differ.
+  differs_at(self, other: Self, site: SiteId) -> Bool
+}
+
 spec fn Allowed.lets_go_direct(self, day: Date) -> Bool {
   @may_go_direct
     and @digging.first <= day <= @digging.last

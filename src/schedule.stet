@@ -29,12 +29,7 @@ pub fn first_days(road: Project, moves: [Move]) -> List<Days> fails Conflict {
   }
 
   // The first day on which each site can be finished, and then begun.
-  var finishes = List.filled(road.sites.size, road.start)
-  for Move { source, sink, route, .. } in moves {
-    finishes[Int(source)] = max(finishes[Int(source)], route.first_leg().window.first)
-    finishes[Int(sink)] = max(finishes[Int(sink)], route.delivery.window.first)
-  }
-
+  var finishes = own_finishes(road, moves)
   var starts = List.filled(road.sites.size, road.start)
   for node in in_order {
     for awaited in waits.successors(node) {
@@ -60,9 +55,20 @@ pub fn first_days(road: Project, moves: [Move]) -> List<Days> fails Conflict {
   })
 }
 
+// The first day on which each site could be finished, if it waited for no other.
+pub fn own_finishes(road: Project, moves: [Move]) -> List<Date> {
+  var finishes = List.filled(road.sites.size, road.start)
+  for Move { source, sink, route, .. } in moves {
+    finishes[Int(source)] = max(finishes[Int(source)], route.first_leg().window.first)
+    finishes[Int(sink)] = max(finishes[Int(sink)], route.delivery.window.first)
+  }
+
+  finishes
+}
+
 // Has an edge from each site to each that it can only be finished after. A haul is work at both of
 // its ends, so each end waits for what the other does. But a pile lets a cut be dug out early.
-fn wait_graph(road: Project, moves: [Move]) -> Graph {
+pub fn wait_graph(road: Project, moves: [Move]) -> Graph {
   var edges = List<(Int, Int)>()
   for id: SiteId, _ in road.sites {
     road.each_prerequisite(id, site => edges.push((Int(id), Int(site))))
