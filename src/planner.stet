@@ -12,7 +12,7 @@
 import time { Date }
 import ./order { Order, Stages }
 import ./project { Project, Site, SiteId, Window, always, compacted, product_scale }
-import ./routes { Allowed, Route }
+import ./routes { Allowed, Route, Timing }
 import ./rules { Plan }
 import ./schedule { Days, Move }
 import ./transport { Cost, Party, Solution, Transport }
@@ -174,7 +174,7 @@ spec fn piles_are_needed(road: Project, moves: [Move], days: [Days]) -> Bool {
 fn Search.begin(edit self, problem: Problem, root: Attempt) {
   if problem.stripped_first(root) is some(attempt) and shortfall(attempt.solution) == 0 {
     @branches.push(Branch { choices: [], cost: root.solution.cost }, is_cheaper)
-    @offer(problem.road, problem.moves(attempt))
+    @offer(problem.road, problem.moves(attempt.solution, attempt.terms))
   } else {
     @dive(problem, root)
   }
@@ -199,7 +199,7 @@ fn Search.dive(edit self, problem: Problem, start: Attempt) {
   var attempt = start
   while @is_promising(attempt.solution) {
     found = problem.clash(attempt) else {
-      @offer(problem.road, problem.moves(attempt))
+      @offer(problem.road, problem.moves(attempt.solution, attempt.terms))
       if edit @best is some(best) { best.wins_ties = best.cost == attempt.solution.cost }
       return
     }
@@ -330,39 +330,48 @@ fn Problem.stripped_first(self, root: Attempt) -> Attempt? {
 }
 
 fn Problem.solved(self, take terms: Terms) -> Attempt {
-  unlimited = @road.sites.sum(site => party(@road, site, 0).amount)
-  var transport = Transport(
-    @sources.map(id => party(@road, @road.sites[id], unlimited)),
-    @sinks.map(id => party(@road, @road.sites[id], unlimited)),
-    (source, sink) => @cost(source, sink, terms),
-  )
+  var transport = @transport(terms)
   solution = transport.solve()
   Attempt { choices: [], terms, transport, solution }
+}
+
+fn Problem.transport(self, timing: any Timing) -> Transport {
+  unlimited = @road.sites.sum(site => party(@road, site, 0).amount)
+  Transport(
+    @sources.map(id => party(@road, @road.sites[id], unlimited)),
+    @sinks.map(id => party(@road, @road.sites[id], unlimited)),
+    (source, sink) => @cost(source, sink, timing),
+  )
 }
 
 fn Problem.narrowed(self, parent: Attempt, choices: [Choice]) -> Attempt {
   var terms = parent.terms
   for choice in choices { terms.narrow(@road, choice) }
-  Attempt { ..@under(parent, terms), choices: parent.choices + choices }
+  var transport = parent.transport
+  @retime(edit transport, parent.terms, terms, loosest: parent.transport)
+  solution = transport.solve()
+  Attempt { choices: parent.choices + choices, terms, transport, solution }
 }
 
-// Solves the problem again, under terms that allow no more than an earlier attempt's.
-fn Problem.under(self, parent: Attempt, take terms: Terms) -> Attempt {
-  var transport = parent.transport
+// Changes the costs under one timing to those under another. Neither has a route that `loosest`
+// lacks.
+fn Problem.retime<T: Timing>(
+  self,
+  edit transport: Transport,
+  before: T,
+  after: T,
+  loosest: Transport,
+) {
   sources = List.filled_by(@sources.size, at => at)
-  changed = sources.filter(source => terms.differ_at(parent.terms, @sources[source]))
+  changed = sources.filter(source => after.differs_at(before, @sources[source]))
   for sink, to in @sinks {
-    has_same_days = terms.days[Int(to)] == parent.terms.days[Int(to)]
-    for source in if terms.differ_at(parent.terms, to) { sources[..] } else { changed[..] } {
+    for source in if after.differs_at(before, to) { sources[..] } else { changed[..] } {
       from = @sources[source]
-      if not transport.has_route(source, sink) { continue }
-      if has_same_days and terms.allowed(from, to) == parent.terms.allowed(from, to) { continue }
-      transport.set_cost(source, sink, @cost(source, sink, terms))
+      if loosest.has_route(source, sink) and after.allowed(from, to) != before.allowed(from, to) {
+        transport.set_cost(source, sink, @cost(source, sink, after))
+      }
     }
   }
-
-  solution = transport.solve()
-  Attempt { choices: [], terms, transport, solution }
 }
 
 fn Choice.clash(self) -> Clash {
@@ -391,29 +400,32 @@ fn Terms.narrow(edit self, road: Project, choice: Choice) {
   }
 }
 
-fn Terms.differ_at(self, other: Terms, site: SiteId) -> Bool {
-  @days[Int(site)] != other.days[Int(site)] or not @order.has_same_start(other.order, site)
-}
+Terms is Timing {
+  fn allowed(self, source: SiteId, sink: SiteId) -> Allowed? {
+    if @order.is_finished_before_start(sink, source) { return none }
+    is_dug_first = @order.is_finished_before_start(source, sink)
+      or (@stages is some(stages) and stages.is_stripped_before(source, sink))
+    Allowed {
+      digging: @days[Int(source)],
+      delivery: @days[Int(sink)],
+      may_go_direct: not is_dug_first,
+    }
+  }
 
-// It's none if the sink is finished before the source is begun.
-fn Terms.allowed(self, source: SiteId, sink: SiteId) -> Allowed? {
-  if @order.is_finished_before_start(sink, source) { return none }
-  is_dug_first = @order.is_finished_before_start(source, sink)
-    or (@stages is some(stages) and stages.is_stripped_before(source, sink))
-  Allowed {
-    digging: @days[Int(source)],
-    delivery: @days[Int(sink)],
-    may_go_direct: not is_dug_first,
+  fn differs_at(self, other: Terms, site: SiteId) -> Bool {
+    @days[Int(site)] != other.days[Int(site)]
+      or not @order.has_same_start(other.order, site)
+      or (@stages is none) != (other.stages is none)
   }
 }
 
-fn Problem.route(self, source: Size, sink: Size, terms: Terms) -> Route? {
+fn Problem.route(self, source: Size, sink: Size, timing: any Timing) -> Route? {
   (from, to) = (@sources[source], @sinks[sink])
-  routes.cheapest(@road, @yards, @road.sites[from], @road.sites[to], try terms.allowed(from, to))
+  routes.cheapest(@road, @yards, @road.sites[from], @road.sites[to], try timing.allowed(from, to))
 }
 
-fn Problem.cost(self, source: Size, sink: Size, terms: Terms) -> Cost? {
-  compacted_rate(@road, @sources[source], try @route(source, sink, terms))
+fn Problem.cost(self, source: Size, sink: Size, timing: any Timing) -> Cost? {
+  compacted_rate(@road, @sources[source], try @route(source, sink, timing))
 }
 
 // The rate for each compacted cubic meter, where a route's is for each one dug.
@@ -422,20 +434,19 @@ fn compacted_rate(road: Project, source: SiteId, route: Route) -> Cost {
   route.rate.mul_div(1000, factor.units, :half_up) else panic("prices and distances are limited")
 }
 
-fn Problem.moves(self, attempt: Attempt) -> List<Move> {
-  attempt.solution.shipments.map(shipment => Move {
+fn Problem.moves(self, solution: Solution, timing: any Timing) -> List<Move> {
+  solution.shipments.map(shipment => Move {
     source: @sources[shipment.source],
     sink: @sinks[shipment.sink],
     placed: shipment.amount,
-    route: @route(shipment.source, shipment.sink, attempt.terms)
-      else panic("a shipment has a route"),
+    route: @route(shipment.source, shipment.sink, timing) else panic("a shipment has a route"),
   })
 }
 
 // Something that keeps an attempt from being a plan, and that no choice has settled yet. If a whole
 // conflict had been settled, one of its routes would have been ruled out.
 fn Problem.clash(self, attempt: Attempt) -> Clash? {
-  _ = schedule.first_days(@road, @moves(attempt)) catch conflict {
+  _ = schedule.first_days(@road, @moves(attempt.solution, attempt.terms)) catch conflict {
     open = match conflict {
       :late(chain, day) => {
         site = chain.first_where(id => day < attempt.terms.days[Int(id)].last)
