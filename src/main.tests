@@ -108,10 +108,10 @@ test "a short road gets its cheapest plan without --tries" with scenarios {
 test "advice to raise --tries says how many were allowed" with scenarios {
   with_tool(() => {
     dear = run_command("- --tries 2000", input: case_file("short-road.road")).stdout
-    expect dear.contains("115,330.79\nAnother plan might save up to 20,190.98.")
+    expect dear.contains("108,791.00\nAnother plan might save up to 12,019.26.")
     expect dear.contains("To search further, raise --tries (this run allowed 2000).\n")
 
-    missed = run_command("- --tries 1", input: World.random(14_934).project_file())
+    missed = run_command("- --tries 1", input: World.random(1943).project_file())
     expect missed.exit_code == 1 and missed.stderr.contains("--tries (this run allowed 1) might")
   })
 }

@@ -9,13 +9,19 @@
 // A clash that can't be settled either way is a dead end. Few of the choices that led to it are to
 // blame, and going back over all of them would take time that doubles with each. So until it has a
 // plan, the search begins again after each new dead end, and settles those clashes first.
+//
+// That search is slow to find good plans on a long or tight road, so it takes turns with drafts.
+part drafts
+
+import random { Rng }
 import time { Date }
 import ./order { Order, Stages }
-import ./project { Project, Site, SiteId, Window, always, compacted, product_scale }
+import ./project { Project, Site, SiteId, Window, always, compacted, max_volume, product_scale }
 import ./routes { Allowed, Route, Timing }
 import ./rules { Plan }
 import ./schedule { Days, Move }
-import ./transport { Cost, Party, Solution, Transport }
+import ./timetable { Timetable }
+import ./transport { Aim, Cost, Party, Solution, Transport }
 
 // If the search ran out of tries, another plan might cost up to `possible_saving` less, at a rate's
 // scale. It's 0 if this plan is the cheapest.
@@ -50,13 +56,15 @@ type Attempt { choices: List<Choice>, terms: Terms, transport: Transport, soluti
 // An attempt that's been put aside. It's solved again when its turn comes, which saves memory.
 data Branch { choices: List<Choice>, cost: i128 }
 
-// A plan's moves, on their final routes, and what they cost.
+// A plan's moves, on their final routes, and what they cost. Of plans that tie, the one to print is
+// the first that a dive comes to at that cost. So the drafts don't change it, or its rounding.
 data Found { moves: List<Move>, days: List<Days>, cost: i128, wins_ties: Bool = false }
 
 // It isn't told how many tries it has, so a longer search always begins with a shorter one.
 type Search {
   branches: Heap<Branch>,
   best: Found? = none,
+  drafts: Drafts? = none,  // They begin again from each plan that a dive finds.
   nearest_miss: Solution? = none,
   dead_ends: List<Clash> = [],
   tries: Int = 0,
@@ -69,8 +77,8 @@ pub fn default_tries(site_count: Size) -> Size {
   max(100_000 * 100 * 100 / (sites * sites), 2000)
 }
 
-// Each try solves the transportation problem once more. A line of search that has begun is followed
-// to its end, so there may be more than `max_tries`.
+// Each try solves the transportation problem once more, and earns the drafts part of a revision. A
+// line of search that has begun is followed to its end, so there may be more than `max_tries`.
 pub fn plan(road: Project, max_tries: Size) -> Outcome fails NoPlan {
   claim if succeeds { result.plan.road == road }
 
@@ -90,7 +98,9 @@ pub fn plan(road: Project, max_tries: Size) -> Outcome fails NoPlan {
 
   open_cost = search.least_open_cost()
   Found { moves, days, cost, .. } = search.best else {
-    miss = search.nearest_miss else panic("a dive ends in a plan or a miss")
+    miss = search.nearest_miss
+      else search.drafts?.best.solution
+      else panic("a search begins with a plan or drafts")
     fail problem.no_plan(if open_cost is none { :layer_order } else { :out_of_tries }, miss)
   }
 
@@ -172,36 +182,70 @@ spec fn piles_are_needed(road: Project, moves: [Move], days: [Days]) -> Bool {
 // Follows the first line of search, which is all that a search with no tries does. A dive from the
 // root of a long stripped road can take minutes, so stripping first goes before that.
 fn Search.begin(edit self, problem: Problem, root: Attempt) {
-  if problem.stripped_first(root) is some(attempt) and shortfall(attempt.solution) == 0 {
+  stripped = problem.stripped_first(root)
+  if stripped is not none {
     @branches.push(Branch { choices: [], cost: root.solution.cost }, is_cheaper)
-    @offer(problem.road, problem.moves(attempt.solution, attempt.terms))
-  } else {
-    @dive(problem, root)
   }
+
+  attempt = stripped else @dive(problem, root)
+  if @best is not none { return }
+
+  moves = problem.moves(attempt.solution, attempt.terms)
+  if shortfall(attempt.solution) == 0 { @offer(Found.of(problem.road, moves)) }
+  var drafts = Drafts.around(problem, moves)
+  drafts.repair(problem, root)
+  @drafts = drafts
+  @revise(problem, root, first_revisions)
 }
 
-// Follows the cheapest of the branches that were put aside.
+// These few save enough to beat stripping first by dates, even if that's searched for longer.
+const first_revisions = 20
+
+// Follows the cheapest of the branches that were put aside, and then gives the drafts their turn.
 fn Search.go_on(edit self, problem: Problem, root: Attempt) {
   branch = @branches.pop(is_cheaper) else panic("a branch is open")
+  before = @tries
   @tries += 1
-  @dive(problem, problem.narrowed(root, branch.choices))
+  _ = @dive(problem, problem.narrowed(root, branch.choices))
+
+  // A revision takes as long as several tries.
+  tries_per_revision = if @best is none { 4 } else { 20 }
+  count = @tries / tries_per_revision - before / tries_per_revision
+  if count > 0 and @least_open_cost() is not none { @revise(problem, root, count) }
+}
+
+fn Search.revise(edit self, problem: Problem, root: Attempt, count: Int) {
+  var drafts = @drafts.take()
+    else Drafts.around(problem, @best?.moves else panic("a search begins with a plan or drafts"))
+  for _ in 0..count { drafts.revise(problem, root) }
+  if drafts.take_plan(problem) is some(moves) { @offer(Found.of(problem.road, moves)) }
+  @drafts = drafts
+}
+
+fn Search.offer(edit self, take found: Found) {
+  if @best.map(best => found.rank() < best.rank()) else true { @best = found }
 }
 
 // Rerouting saves more on some plans than on others, so they're only compared after it.
-fn Search.offer(edit self, road: Project, found: [Move]) {
-  (moves, days) = rerouted(road, found)
+fn Found.of(road: Project, first_moves: [Move]) -> Found {
+  (moves, days) = rerouted(road, first_moves)
   cost = moves.sum(move => i128(compacted_rate(road, move.source, move.route)) * move.placed)
-  if @would_improve(cost) { @best = Found { moves, days, cost } }
+  Found { moves, days, cost }
 }
 
-// Settles one clash after another, each in the better way, and puts the other way aside.
-fn Search.dive(edit self, problem: Problem, start: Attempt) {
+fn Found.rank(self) -> (i128, Bool) { (@cost, not @wins_ties) }
+
+// Settles one clash after another, each in the better way, and puts the other way aside. Returns
+// the attempt that it stopped at.
+fn Search.dive(edit self, problem: Problem, take start: Attempt) -> Attempt {
   var attempt = start
   while @is_promising(attempt.solution) {
     found = problem.clash(attempt) else {
-      @offer(problem.road, problem.moves(attempt.solution, attempt.terms))
-      if edit @best is some(best) { best.wins_ties = best.cost == attempt.solution.cost }
-      return
+      var own = Found.of(problem.road, problem.moves(attempt.solution, attempt.terms))
+      own.wins_ties = own.cost == attempt.solution.cost
+      @offer(own)
+      @drafts = none
+      break
     }
 
     clash = @unsettled_dead_end(attempt) else found
@@ -216,6 +260,8 @@ fn Search.dive(edit self, problem: Problem, start: Attempt) {
     if shortfall(better.solution) > 0 { @note_dead_end(clash, better.solution) }
     attempt = better
   }
+
+  attempt
 }
 
 // The latest dead end that an attempt has made no choice about, while there's no plan.
@@ -247,11 +293,9 @@ fn Search.is_promising(self, solution: Solution) -> Bool {
   shortfall(solution) == 0 and @would_improve(solution.cost)
 }
 
-// Of plans that tie, the one to print is the first that a dive comes to at that cost. So how soon
-// the others are found doesn't change it, or its rounding.
+// Whether a dive's plan at this cost would be the best yet.
 fn Search.would_improve(self, cost: i128) -> Bool {
-  best = @best else return true
-  cost < best.cost or (cost == best.cost and not best.wins_ties)
+  @best.map(best => (cost, false) < best.rank()) else true
 }
 
 // The least that a plan in an untried branch could cost, or none if none could be an improvement.

@@ -265,18 +265,19 @@ test "with an order of digging, it finds the same least cost as a crew that trie
   _ = compare_with_least(world)
 }
 
-// These were picked from 4,000. Of each pair, one begins with a circle of waits and one with a
-// date.
+// These were picked from 2,000. One begins with a circle of waits, and one with a date.
 test "ordered worlds in which the first line of search isn't the last word" {
-  expect compare_with_least(ordered_world_with_a_clash(each(2, 25))) == "dearer"
+  expect compare_with_least(ordered_world_with_a_clash(each(67, 434))) == "dearer"
 }
 
-test "ordered worlds in which a dive from the root goes astray" {
+test "ordered worlds in which a dive by itself goes astray" {
   (seed, outcome) = each(
+    (2, "cheapest"),
+    (25, "cheapest"),
     (242, "cheapest"),
     (3, "cheapest"),
     (2558, "cheapest"),
-    (1728, "dearer"),
+    (1728, "cheapest"),
     (34, "no plan: out_of_tries"),
     (452, "no plan: out_of_tries"),
   )
@@ -286,7 +287,10 @@ test "ordered worlds in which a dive from the root goes astray" {
 // Few seeds make the search go back on a choice, so these were picked from 40,000.
 test "worlds in which the first line of search isn't the last word" {
   expect compare_with_model(each(438, 649, 1159, 1545)) == "dearer"
-  expect compare_with_model(each(14_934, 15_528)) == "missed"
+}
+
+test "worlds in which the first dive comes to a dead end, and a draft is the plan" {
+  expect compare_with_model(each(14_934, 15_528)) == "cheapest"
 }
 
 test "worlds in which only the order of the layers rules out a plan" {
@@ -323,7 +327,7 @@ fn world_with_a_choice(edit rng: random.Rng, neighbor: World) -> World {
   }
 }
 
-// The hard worlds are those above whose first line of search fails. Two of them have a plan.
+// The hard worlds are those above whose first dive fails. Two of them have a plan.
 test "easy sections don't keep the search from finding a plan, or that there's none" (seed: u64) {
   var rng = random.new(seed)
   hard = World.random(each(14_934, 15_528, 79, 303, 1943, 4139))
@@ -611,4 +615,22 @@ test "more tries never give a dearer plan, or lose one" (seed: u64) {
   expect_no_harm_in_trying_more(stripped_road(seed, "", "after=?"))
   expect_no_harm_in_trying_more(reader.read(ordered_world_with_a_clash(seed).project_file()))
   expect_no_harm_in_trying_more(reader.read(World.random(seed).project_file()))
+}
+
+test "a draft that's been revised is the best under its timetable, and has no clash" (seed: u64) {
+  road = each(
+    reader.read(ordered_world_with_a_clash(seed).project_file()),
+    stripped_road(seed, "", "after=?"),
+  )
+  problem = Problem.of(road)
+  root = problem.first_attempt()
+  var drafts = Drafts.around(problem, problem.moves(root.solution, root.terms))
+  for _ in 0..10 {
+    before = rank(drafts.best.solution)
+    drafts.revise(problem, root)
+    var afresh = problem.transport(drafts.current.timetable)
+    expect rank(drafts.current.solution) == rank(afresh.solve())
+    expect schedule.first_days(road, drafts.current.moves(problem)) succeeds
+    expect rank(drafts.best.solution) == min(before, rank(drafts.current.solution))
+  }
 }

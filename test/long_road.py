@@ -5,6 +5,7 @@ The audit knows only the rules in NOTES.md. An argument sets the length in km.
 """
 import os
 import random
+import re
 import subprocess
 import sys
 from collections import Counter, defaultdict
@@ -88,8 +89,7 @@ def audit(output, bridges, sites):
     feeders = defaultdict(set)  # the cuts and pits that have added to each pile so far
     ways_out = set()  # each yard, soil and layer or dump that has had its one haul
     today, total, count = START, 0, 0
-    assert "\nPILES\n" in output, "this road is meant to need piles"
-    for line in output[: output.index("\nPILES\n")].splitlines()[2:]:
+    for line in re.split("\n(?:ORDER OF DIGGING|PILES|COSTS)\n", output)[0].splitlines()[2:]:
         if line.startswith("From "):
             day = date.fromisoformat(line[5:15])
             assert day >= today, line
@@ -175,6 +175,7 @@ def main():
         project.write("\n".join(lines))
     run = subprocess.run([os.environ["PROGRAM"], "long.road"], capture_output=True, encoding="utf-8")
     assert run.returncode == 0, run.stderr
+    assert "\nPILES\n" in run.stdout, "this road is meant to need piles"
     audit(run.stdout, bridges, sites)
     if len(sites) >= 1000 and "raise --tries" in run.stdout:
         assert "(this run allowed 2000)" in run.stdout

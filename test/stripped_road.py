@@ -72,11 +72,13 @@ def make_road(km, seed, uses_after):
     return lines, bridges, sites
 
 
-def audited_cost(km, seed, uses_after):
+def audited_cost(km, seed, uses_after, options=()):
     lines, bridges, sites = make_road(km, seed, uses_after)
     began = time.monotonic()
-    run = subprocess.run([os.environ["PROGRAM"], "-"], input="\n".join(lines), capture_output=True, encoding="utf-8")
+    run = subprocess.run([os.environ["PROGRAM"], "-", *options], input="\n".join(lines), capture_output=True, encoding="utf-8")
     assert run.returncode == 0, run.stderr
+    if options or not uses_after:  # A full search may find an order that needs none.
+        assert "\nPILES\n" in run.stdout, "this road is meant to need piles"
     print(f"{time.monotonic() - began:.1f} s, ", end="")
     return audit(run.stdout, bridges, sites)
 
@@ -84,7 +86,8 @@ def audited_cost(km, seed, uses_after):
 def main():
     km = int(sys.argv[1]) if len(sys.argv) > 1 else 8
     for seed in range(4):
-        assert audited_cost(km, seed, uses_after=True) <= audited_cost(km, seed, uses_after=False), seed
+        quick = audited_cost(km, seed, uses_after=True, options=["--tries", "0"])
+        assert audited_cost(km, seed, uses_after=True) <= quick <= audited_cost(km, seed, uses_after=False), seed
 
 
 if __name__ == "__main__":
