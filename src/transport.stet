@@ -177,6 +177,7 @@ fn Transport.shortest_path(edit self, start: Size) -> List<Link> {
       costs = @costs[visits[at].sink]
       base = visits[at].distance - @sink_potentials[visits[at].sink]
       for source, cost in costs.value {
+        if cost == no_route { continue }
         distance = base + cost - @source_potentials[source]
         if distance < distances[source] {
           distances[source] = distance
@@ -186,7 +187,7 @@ fn Transport.shortest_path(edit self, start: Size) -> List<Link> {
     }
 
     scanned = visits.size
-    nearest = nearest_unsettled(distances, is_settled)
+    nearest = nearest_unsettled(distances, is_settled, floor: visits[scanned - 1].distance)
     if @supply_left[nearest] > 0 { break }
 
     is_settled[nearest] = true
@@ -213,10 +214,12 @@ fn Transport.shortest_path(edit self, start: Size) -> List<Link> {
   path
 }
 
-fn nearest_unsettled(distances: [i128], is_settled: [Bool]) -> Size {
+// None is nearer than `floor`, and many are just that far.
+fn nearest_unsettled(distances: [i128], is_settled: [Bool], floor: i128) -> Size {
   var nearest: Size? = none, least = i128.max_value()
   for source, distance in distances {
     if distance < least and not is_settled[source] {
+      if distance == floor { return source }
       nearest = source
       least = distance
     }
