@@ -264,3 +264,82 @@ test "a form feed outside a comment, or other signs in one, change nothing" with
     expect run.stdout.contains("From 2027-06-01, when the Mill bridge opens:\n  1  Hill")
   })
 }
+
+const loam_and_rock = """
+  start 2027-03-01
+  soil loam factor=1 suitable=no
+  soil rock factor=1 suitable=yes
+
+  """
+
+// The lines that list what's missing, if there's no plan.
+fn nearest_attempt(input: Str, options: Str) -> List<Text> {
+  run = run_command("- {options}", input: input)
+  expect run.exit_code == 1 and run.stdout == "" and run.stderr.contains("The nearest attempt:")
+  run.stderr.lines().filter(line => line.starts_with("  ")).map(line => Text(line.trim()))
+}
+
+test "with no plan, a sound site isn't blamed for the trouble on the other bank" with scenarios {
+  input = loam_and_rock + """
+    machine truck load=3 per_km=1
+    dump Tip at=500 price=5
+    fill Near from=0 to=100
+    layer core volume=100 carries_road=yes
+    layer cover volume=100 carries_road=no
+    cut Sod from=100 to=200 soil=loam volume=300 by=2027-04-01
+    cut Top from=200 to=300 soil=rock volume=100 ready=2027-05-01
+    cut Base from=300 to=400 soil=rock volume=100 after=Top
+    bridge Mill at=2000 opens=2027-09-01
+    cut Knoll from=2000 to=2100 soil=loam volume=5000 by=2027-03-10
+    cut Crag from=2100 to=2200 soil=rock volume=500 ready=2027-04-01
+    fill Far from=2200 to=2300
+    layer core volume=500 carries_road=yes
+    layer berm volume=5000 carries_road=no
+    """
+  with_tool(() => {
+    expect nearest_attempt(input, each("", "--tries 0"))
+      == ["Far/core is short of 500 m³ (compacted)"]
+  })
+}
+
+test "two fills that can't be built are both named" with scenarios {
+  input = loam_and_rock + """
+    machine truck load=3 per_km=1 reach=1000
+    cut WestKnoll from=0 to=100 soil=loam volume=1000 by=2027-03-10
+    cut WestCrag from=100 to=200 soil=rock volume=100 ready=2027-04-01
+    fill WestFlat from=200 to=300
+    layer core volume=100 carries_road=yes
+    layer berm volume=1000 carries_road=no
+    cut EastKnoll from=5000 to=5100 soil=loam volume=5000 by=2027-03-10
+    cut EastCrag from=5100 to=5200 soil=rock volume=500 ready=2027-04-01
+    fill EastFlat from=5200 to=5300
+    layer core volume=500 carries_road=yes
+    layer berm volume=5000 carries_road=no
+    """
+  with_tool(() => {
+    expect nearest_attempt(input, each("", "--tries 0")) == [
+      "WestKnoll has 100 m³ (compacted) of loam with nowhere to go",
+      "WestFlat/core is short of 100 m³ (compacted)",
+      "EastKnoll has 500 m³ (compacted) of loam with nowhere to go",
+      "EastFlat/core is short of 500 m³ (compacted)",
+    ]
+  })
+}
+
+test "two strips that are ready too late are both named" with scenarios {
+  input = loam_and_rock + """
+    machine truck load=3 per_km=1 reach=1000
+    cut WestStrip from=0 to=200 soil=loam volume=200 ready=2027-04-02
+    cut WestHill from=0 to=200 soil=rock volume=1000 after=WestStrip by=2027-04-01
+    dump WestTip at=500 price=1
+    cut EastStrip from=5000 to=5200 soil=loam volume=300 ready=2027-04-02
+    cut EastHill from=5000 to=5200 soil=rock volume=1000 after=EastStrip by=2027-04-01
+    dump EastTip at=5500 price=1
+    """
+  with_tool(() => {
+    expect nearest_attempt(input, each("", "--tries 0")) == [
+      "WestStrip has 200 m³ (compacted) of loam with nowhere to go",
+      "EastStrip has 300 m³ (compacted) of loam with nowhere to go",
+    ]
+  })
+}
