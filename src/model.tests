@@ -147,6 +147,26 @@ pub fn World.add_section(edit self, section: World) {
   for each in section.yards { @yards.push(each.moved(shift)) }
 }
 
+// Takes loads off cuts and layers, by their names, and leaves out any that come to nothing.
+pub fn World.less(self, loads: Map<Text, Int>) -> World {
+  var world = copy self
+  for edit each in world.supplies { each.loads -= loads.get(each.spot.name) else 0 }
+  for edit bank in world.banks {
+    for n, edit course in bank.courses {
+      course.loads -= loads.get("{bank.spot.name}/l{n}") else 0
+    }
+
+    bank.courses.retain(course => course.loads != 0)
+  }
+
+  world.supplies.retain(each => each.loads != 0)
+  world.banks.retain(bank => not bank.courses.is_empty())
+  names = world.supplies.map(each => each.spot.name)
+  for edit each in world.supplies { each.spot.after.retain(name => names.has(name)) }
+  for edit bank in world.banks { bank.spot.after.retain(name => names.has(name)) }
+  world
+}
+
 fn Spot.moved(self, shift: Int) -> Spot {
   after = @after.map(name => "{name}+{shift}")
   Spot { ..self, name: "{@name}+{shift}", at: @at + shift, after }

@@ -634,3 +634,64 @@ test "a draft that's been revised is the best under its timetable, and has no cl
     expect rank(drafts.best.solution) == min(before, rank(drafts.current.solution))
   }
 }
+
+// A world that has soil enough, and either has a plan or has no order of work that gives one.
+fn world_with_soil_enough(edit rng: random.Rng, neighbor: World, has_plan: Bool) -> World {
+  loop {
+    seed = u64(rng.below(1 << 40))
+    drawn = if rng.chance(0.7) { World.random_with_order(seed) } else { World.random(seed) }
+    world = drawn.with_vehicles_of(neighbor)
+    root = Problem.of(reader.read(world.project_file())).first_attempt()
+    if shortfall(root.solution) == 0 and (cents_alone(world) is not none) == has_plan {
+      return world
+    }
+  }
+}
+
+test "the nearest attempt lists all that's missing, and nothing in a sound section" (seed: u64) {
+  set_time_limit(120s)
+  var rng = random.new(seed)
+  vehicles = World.random_with_order(seed)
+  var has_plans = List.filled_by(rng.below(5), _ => rng.chance(0.6))
+  has_plans.insert(rng.between(0, has_plans.size), false)
+
+  var whole = world_with_soil_enough(edit rng, vehicles, has_plans[0]), blamable = Set<Text>()
+  var seen = Set<Text>()
+  for at, has_plan in has_plans {
+    if at > 0 {
+      whole.add_section(world_with_soil_enough(edit rng, vehicles, has_plan))
+    }
+
+    for site in reader.read(whole.project_file()).sites {
+      if not has_plan and not seen.has(site.name) { blamable.add(site.name) }
+      seen.add(site.name)
+    }
+  }
+
+  road = reader.read(whole.project_file())
+  for tries in [0, 1000] {
+    _ = plan(road, tries) catch e {
+      missing = Map.of(e.gaps, gap => (road.sites[gap.site].name, gap.volume / 10))
+      expect e.gaps.all(gap => gap.volume % 10 == 0)
+      expect cents_alone(whole.less(missing)) is not none
+      expect missing.all((name, _) => blamable.has(name))
+      continue
+    }
+
+    panic("a section has no plan")
+  }
+}
+
+test "a long stripped road isn't blamed for its two impossible spots" {
+  set_time_limit(120s)
+  spots = """
+
+    cut WestSod from=100 to=200 soil=loam volume=200 ready=2027-04-02
+    cut WestCrag from=100 to=200 soil=rock volume=1000 after=WestSod by=2027-04-01
+    cut EastSod from=3100 to=3200 soil=loam volume=100 ready=2027-04-02
+    cut EastCrag from=3100 to=3200 soil=rock volume=1000 after=EastSod by=2027-04-01
+    """
+  road = reader.read(stripped_4km.utf8_lossy() + spots)
+  expect plan(road, each(0, 1000)) fails NoPlan { gaps, .. }
+    and gaps.map(gap => "{road.sites[gap.site].name} {gap.volume}") == ["WestSod 170", "EastSod 85"]
+}
