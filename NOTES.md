@@ -23,6 +23,9 @@
 14. Making such hauls one changes neither how much of a soil goes between two sites, nor any cost.
 15. No comment hides a line behind a vertical tab, a form feed, U+0085, U+2028 or U+2029.
 16. More tries never give a dearer plan, apart from rounding, and never lose one.
+17. What the nearest attempt lists is all that keeps the road from having a plan, even if the tries
+    ran out. With those volumes taken off, and any cut or layer that comes to nothing left out, it
+    has one.
 
 ## Other rules
 - A haul takes no time. Its first and last days may be the same, whatever its volume.

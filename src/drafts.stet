@@ -37,6 +37,15 @@ fn Drafts.take_plan(edit self, problem: Problem) -> List<Move>? {
   @best.moves(problem)
 }
 
+// Unlike a dive's dead end, it hides no clashes behind its shortfall.
+fn Drafts.nearest_attempt(self, problem: Problem) -> Solution {
+  _ = schedule.first_days(problem.road, @best.moves(problem)) catch _ {
+    panic("a draft has no clash")
+  }
+
+  @best.solution
+}
+
 fn Draft.moves(self, problem: Problem) -> List<Move> { problem.moves(@solution, @timetable) }
 
 // Revises until there's a plan, or its patience runs out.

@@ -152,9 +152,7 @@ pub fn World.less(self, loads: Map<Text, Int>) -> World {
   var world = copy self
   for edit each in world.supplies { each.loads -= loads.get(each.spot.name) else 0 }
   for edit bank in world.banks {
-    for n, edit course in bank.courses {
-      course.loads -= loads.get("{bank.spot.name}/l{n}") else 0
-    }
+    for n, edit course in bank.courses { course.loads -= loads.get("{bank.spot.name}/l{n}") else 0 }
 
     bank.courses.retain(course => course.loads != 0)
   }

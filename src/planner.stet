@@ -32,7 +32,8 @@ pub data Gap { site: SiteId, volume: Int }
 
 pub type Obstacle = soil | layer_order | out_of_tries
 
-// `gaps` are those of the attempt that came nearest.
+// If the obstacle is soil, no order of work leaves less than `gaps`. Otherwise there's a plan for
+// all but those.
 pub data NoPlan { obstacle: Obstacle, gaps: List<Gap> }
 
 // The sites in the order of the transportation problem's sources and sinks.
@@ -65,7 +66,6 @@ type Search {
   branches: Heap<Branch>,
   best: Found? = none,
   drafts: Drafts? = none,  // They begin again from each plan that a dive finds.
-  nearest_miss: Solution? = none,
   dead_ends: List<Clash> = [],
   tries: Int = 0,
 }
@@ -98,10 +98,9 @@ pub fn plan(road: Project, max_tries: Size) -> Outcome fails NoPlan {
 
   open_cost = search.least_open_cost()
   Found { moves, days, cost, .. } = search.best else {
-    miss = search.nearest_miss
-      else search.drafts?.best.solution
-      else panic("a search begins with a plan or drafts")
-    fail problem.no_plan(if open_cost is none { :layer_order } else { :out_of_tries }, miss)
+    drafts = search.drafts else panic("a search begins with a plan or drafts")
+    obstacle: Obstacle = if open_cost is none { :layer_order } else { :out_of_tries }
+    fail problem.no_plan(obstacle, drafts.nearest_attempt(problem))
   }
 
   checked = Plan.checked(road, schedule.hauls(road, moves, days)) catch rule {
@@ -257,7 +256,7 @@ fn Search.dive(edit self, problem: Problem, take start: Attempt) -> Attempt {
       @branches.push(Branch { choices: worse.choices, cost: worse.solution.cost }, is_cheaper)
     }
 
-    if shortfall(better.solution) > 0 { @note_dead_end(clash, better.solution) }
+    if shortfall(better.solution) > 0 { @note_dead_end(clash) }
     attempt = better
   }
 
@@ -278,9 +277,8 @@ fn Attempt.has_settled(self, clash: Clash) -> Bool {
   }
 }
 
-fn Search.note_dead_end(edit self, clash: Clash, miss: Solution) {
+fn Search.note_dead_end(edit self, clash: Clash) {
   if @best is not none { return }
-  if @nearest_miss.map(nearest => rank(miss) < rank(nearest)) else true { @nearest_miss = miss }
 
   // With no branch left the search is over. Otherwise one with no choices stands for them all.
   if @branches.is_empty() or @dead_ends.has(clash) { return }

@@ -305,10 +305,14 @@ test "the search stops when its tries are used up, and more of them narrow the d
   _ = compare_with_model(5261)
 }
 
-test "with no plan, a longer search reports a nearer attempt if it finds one" {
-  road = reader.read(World.random(23_629).project_file())
-  expect plan(road, 0) fails NoPlan { gaps: first, .. } and first.sum(gap => gap.volume) == 20
-  expect plan(road, 1000) fails NoPlan { gaps: best, .. } and best.sum(gap => gap.volume) == 10
+// A dive in this world comes to a dead end that's only one load short.
+test "with no plan, a longer search doesn't report an attempt that only seems nearer" {
+  world = World.random(23_629)
+  road = reader.read(world.project_file())
+  expect plan(road, each(0, 1000)) fails NoPlan { gaps, .. } and gaps.sum(gap => gap.volume) == 20
+  for site in road.sites {
+    expect world.less(Map.of_pairs([(site.name, 1)])).least_cost() is none
+  }
 }
 
 // The cost of a world's cheapest plan, by a search that's never cut short.
@@ -669,8 +673,12 @@ test "the nearest attempt lists all that's missing, and nothing in a sound secti
   }
 
   road = reader.read(whole.project_file())
+  var least_missing = Int.max_value()
   for tries in [0, 1000] {
     _ = plan(road, tries) catch e {
+      expect e.gaps.sum(gap => gap.volume) <= least_missing
+      least_missing = e.gaps.sum(gap => gap.volume)
+
       missing = Map.of(e.gaps, gap => (road.sites[gap.site].name, gap.volume / 10))
       expect e.gaps.all(gap => gap.volume % 10 == 0)
       expect cents_alone(whole.less(missing)) is not none
