@@ -202,6 +202,9 @@ const first_revisions = 20
 
 // Follows the cheapest of the branches that were put aside, and then gives the drafts their turn.
 fn Search.go_on(edit self, problem: Problem, root: Attempt) {
+  // Going on never loses a plan, or changes it for a dearer one.
+  claim if old @best is some(earlier) { @best is some(best) and best.cost <= earlier.cost }
+
   branch = @branches.pop(is_cheaper) else panic("a branch is open")
   before = @tries
   @tries += 1
