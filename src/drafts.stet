@@ -37,13 +37,18 @@ fn Drafts.take_plan(edit self, problem: Problem) -> List<Move>? {
   @best.moves(problem)
 }
 
-// Unlike a dive's dead end, it hides no clashes behind its shortfall.
-fn Drafts.nearest_attempt(self, problem: Problem) -> Solution {
-  _ = schedule.first_days(problem.road, @best.moves(problem)) catch _ {
-    panic("a draft has no clash")
-  }
+// Moves that are a plan for a smaller road. A dive's dead end wouldn't do, since it hides clashes
+// behind its shortfall.
+fn Drafts.nearest_attempt(self, problem: Problem) -> List<Move> {
+  road = problem.road
+  moves = @best.moves(problem)
+  _ = schedule.first_days(road, moves) catch _ { panic("a draft has no clash") }
 
-  @best.solution
+  // No road has a cut of less than 1 m³ dug.
+  moves.filter(move => {
+    :cut(cut) = road.sites[move.source].role else return true
+    moved_at(moves, move.source) >= compacted(1, road.soils[cut.soil].factor)
+  })
 }
 
 fn Draft.moves(self, problem: Problem) -> List<Move> { problem.moves(@solution, @timetable) }

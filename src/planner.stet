@@ -88,7 +88,12 @@ pub fn plan(road: Project, max_tries: Size) -> Outcome fails NoPlan {
 
   problem = Problem.of(road)
   root = problem.first_attempt()
-  if shortfall(root.solution) > 0 { fail problem.no_plan(:soil, root.solution) }
+  if shortfall(root.solution) > 0 {
+    fail NoPlan {
+      obstacle: :soil,
+      gaps: gaps_after(road, problem.moves(root.solution, root.terms)),
+    }
+  }
 
   var search = Search { branches: Heap() }
   search.begin(problem, root)
@@ -100,7 +105,7 @@ pub fn plan(road: Project, max_tries: Size) -> Outcome fails NoPlan {
   Found { moves, days, cost, .. } = search.best else {
     drafts = search.drafts else panic("a search begins with a plan or drafts")
     obstacle: Obstacle = if open_cost is none { :layer_order } else { :out_of_tries }
-    fail problem.no_plan(obstacle, drafts.nearest_attempt(problem))
+    fail NoPlan { obstacle, gaps: gaps_after(road, drafts.nearest_attempt(problem)) }
   }
 
   checked = Plan.checked(road, schedule.hauls(road, moves, days)) catch rule {
@@ -513,8 +518,18 @@ fn Problem.clash(self, attempt: Attempt) -> Clash? {
   none
 }
 
-fn Problem.no_plan(self, obstacle: Obstacle, solution: Solution) -> NoPlan {
-  unsent = solution.unsent.map(each => Gap { site: @sources[each.party], volume: each.amount })
-  unmet = solution.unmet.map(each => Gap { site: @sinks[each.party], volume: each.amount })
-  NoPlan { obstacle, gaps: (unsent + unmet).sorted_by(gap => Int(gap.site)) }
+// What some moves leave in the cuts, and short in the layers.
+fn gaps_after(road: Project, moves: [Move]) -> List<Gap> {
+  var gaps = List<Gap>()
+  for id: SiteId, site in road.sites {
+    Party { amount, is_required } = party(road, site, 0)
+    volume = amount - moved_at(moves, id)
+    if is_required and volume > 0 { gaps.push(Gap { site: id, volume }) }
+  }
+
+  gaps
+}
+
+fn moved_at(moves: [Move], site: SiteId) -> Int {
+  moves.sum(move => if move.source == site or move.sink == site { move.placed } else { 0 })
 }

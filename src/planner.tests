@@ -703,3 +703,18 @@ test "a long stripped road isn't blamed for its two impossible spots" {
   expect plan(road, each(0, 1000)) fails NoPlan { gaps, .. }
     and gaps.map(gap => "{road.sites[gap.site].name} {gap.volume}") == ["WestSod 170", "EastSod 85"]
 }
+
+// The least that a cut can be is 1 m³ dug, which makes 2 of this soil.
+test "the nearest attempt doesn't count on a smaller cut than can be written" {
+  expect planned("""
+    soil puff factor=2 suitable=no
+    cut Sod from=0 to=100 soil=puff volume=40.5 by=2027-04-01
+    cut Hill from=100 to=200 soil=clay volume=1000 ready=2027-06-01
+    fill Flat from=200 to=300
+      layer core volume=900 carries_road=yes
+      layer cover volume=80 carries_road=no
+    fill Verge from=300 to=400
+      layer cover volume=1 carries_road=no only=puff
+    """)
+    == ["layer_order: Sod 81", "layer_order: Flat/cover 80", "layer_order: Verge/cover 1"]
+}
