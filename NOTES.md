@@ -48,6 +48,8 @@
   to the fills along the road.
 - If two machines cost the same, the first in the file is used. If a pile costs the same as going
   direct, the soil goes direct, so long as that keeps the order of digging.
+- Equally cheap plans can differ in their rounding, so a longer search may print one whose total is a
+  little higher.
 - A pile's soil is followed from its own cut to its own layer or dump. Two cuts' soil isn't swapped
   in the pile to ease a date.
 - A pile is also used as a relay, if two short hauls cost less than one long one or nothing else reaches.
