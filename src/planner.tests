@@ -333,6 +333,7 @@ fn world_with_a_choice(edit rng: random.Rng, neighbor: World) -> World {
 
 // The hard worlds are those above whose first dive fails. Two of them have a plan.
 test "easy sections don't keep the search from finding a plan, or that there's none" (seed: u64) {
+  set_time_limit(120s)
   var rng = random.new(seed)
   hard = World.random(each(14_934, 15_528, 79, 303, 1943, 4139))
   var sections = List.filled_by(16, _ => world_with_a_choice(edit rng, hard))
