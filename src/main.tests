@@ -41,6 +41,61 @@ test "a project with no plan exits with 1, and prints no hauls" with scenarios {
   })
 }
 
+const clay_and_truck = """
+  start 2027-03-01
+  soil clay factor=0.9 suitable=yes
+  machine truck load=3 per_km=1
+
+  """
+
+test "each cut is rounded by itself, so a road that balances exactly may have no plan"
+    with scenarios {
+  input = clay_and_truck + """
+    cut West from=0 to=100 soil=clay volume=105
+    cut East from=100 to=200 soil=clay volume=105
+    fill Flat from=200 to=300
+      layer core volume=189 carries_road=yes
+    """
+  with_tool(() => {
+    expect run_command("-", input: input) == CommandResult {
+      exit_code: 1,
+      stderr: """
+        masshaul: no plan is possible. At best:
+          West has 1 m³ (compacted) of clay with nowhere to go
+        Add a dump, a pit, a yard or a machine that reaches further, or ease a limit or a date.
+
+        """,
+    }
+  })
+}
+
+test "a cut can't span a bridge" with scenarios {
+  input = clay_and_truck + """
+    bridge Mill at=100 opens=2027-06-01
+    cut Hill from=50 to=150 soil=clay volume=100
+    dump Tip at=0 price=1
+    """
+  with_tool(() => {
+    expect run_command("-", input: input) == CommandResult {
+      exit_code: 2,
+      stderr: "masshaul: line 5: Hill has to be on one side of the bridge Mill\n",
+    }
+  })
+}
+
+test "a misspelled field is refused" with scenarios {
+  input = clay_and_truck + """
+    cut Hill from=0 to=100 soil=clay volume=100 bye=2027-04-01
+    dump Tip at=200 price=1
+    """
+  with_tool(() => {
+    expect run_command("-", input: input) == CommandResult {
+      exit_code: 2,
+      stderr: "masshaul: line 4: bye= doesn't belong on this line\n",
+    }
+  })
+}
+
 test "input that can't be read exits with 2" with scenarios {
   with_tool(() => {
     expect run_command("x")
@@ -88,9 +143,33 @@ fn case_file(name: Str) -> Text {
 }
 
 // The plan for cases/NAME.road is cases/NAME.plan.
-fn expect_case(name: Str) {
-  expect run_command("-", input: case_file("{name}.road"))
+fn expect_case(name: Str, arguments: Str = "-") {
+  expect run_command(arguments, input: case_file("{name}.road"))
     == CommandResult { stdout: case_file("{name}.plan") }
+}
+
+test "a project in a file fills its cheap pit and dump to their limits" with scenarios {
+  with_tool(() => {
+    scenarios.write_file("bog.road", case_file("limits-on-pits-and-dumps.road"))
+    expect run_command("bog.road")
+      == CommandResult { stdout: case_file("limits-on-pits-and-dumps.plan") }
+  })
+}
+
+test "a machine is used up to its reach, and the first of two that tie beyond it" with scenarios {
+  with_tool(() => expect_case("reach-and-tied-machines"))
+}
+
+test "a pile that saves nothing isn't made" with scenarios {
+  with_tool(() => expect_case("pile-that-saves-nothing", "--tries 0 -"))
+}
+
+test "a day's heading names all that happens on it" with scenarios {
+  with_tool(() => expect_case("several-events-on-a-day"))
+}
+
+test "a road with no earthwork has nothing to haul" with scenarios {
+  with_tool(() => expect_case("no-earthwork"))
 }
 
 test "one urgent load from a pile doesn't hurry the rest of the hill" with scenarios {
@@ -117,7 +196,6 @@ test "advice to raise --tries says how many were allowed" with scenarios {
 }
 
 test "a volume with a point between its thousands is refused" with scenarios {
-  header = "start 2027-03-01\nsoil clay factor=0.9 suitable=yes\nmachine truck load=3 per_km=1\n"
   fill = """
     pit Quarry at=0 soil=clay price=9.50
     fill Flat from=100 to=200
@@ -126,9 +204,9 @@ test "a volume with a point between its thousands is refused" with scenarios {
   cut = "cut Hill from=0 to=100 soil=clay volume=1.200\ndump Tip at=200 price=1"
   why = "has more than two digits after its point: write thousands with no separator\n"
   with_tool(() => {
-    expect run_command("-", input: header + fill)
+    expect run_command("-", input: clay_and_truck + fill)
       == CommandResult { exit_code: 2, stderr: "masshaul: line 6: volume=12.000 {why}" }
-    expect run_command("-", input: header + cut)
+    expect run_command("-", input: clay_and_truck + cut)
       == CommandResult { exit_code: 2, stderr: "masshaul: line 4: volume=1.200 {why}" }
   })
 }
