@@ -1,3 +1,4 @@
+import ./project { site_named }
 import ./reader
 
 const road_text = """
@@ -14,10 +15,6 @@ const road_text = """
     layer core volume=5 carries_road=yes
     layer cover volume=5 carries_road=no
   """
-
-fn site_named(road: Project, name: Str) -> SiteId {
-  SiteId.at(road.sites, road.sites.find_where(site => site.name == name) else panic("no such site"))
-}
 
 // The sites that are finished before one is begun.
 fn before(road: Project, order: Order, name: Str) -> Text {

@@ -1,4 +1,4 @@
-import ./project { first_day, last_day }
+import ./project { first_day, last_day, site_named }
 import ./reader
 
 const road_text = """
@@ -27,8 +27,8 @@ const road_text = """
 // rate.
 fn describe(from: Str, to: Str, allowed: Allowed = Allowed {}) -> Text {
   road = reader.read(road_text) catch e { panic("the sample is valid: {e.message}") }
-  source = road.sites.first_where(site => site.name == from) else panic("no such source")
-  sink = road.sites.first_where(site => site.name == to) else panic("no such sink")
+  source = road.sites[site_named(road, from)]
+  sink = road.sites[site_named(road, to)]
   route = cheapest(road, yards(road), source, sink, allowed) else return "none"
   yard = if route.detour is some(detour) { "{road.sites[detour.yard].name} " } else { "" }
   "{yard}{road.machines[route.delivery.machine].name} {route.delivery.window.first} {route.rate}"

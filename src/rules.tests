@@ -1,3 +1,4 @@
+import ./project { site_named }
 import ./reader
 
 const road_text = """
@@ -21,20 +22,16 @@ const march = Date { year: 2027, month: 3, day: 1 }
 const april = Date { year: 2027, month: 4, day: 1 }
 const june = Date { year: 2027, month: 6, day: 1 }
 
-fn site(road: Project, name: Str) -> SiteId {
-  SiteId.at(road.sites, road.sites.find_where(each => each.name == name) else panic("no such site"))
-}
-
 // A haul by truck.
 fn haul(road: Project, from: Str, to: Str, soil: Size, day: Date, dug: Dug, placed: Int) -> Haul {
   Haul {
-    from: site(road, from),
-    to: site(road, to),
+    from: site_named(road, from),
+    to: site_named(road, to),
     soil: SoilId.at(road.soils, soil),
     machine: MachineId.at(road.machines, 0),
     day,
     due: day,
-    shares: [Share { source: site(road, from), dug, placed }],
+    shares: [Share { source: site_named(road, from), dug, placed }],
   }
 }
 
@@ -50,7 +47,7 @@ fn broken_by(change: fn(edit Project, edit List<Haul>)) -> List<Rule> {
     Haul { ..haul(road, "Bog", "Depot", 1, march, 100, 0), due: april },
     haul(road, "Hill", "Tip", 0, march, 100, 90),
     haul(road, "Hill", "Flat/core", 0, june, 100, 90),
-    haul(road, "Depot", "Flat/cover", 1, june, 100, 90).dug_at(site(road, "Bog")),
+    haul(road, "Depot", "Flat/cover", 1, june, 100, 90).dug_at(site_named(road, "Bog")),
   ]
   change(edit road, edit hauls)
   Rule.all.filter(rule => not rule.holds(road, hauls))
@@ -154,7 +151,7 @@ test "unsuitable soil can't go anywhere beneath a layer that carries the road" {
     two_fills.replace("suitable=yes", "suitable=no").replace("carries_road=yes", "carries_road=no")
   )
   carrier = each("A/2", "A/3")
-  if edit road.sites[site(road, carrier)].role is :layer(layer) { layer.carries_road = true }
+  if edit road.sites[site_named(road, carrier)].role is :layer(layer) { layer.carries_road = true }
   layers: [Str] = ["A/1", "A/2", "A/3", "B/1"]
   expect layers.map(to => is_soil_suited(road, haul(road, "Quarry", to, 0, march, 1, 1)))
     == [false, false, carrier == "A/2", true]
@@ -207,8 +204,8 @@ fn add_second_share(edit road: Project, edit hauls: List<Haul>) {
   road.sites.push(fen)
   hauls[0].shares[0].dug = 105
   hauls[3].shares = [
-    Share { source: site(road, "Bog"), dug: 105, placed: 95 },
-    Share { source: site(road, "Fen"), dug: 5, placed: 5 },
+    Share { source: site_named(road, "Bog"), dug: 105, placed: 95 },
+    Share { source: site_named(road, "Fen"), dug: 5, placed: 5 },
   ]
   hauls.insert(1, Haul { ..haul(road, "Fen", "Depot", 1, march, 5, 0), due: april })
 }
@@ -294,7 +291,8 @@ test "dates, limits and reaches have to be kept" {
     == [:dates_are_kept]
   expect broken_by((road, hauls) => hauls.push(haul(road, "Quarry", "Tip", 0, june, 1, 1)))
     == [:limits_are_kept]
-  expect broken_by((road, hauls) => hauls[2].from = site(road, "Quarry")).has(:limits_are_kept)
+  expect broken_by((road, hauls) => hauls[2].from = site_named(road, "Quarry"))
+    .has(:limits_are_kept)
   expect broken_by((road, hauls) => hauls[0].machine = MachineId.at(road.machines, 1)) == []
   expect broken_by((road, hauls) => hauls[2].machine = MachineId.at(road.machines, 1))
     == [:machines_can_reach]
@@ -309,8 +307,8 @@ test "the track at either end counts against a machine's reach" {
 }
 
 fn put_after(edit road: Project, name: Str, cut: Str) {
-  id = site(road, cut)
-  road.sites[site(road, name)].after.push(id)
+  id = site_named(road, cut)
+  road.sites[site_named(road, name)].after.push(id)
 }
 
 test "a cut or a fill can't be begun until the cuts that it's after are dug out" {

@@ -1,5 +1,5 @@
 import random
-import ./project { MachineId }
+import ./project { MachineId, site_named }
 import ./reader
 import ./rules { Plan }
 
@@ -232,10 +232,6 @@ fn passed_back(trips: [(Str, Str, Int, Int)]) -> List<Int> {
 
   pass_deadlines_back(road, edit list)
   list.map(haul => haul.due.day)
-}
-
-fn site_named(road: Project, name: Str) -> SiteId {
-  SiteId.at(road.sites, road.sites.find_where(site => site.name == name) else panic("no such site"))
 }
 
 test "a deadline is passed to every lower layer, and not just the next" {
