@@ -30,7 +30,10 @@ pub data Outcome { plan: Plan, possible_saving: i128 }
 // A cut's soil that has nowhere to go, or a layer's volume that nothing fills, in compacted m³.
 pub data Gap { site: SiteId, volume: Int }
 
-pub type Obstacle = soil | layer_order | out_of_tries
+pub type Obstacle =
+  | soil           // There'd be no plan even if the work could be done in any order.
+  | order_of_work  // No plan fills lower layers first, digs in order and keeps the dates.
+  | out_of_tries
 
 // If the obstacle is soil, no order of work leaves less than `gaps`. Otherwise there's a plan for
 // all but those.
@@ -104,7 +107,7 @@ pub fn plan(road: Project, max_tries: Size) -> Outcome fails NoPlan {
   open_cost = search.least_open_cost()
   Found { moves, days, cost, .. } = search.best else {
     drafts = search.drafts else panic("a search begins with a plan or drafts")
-    obstacle: Obstacle = if open_cost is none { :layer_order } else { :out_of_tries }
+    obstacle: Obstacle = if open_cost is none { :order_of_work } else { :out_of_tries }
     fail NoPlan { obstacle, gaps: gaps_after(road, drafts.nearest_attempt(problem)) }
   }
 

@@ -93,7 +93,7 @@ test "the lower layer is bought early instead, if that's cheaper than a pile" {
 }
 
 test "with no yard, the order of the layers can rule out every plan" {
-  expect planned(stripped_early) == ["layer_order: Strip 80", "layer_order: Flat/cover 80"]
+  expect planned(stripped_early) == ["order_of_work: Strip 80", "order_of_work: Flat/cover 80"]
 }
 
 // The strip can only go to a cover, and only West's core can be built in time, with dear rock.
@@ -217,7 +217,7 @@ fn compare_with_model(seed: u64) -> Text { compare_with_least(World.random(seed)
 fn compare_with_least(world: World) -> Text {
   road = reader.read(world.project_file()) catch e { panic("line {e.line_number}: {e.message}") }
   least = world.least_cost() else {
-    expect plan(road, 1_000_000) fails NoPlan { obstacle: :soil | :layer_order, .. }
+    expect plan(road, 1_000_000) fails NoPlan { obstacle: :soil | :order_of_work, .. }
     _ = plan(road, 0) catch e { return "no plan: {e.obstacle.name}" }
     panic("a short search found a plan where there's none")
   }
@@ -294,7 +294,7 @@ test "worlds in which the first dive comes to a dead end, and a draft is the pla
 }
 
 test "worlds in which only the order of the layers rules out a plan" {
-  expect compare_with_model(each(79, 303)) == "no plan: layer_order"
+  expect compare_with_model(each(79, 303)) == "no plan: order_of_work"
   expect compare_with_model(each(1943, 4139)) == "no plan: out_of_tries"
 }
 
@@ -343,7 +343,7 @@ test "easy sections don't keep the search from finding a plan, or that there's n
 
   road = reader.read(whole.project_file())
   if hard.least_cost() is none {
-    expect plan(road, 300) fails NoPlan { obstacle: :layer_order, .. }
+    expect plan(road, 300) fails NoPlan { obstacle: :order_of_work, .. }
     return
   }
 
@@ -717,5 +717,5 @@ test "the nearest attempt doesn't count on a smaller cut than can be written" {
     fill Verge from=300 to=400
       layer cover volume=1 carries_road=no only=puff
     """)
-    == ["layer_order: Sod 81", "layer_order: Flat/cover 80", "layer_order: Verge/cover 1"]
+    == ["order_of_work: Sod 81", "order_of_work: Flat/cover 80", "order_of_work: Verge/cover 1"]
 }

@@ -218,10 +218,11 @@ pub fn no_plan_text(road: Project, no_plan: NoPlan, tries: Size) -> Text {
   var lines: List<Text> = [
     match no_plan.obstacle {
       :soil => "no plan is possible. At best:"
-      :layer_order if road.has_digging_order() => {
+      :order_of_work if road.has_digging_order() => {
         "no plan can fill lower layers first, dig in order and keep the dates. The nearest attempt:"
       }
-      :layer_order => "no plan can fill lower layers first and keep the dates. The nearest attempt:"
+      :order_of_work =>
+        "no plan can fill lower layers first and keep the dates. The nearest attempt:"
       :out_of_tries => {
         "no plan was found, but raising {tries_text(tries)} might find one. The nearest attempt:"
       }

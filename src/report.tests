@@ -131,7 +131,7 @@ test "a search that gave up doesn't call the project impossible" {
 }
 
 test "a project that fails on the order of its layers says so" {
-  expect no_plan_text(reader.read(road_text), NoPlan { obstacle: :layer_order, gaps: [] }, 7)
+  expect no_plan_text(reader.read(road_text), NoPlan { obstacle: :order_of_work, gaps: [] }, 7)
     .starts_with("no plan can fill lower layers first")
 }
 

@@ -337,11 +337,11 @@ fn Deadlines.add(edit self, road: Project, haul: Haul) {
 
   sources = haul.shares.flat_map(share => road.sites[share.source].after)
   awaited = sources + road.sites[haul.from].after + road.sites[haul.to].after
-  bring_forward(edit @cuts, awaited, haul.due)
+  make_due_by(edit @cuts, awaited, haul.due)
 }
 
 // Makes some cuts due by a day, if they aren't already.
-fn bring_forward(edit dates: Map<SiteId, Date>, cuts: [SiteId], day: Date) {
+fn make_due_by(edit dates: Map<SiteId, Date>, cuts: [SiteId], day: Date) {
   claim every cut in cuts { dates.get(cut) is some(due) and due <= day }
   claim every cut, before in old dates { dates.get(cut) is some(due) and due <= before }
 
