@@ -50,11 +50,10 @@ pub fn Order.has_same_start(self, other: Order, site: SiteId) -> Bool {
 pub type Stages { of_site: List<Size>, awaited: BitSet }
 
 pub fn Stages.of(road: Project) -> Stages {
-  var stages = Stages { of_site: [], awaited: BitSet() }
+  var stages = Stages { of_site: [], awaited: road.awaited_cuts() }
   for site in road.sites {
     stage = site.after.map(cut => stages.of_site[Int(cut)] + 1).max() else 0
     stages.of_site.push(stage)
-    for cut in site.after { stages.awaited.add(Int(cut)) }
   }
 
   stages

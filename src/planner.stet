@@ -127,10 +127,16 @@ fn rerouted(road: Project, found: [Move]) -> (List<Move>, List<Days>) {
   claim piles_are_needed(road, result.0, result.1)
 
   yards = routes.yards(road)
+  awaited = road.awaited_cuts()
   var moves = copy found
   loop {
     days = schedule.first_days(road, moves) catch _ { panic("the moves had no clash") }
-    cheapest = List.filled_by(moves.size, at => cheapest_on(road, yards, moves[at], days[at]))
+    cheapest = List.filled_by(moves.size, at => {
+      // If something waits for a move's cut, another route might hold that up, so it keeps its own.
+      move = moves[at]
+      if awaited.has(Int(move.source)) { move } else { cheapest_on(road, yards, move, days[at]) }
+    })
+
     if cheapest != moves {
       moves = cheapest
     } else {
@@ -158,10 +164,7 @@ fn with_fewer_piles(road: Project, found: [Move]) -> List<Move>? {
   if moves == found { none } else { moves }
 }
 
-// If something waits for the move's cut, another route might hold that up, so it keeps its own.
 fn cheapest_on(road: Project, yards: [SiteId], move: Move, days: Days) -> Move {
-  if is_awaited(road, move.source) { return move }
-
   source = road.sites[move.source]
   sink = road.sites[move.sink]
   allowed = Allowed {
@@ -173,8 +176,6 @@ fn cheapest_on(road: Project, yards: [SiteId], move: Move, days: Days) -> Move {
     else panic("the move's own route delivers on its day")
   Move { ..move, route }
 }
-
-fn is_awaited(road: Project, cut: SiteId) -> Bool { road.sites.any(site => site.after.has(cut)) }
 
 spec fn piles_are_needed(road: Project, moves: [Move], days: [Days]) -> Bool {
   every at, move in moves {

@@ -1,5 +1,6 @@
 // What the engineer supplies: the soils, the machines, the bridges, and the sites where soil is dug
 // or put.
+import bitset { BitSet }
 import time { Date }
 
 // The upper limits are far beyond any road. They keep every sum and product exact.
@@ -100,6 +101,20 @@ pub fn Project.each_prerequisite(self, id: SiteId, visit: fn(SiteId)) {
 }
 
 pub fn Project.has_digging_order(self) -> Bool { @sites.any(site => not site.after.is_empty()) }
+
+// The positions of the cuts that some site is after.
+pub fn Project.awaited_cuts(self) -> BitSet {
+  claim every cut: SiteId {
+    result.has(Int(cut)) == any site in @sites { site.after.has(cut) }
+  }
+
+  var cuts = BitSet()
+  for site in @sites {
+    for cut in site.after { cuts.add(Int(cut)) }
+  }
+
+  cuts
+}
 
 // Stands for "no date" at either end of a window.
 pub const first_day = Date { year: 0, month: 1, day: 1 }
