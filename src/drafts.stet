@@ -28,7 +28,7 @@ fn Drafts.around(problem: Problem, moves: [Move]) -> Drafts {
   Drafts { current: draft, best: draft, rng }
 }
 
-fn Drafts.is_short(self) -> Bool { shortfall(@best.solution) > 0 }
+fn Drafts.is_short(self) -> Bool { @best.solution.shortfall() > 0 }
 
 // The best draft's moves, if it's a plan and hasn't been taken before.
 fn Drafts.take_plan(edit self, problem: Problem) -> List<Move>? {
@@ -71,8 +71,8 @@ fn Drafts.revise(edit self, problem: Problem, root: Attempt) {
   if not @accepts(solution, wish) { return }
 
   @current = Draft { timetable, transport, solution }
-  if shortfall(@current.solution) < shortfall(@best.solution) { @idle = 0 }
-  if rank(@current.solution) < rank(@best.solution) {
+  if @current.solution.shortfall() < @best.solution.shortfall() { @idle = 0 }
+  if @current.solution.rank() < @best.solution.rank() {
     @best = @current
     @is_best_new = true
   }
@@ -96,8 +96,8 @@ fn Drafts.wish(edit self, problem: Problem, root: Attempt) -> Move? {
 // wish's volume may go short, until patience runs out and that begins again. The 30 was tuned on
 // tight roads.
 fn Drafts.accepts(self, solution: Solution, wish: Move) -> Bool {
-  if not @is_short() { return rank(solution) <= rank(@current.solution) }
+  if not @is_short() { return solution.rank() <= @current.solution.rank() }
 
   leeway = wish.placed * (@idle % patience) / 30
-  shortfall(solution) <= max(shortfall(@current.solution), shortfall(@best.solution) + leeway)
+  solution.shortfall() <= max(@current.solution.shortfall(), @best.solution.shortfall() + leeway)
 }

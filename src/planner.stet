@@ -60,9 +60,11 @@ type Attempt { choices: List<Choice>, terms: Terms, transport: Transport, soluti
 // An attempt that's been put aside. It's solved again when its turn comes, which saves memory.
 data Branch { choices: List<Choice>, cost: i128 }
 
-// A plan's moves, on their final routes, and what they cost. Of plans that tie, the one to print is
-// the first that a dive comes to at that cost. So the drafts don't change it, or its rounding.
-data Found { moves: List<Move>, days: List<Days>, cost: i128, wins_ties: Bool = false }
+// A plan's moves, on their final routes, and what they cost.
+//
+// Equally cheap plans can differ in their rounding. The one to print is the first that a dive comes
+// to at that cost, so that the drafts don't change it. Any other only stands in for that one.
+data Found { moves: List<Move>, days: List<Days>, cost: i128, is_stand_in: Bool = true }
 
 // It isn't told how many tries it has, so a longer search always begins with a shorter one.
 type Search {
@@ -91,7 +93,7 @@ pub fn plan(road: Project, max_tries: Size) -> Outcome fails NoPlan {
 
   problem = Problem.of(road)
   root = problem.first_attempt()
-  if shortfall(root.solution) > 0 {
+  if root.solution.shortfall() > 0 {
     fail NoPlan {
       obstacle: :soil,
       gaps: gaps_after(road, problem.moves(root.solution, root.terms)),
@@ -199,7 +201,7 @@ fn Search.begin(edit self, problem: Problem, root: Attempt) {
   if @best is not none { return }
 
   moves = problem.moves(attempt.solution, attempt.terms)
-  if shortfall(attempt.solution) == 0 { @offer(Found.of(problem.road, moves)) }
+  if attempt.solution.shortfall() == 0 { @offer(Found.of(problem.road, moves)) }
   var drafts = Drafts.around(problem, moves)
   drafts.repair(problem, root)
   @drafts = drafts
@@ -234,7 +236,15 @@ fn Search.revise(edit self, problem: Problem, root: Attempt, count: Int) {
 }
 
 fn Search.offer(edit self, take found: Found) {
-  if @best.map(best => found.rank() < best.rank()) else true { @best = found }
+  if @best.map(best => found.replaces(best)) else true { @best = found }
+}
+
+fn Found.replaces(self, best: Found) -> Bool {
+  if @is_stand_in { @cost < best.cost } else { best.gives_way_to_dive_at(@cost) }
+}
+
+fn Found.gives_way_to_dive_at(self, cost: i128) -> Bool {
+  cost < @cost or (cost == @cost and @is_stand_in)
 }
 
 // Rerouting saves more on some plans than on others, so they're only compared after it.
@@ -244,8 +254,6 @@ fn Found.of(road: Project, first_moves: [Move]) -> Found {
   Found { moves, days, cost }
 }
 
-fn Found.rank(self) -> (i128, Bool) { (@cost, not @wins_ties) }
-
 // Settles one clash after another, each in the better way, and puts the other way aside. Returns
 // the attempt that it stopped at.
 fn Search.dive(edit self, problem: Problem, take start: Attempt) -> Attempt {
@@ -253,7 +261,7 @@ fn Search.dive(edit self, problem: Problem, take start: Attempt) -> Attempt {
   while @is_promising(attempt.solution) {
     found = problem.clash(attempt) else {
       var own = Found.of(problem.road, problem.moves(attempt.solution, attempt.terms))
-      own.wins_ties = own.cost == attempt.solution.cost
+      own.is_stand_in = own.cost != attempt.solution.cost
       @offer(own)
       @drafts = none
       break
@@ -263,12 +271,12 @@ fn Search.dive(edit self, problem: Problem, take start: Attempt) -> Attempt {
     var better = problem.narrowed(attempt, [:early(clash)])
     var worse = problem.narrowed(attempt, [:late(clash)])
     @tries += 2
-    if rank(worse.solution) < rank(better.solution) { swap(edit better, edit worse) }
+    if worse.solution.rank() < better.solution.rank() { swap(edit better, edit worse) }
     if @is_promising(worse.solution) {
       @branches.push(Branch { choices: worse.choices, cost: worse.solution.cost }, is_cheaper)
     }
 
-    if shortfall(better.solution) > 0 { @note_dead_end(clash) }
+    if better.solution.shortfall() > 0 { @note_dead_end(clash) }
     attempt = better
   }
 
@@ -300,12 +308,12 @@ fn Search.note_dead_end(edit self, clash: Clash) {
 }
 
 fn Search.is_promising(self, solution: Solution) -> Bool {
-  shortfall(solution) == 0 and @would_improve(solution.cost)
+  solution.shortfall() == 0 and @would_improve(solution.cost)
 }
 
 // Whether a dive's plan at this cost would be the best yet.
 fn Search.would_improve(self, cost: i128) -> Bool {
-  @best.map(best => (cost, false) < best.rank()) else true
+  @best.map(best => best.gives_way_to_dive_at(cost)) else true
 }
 
 // The least that a plan in an untried branch could cost, or none if none could be an improvement.
@@ -315,12 +323,6 @@ fn Search.least_open_cost(self) -> i128? {
 }
 
 fn is_cheaper(a: Branch, b: Branch) -> Bool { a.cost < b.cost }
-
-fn shortfall(solution: Solution) -> Int {
-  solution.unsent.sum(each => each.amount) + solution.unmet.sum(each => each.amount)
-}
-
-fn rank(solution: Solution) -> (Int, i128) { (shortfall(solution), solution.cost) }
 
 fn Problem.of(road: Project) -> Problem {
   var problem = Problem { road, sources: [], sinks: [], yards: routes.yards(road) }
@@ -368,13 +370,13 @@ fn Problem.stripped_first(self, root: Attempt) -> Attempt? {
   }
 
   var attempt = @solved(terms)
-  if shortfall(attempt.solution) > 0 { return none }
+  if attempt.solution.shortfall() > 0 { return none }
 
-  while shortfall(attempt.solution) == 0 and @clash(attempt) is some(clash) {
+  while attempt.solution.shortfall() == 0 and @clash(attempt) is some(clash) {
     var better = @narrowed(attempt, [:early(clash)])
-    if rank(better.solution) > rank(attempt.solution) {
+    if better.solution.rank() > attempt.solution.rank() {
       late = @narrowed(attempt, [:late(clash)])
-      if rank(late.solution) < rank(better.solution) { better = late }
+      if late.solution.rank() < better.solution.rank() { better = late }
     }
 
     attempt = better

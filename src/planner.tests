@@ -248,7 +248,7 @@ fn ordered_world_with_a_clash(seed: u64) -> World {
     road = reader.read(world.project_file())
     problem = Problem.of(road)
     root = problem.first_attempt()
-    if shortfall(root.solution) == 0 and problem.clash(root) is not none { return world }
+    if root.solution.shortfall() == 0 and problem.clash(root) is not none { return world }
   }
 }
 
@@ -631,12 +631,12 @@ test "a draft that's been revised is the best under its timetable, and has no cl
   root = problem.first_attempt()
   var drafts = Drafts.around(problem, problem.moves(root.solution, root.terms))
   for _ in 0..10 {
-    before = rank(drafts.best.solution)
+    before = drafts.best.solution.rank()
     drafts.revise(problem, root)
     var afresh = problem.transport(drafts.current.timetable)
-    expect rank(drafts.current.solution) == rank(afresh.solve())
+    expect drafts.current.solution.rank() == afresh.solve().rank()
     expect schedule.first_days(road, drafts.current.moves(problem)) succeeds
-    expect rank(drafts.best.solution) == min(before, rank(drafts.current.solution))
+    expect drafts.best.solution.rank() == min(before, drafts.current.solution.rank())
   }
 }
 
@@ -647,7 +647,7 @@ fn world_with_soil_enough(edit rng: random.Rng, neighbor: World, has_plan: Bool)
     drawn = if rng.chance(0.7) { World.random_with_order(seed) } else { World.random(seed) }
     world = drawn.with_vehicles_of(neighbor)
     root = Problem.of(reader.read(world.project_file())).first_attempt()
-    if shortfall(root.solution) == 0 and (cents_alone(world) is not none) == has_plan {
+    if root.solution.shortfall() == 0 and (cents_alone(world) is not none) == has_plan {
       return world
     }
   }

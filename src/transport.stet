@@ -23,6 +23,13 @@ pub data Solution {
   cost: i128 = 0,
 }
 
+pub fn Solution.shortfall(self) -> Int {
+  @unsent.sum(each => each.amount) + @unmet.sum(each => each.amount)
+}
+
+// Of two solutions, the better has the lower rank.
+pub fn Solution.rank(self) -> (Int, i128) { (@shortfall(), @cost) }
+
 // One slack source and one slack sink follow the real ones, and take up whatever isn't moved. That
 // costs a required party the penalty, which is more than any path of real costs. A pair with no
 // route costs more than two penalties, so it's never used.
