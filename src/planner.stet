@@ -15,6 +15,7 @@ part drafts
 
 import random { Rng }
 import time { Date }
+import ./haul_list
 import ./order { Order, Stages }
 import ./project { Project, Site, SiteId, Window, always, compacted, max_volume, product_scale }
 import ./routes { Allowed, Route, Timing }
@@ -89,7 +90,7 @@ pub fn plan(road: Project, max_tries: Size) -> Outcome fails NoPlan {
 
   // Soil only goes through a pile if, on the day that it's delivered, going direct would cost more,
   // or something waits for its cut.
-  claim before schedule.hauls(_, moves, days) { piles_are_needed(road, moves, days) }
+  claim before haul_list.of_moves(_, moves, days) { piles_are_needed(road, moves, days) }
 
   problem = Problem.of(road)
   root = problem.first_attempt()
@@ -113,7 +114,7 @@ pub fn plan(road: Project, max_tries: Size) -> Outcome fails NoPlan {
     fail NoPlan { obstacle, gaps: gaps_after(road, drafts.nearest_attempt(problem)) }
   }
 
-  checked = Plan.checked(road, schedule.hauls(road, moves, days)) catch rule {
+  checked = Plan.checked(road, haul_list.of_moves(road, moves, days)) catch rule {
     panic("the planner broke the rule {rule.name}")
   }
 
