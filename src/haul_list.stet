@@ -2,14 +2,27 @@
 import time { Date }
 import ./deadlines
 import ./project { Dug, Factor, MachineId, Project, SiteId, SoilId, product_scale }
-import ./routes { Leg }
+import ./routes { Detour }
 import ./rules { Haul, Share }
 import ./schedule { Days, Move }
 
 // Each cut's moves have to add up to its compacted volume.
+//
+// It takes two passes, because the order and the dates depend on each other. Deadlines are passed
+// back along a list in working order, but that order puts the most urgent hauls first. And soil
+// goes to a yard in one haul for each date that it's due there, so those hauls can't be made until
+// the deadlines are known. In the first pass, an empty haul stands in for them. It holds up
+// whatever waits for its cut, and takes on that deadline.
 pub fn of_moves(road: Project, moves: [Move], days: [Days]) -> List<Haul> {
-  var list = List<Haul>()
-  var to_yards = Map<(SiteId, SiteId), Haul>()  // by source and yard, with no volume yet
+  unlisted = combined(deliveries_of(road, moves, days)) + empty_hauls_to_yards(road, moves, days)
+  var outline = in_working_order(road, unlisted)
+  deadlines.pass_back(road, edit outline)
+  in_working_order(road, with_piles_stocked(road, outline))
+}
+
+// For each move, the haul that ends at its layer or dump. They're in the order of their sources.
+fn deliveries_of(road: Project, moves: [Move], days: [Days]) -> List<Haul> {
+  var deliveries = List<Haul>()
   by_source = List.filled_by(moves.size, at => at).sorted_by(at => Int(moves[at].source))
   for group in by_source.chunks_by(at => Int(moves[at].source)) {
     source = moves[group[0]].source
@@ -24,35 +37,38 @@ pub fn of_moves(road: Project, moves: [Move], days: [Days]) -> List<Haul> {
 
     for position, dug in share_out(total, volumes, factor) {
       Move { sink, placed, route, .. } = moves[group[position]]
-      Days { cleared, delivered } = days[group[position]]
-      list.push(Haul {
+      deliveries.push(Haul {
         from: route.detour?.yard else source,
         to: sink,
         soil,
         machine: route.delivery.machine,
-        day: delivered,
+        day: days[group[position]].delivered,
         due: route.delivery.window.last,
         shares: [Share { source, dug, placed }],
       })
-
-      if route.detour is some(detour) {
-        Leg { machine, window, .. } = detour.leg
-        to_yards[(source, detour.yard)] = Haul {
-          from: source,
-          to: detour.yard,
-          soil,
-          machine,
-          day: max(window.first, cleared),
-          due: window.last,
-          shares: [Share { source, dug: 0, placed: 0 }],
-        }
-      }
     }
   }
 
-  list = in_working_order(road, combined(list) + to_yards.values())
-  deadlines.pass_back(road, edit list)
-  in_working_order(road, with_piles_stocked(road, list))
+  deliveries
+}
+
+// A haul with no volume yet from each source to each yard that its soil waits in.
+fn empty_hauls_to_yards(road: Project, moves: [Move], days: [Days]) -> List<Haul> {
+  var found = Map<(SiteId, SiteId), Haul>()
+  for at, Move { source, route, .. } in moves {
+    Detour { yard, leg } = route.detour else continue
+    found[(source, yard)] = Haul {
+      from: source,
+      to: yard,
+      soil: routes.soil_of(road.sites[source]),
+      machine: leg.machine,
+      day: max(leg.window.first, days[at].cleared),
+      due: leg.window.last,
+      shares: [Share { source, dug: 0, placed: 0 }],
+    }
+  }
+
+  found.values()
 }
 
 // All that a share's cost depends on, apart from its volume.
