@@ -83,7 +83,7 @@ fn Drafts.wish(edit self, problem: Problem, root: Attempt) -> Move? {
   aim: Aim = if @is_short() { :less_shortfall } else { :less_cost }
   (source, sink) = try @rng.choice(@current.transport.wanted_routes(root.transport, aim))
   (from, to) = (problem.sources[source], problem.sinks[sink])
-  room = [from, to].map(id => party(problem.road, problem.road.sites[id], max_volume).amount)
+  room = [from, to].map(id => problem.road.capacity(problem.road.sites[id]) else max_volume)
   Move {
     source: from,
     sink: to,

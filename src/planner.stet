@@ -17,7 +17,7 @@ import random { Rng }
 import time { Date }
 import ./haul_list
 import ./order { Order, Stages }
-import ./project { Project, Site, SiteId, Window, always, compacted, max_volume, product_scale }
+import ./project { Project, Site, SiteId, Window, always, compacted, max_volume }
 import ./routes { Allowed, Route, Timing }
 import ./rules { Plan }
 import ./schedule { Days, Move }
@@ -338,22 +338,6 @@ fn Problem.of(road: Project) -> Problem {
   problem
 }
 
-// A pit or a dump with no limit gets one that the whole road couldn't use up.
-fn party(road: Project, site: Site, unlimited: Size) -> Party {
-  amount = match site.role {
-    :cut(cut) => compacted(cut.volume, road.soils[cut.soil].factor)
-    :layer(layer) => layer.volume
-    :pit(pit) => {
-      factor = road.soils[pit.soil].factor
-      pit.limit.map(limit => limit.units * factor.units / product_scale) else unlimited
-    }
-    :dump(dump) => dump.limit else unlimited
-    :yard(_) => 0
-  }
-
-  Party { amount, is_required: site.role is :cut(_) | :layer(_) }
-}
-
 fn Problem.first_attempt(self) -> Attempt {
   @solved(Terms { order: Frozen.of(Order.of(@road)), days: List.filled(@road.sites.size, always) })
 }
@@ -393,12 +377,16 @@ fn Problem.solved(self, take terms: Terms) -> Attempt {
 }
 
 fn Problem.transport(self, timing: any Timing) -> Transport {
-  unlimited = @road.sites.sum(site => party(@road, site, 0).amount)
-  Transport(
-    @sources.map(id => party(@road, @road.sites[id], unlimited)),
-    @sinks.map(id => party(@road, @road.sites[id], unlimited)),
-    (source, sink) => @cost(source, sink, timing),
-  )
+  Transport(@parties(@sources), @parties(@sinks), (source, sink) => @cost(source, sink, timing))
+}
+
+// A pit or a dump with no limit gets one that the whole road couldn't use up.
+fn Problem.parties(self, ids: [SiteId]) -> List<Party> {
+  unlimited = @road.sites.filter_map(site => @road.capacity(site)).sum()
+  ids.map(id => Party {
+    amount: @road.capacity(@road.sites[id]) else unlimited,
+    is_required: @road.required_volume(@road.sites[id]) is not none,
+  })
 }
 
 fn Problem.narrowed(self, parent: Attempt, choices: [Choice]) -> Attempt {
@@ -529,9 +517,9 @@ fn Problem.clash(self, attempt: Attempt) -> Clash? {
 fn gaps_after(road: Project, moves: [Move]) -> List<Gap> {
   var gaps = List<Gap>()
   for id: SiteId, site in road.sites {
-    Party { amount, is_required } = party(road, site, 0)
-    volume = amount - moved_at(moves, id)
-    if is_required and volume > 0 { gaps.push(Gap { site: id, volume }) }
+    required = road.required_volume(site) else continue
+    volume = required - moved_at(moves, id)
+    if volume > 0 { gaps.push(Gap { site: id, volume }) }
   }
 
   gaps

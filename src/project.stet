@@ -116,6 +116,25 @@ pub fn Project.awaited_cuts(self) -> BitSet {
   cuts
 }
 
+// The compacted volume that a cut has to give, or a layer has to get. No other site has one.
+pub fn Project.required_volume(self, site: Site) -> Size? {
+  match site.role {
+    :cut(cut) => compacted(cut.volume, @soils[cut.soil].factor)
+    :layer(layer) => layer.volume
+    :pit(_) | :dump(_) | :yard(_) => none
+  }
+}
+
+// The most compacted m³ that can come from a site or end up in it, or none if it has no limit.
+pub fn Project.capacity(self, site: Site) -> Size? {
+  match site.role {
+    :cut(_) | :layer(_) => @required_volume(site)
+    :pit(pit) => pit.limit.map(limit => limit.units * @soils[pit.soil].factor.units / product_scale)
+    :dump(dump) => dump.limit
+    :yard(_) => 0
+  }
+}
+
 // Stands for "no date" at either end of a window.
 pub const first_day = Date { year: 0, month: 1, day: 1 }
 pub const last_day = Date { year: 9999, month: 12, day: 31 }
