@@ -17,13 +17,14 @@ import random { Rng }
 import time { Date }
 import ./haul_list
 import ./order { Order, Stages }
+import ./problem { Problem, compacted_rate }
 import ./project { Project, Site, SiteId, Window, always, compacted, max_volume }
 import ./rerouting { piles_are_needed, rerouted }
-import ./routes { Allowed, Route, Timing }
+import ./routes { Allowed, Timing }
 import ./rules { Plan }
 import ./schedule { Days, Move }
 import ./timetable { Timetable }
-import ./transport { Aim, Cost, Party, Solution, Transport }
+import ./transport { Aim, Solution, Transport }
 
 // If the search ran out of tries, another plan might cost up to `possible_saving` less, at a rate's
 // scale. It's 0 if this plan is the cheapest.
@@ -40,9 +41,6 @@ pub type Obstacle =
 // If the obstacle is soil, no order of work leaves less than `gaps`. Otherwise there's a plan for
 // all but those.
 pub data NoPlan { obstacle: Obstacle, gaps: List<Gap> }
-
-// The sites in the order of the transportation problem's sources and sinks.
-type Problem { road: read Project, sources: List<SiteId>, sinks: List<SiteId>, yards: List<SiteId> }
 
 // Some haul needs a site to be finished by a day, or before another site is, and it may not be.
 data Clash { site: SiteId, deadline: Deadline }
@@ -94,12 +92,9 @@ pub fn plan(road: Project, max_tries: Size) -> Outcome fails NoPlan {
   claim before haul_list.of_moves(_, moves, days) { piles_are_needed(road, moves, days) }
 
   problem = Problem.of(road)
-  root = problem.first_attempt()
+  root = Attempt.root(problem)
   if root.solution.shortfall() > 0 {
-    fail NoPlan {
-      obstacle: :soil,
-      gaps: gaps_after(road, problem.moves(root.solution, root.terms)),
-    }
+    fail NoPlan { obstacle: :soil, gaps: gaps_after(road, root.moves(problem)) }
   }
 
   var search = Search { branches: Heap() }
@@ -127,7 +122,7 @@ pub fn plan(road: Project, max_tries: Size) -> Outcome fails NoPlan {
 // Follows the first line of search, which is all that a search with no tries does. A dive from the
 // root of a long stripped road can take minutes, so stripping first goes before that.
 fn Search.begin(edit self, problem: Problem, root: Attempt) {
-  stripped = problem.stripped_first(root)
+  stripped = stripped_first(problem, root)
   if stripped is not none {
     @branches.push(Branch { choices: [], cost: root.solution.cost }, is_cheaper)
   }
@@ -135,7 +130,7 @@ fn Search.begin(edit self, problem: Problem, root: Attempt) {
   attempt = stripped else @dive(problem, root)
   if @best is not none { return }
 
-  moves = problem.moves(attempt.solution, attempt.terms)
+  moves = attempt.moves(problem)
   if attempt.solution.shortfall() == 0 { @offer(Found.of(problem.road, moves)) }
   var drafts = Drafts.around(problem, moves)
   drafts.repair(problem, root)
@@ -154,7 +149,7 @@ fn Search.go_on(edit self, problem: Problem, root: Attempt) {
   branch = @branches.pop(is_cheaper) else panic("a branch is open")
   before = @tries
   @tries += 1
-  _ = @dive(problem, problem.narrowed(root, branch.choices))
+  _ = @dive(problem, root.narrowed(problem, branch.choices))
 
   // A revision takes as long as several tries.
   tries_per_revision = if @best is none { 4 } else { 20 }
@@ -194,8 +189,8 @@ fn Found.of(road: Project, first_moves: [Move]) -> Found {
 fn Search.dive(edit self, problem: Problem, take start: Attempt) -> Attempt {
   var attempt = start
   while @is_promising(attempt.solution) {
-    found = problem.clash(attempt) else {
-      var own = Found.of(problem.road, problem.moves(attempt.solution, attempt.terms))
+    found = attempt.clash(problem) else {
+      var own = Found.of(problem.road, attempt.moves(problem))
       own.is_stand_in = own.cost != attempt.solution.cost
       @offer(own)
       @drafts = none
@@ -203,8 +198,8 @@ fn Search.dive(edit self, problem: Problem, take start: Attempt) -> Attempt {
     }
 
     clash = @unsettled_dead_end(attempt) else found
-    var better = problem.narrowed(attempt, [:early(clash)])
-    var worse = problem.narrowed(attempt, [:late(clash)])
+    var better = attempt.narrowed(problem, [:early(clash)])
+    var worse = attempt.narrowed(problem, [:late(clash)])
     @tries += 2
     if worse.solution.rank() < better.solution.rank() { swap(edit better, edit worse) }
     if @is_promising(worse.solution) {
@@ -259,42 +254,77 @@ fn Search.least_open_cost(self) -> i128? {
 
 fn is_cheaper(a: Branch, b: Branch) -> Bool { a.cost < b.cost }
 
-fn Problem.of(road: Project) -> Problem {
-  var problem = Problem { road, sources: [], sinks: [], yards: routes.yards(road) }
-  for id: SiteId, site in road.sites {
-    match site.role {
-      :cut(_) | :pit(_) => problem.sources.push(id)
-      :layer(_) | :dump(_) => problem.sinks.push(id)
-      :yard(_) => {}
-    }
-  }
-
-  problem
+// The attempt that has made no choices.
+fn Attempt.root(problem: Problem) -> Attempt {
+  road = problem.road
+  Attempt.under(problem, Terms {
+    order: Frozen.of(Order.of(road)),
+    days: List.filled(road.sites.size, always),
+  })
 }
 
-fn Problem.first_attempt(self) -> Attempt {
-  @solved(Terms { order: Frozen.of(Order.of(@road)), days: List.filled(@road.sites.size, always) })
+fn Attempt.under(problem: Problem, take terms: Terms) -> Attempt {
+  var transport = problem.transport(terms)
+  solution = transport.solve()
+  Attempt { choices: [], terms, transport, solution }
+}
+
+fn Attempt.narrowed(self, problem: Problem, choices: [Choice]) -> Attempt {
+  var terms = @terms
+  for choice in choices { terms.narrow(problem.road, choice) }
+  var transport = @transport
+  problem.retime(edit transport, @terms, terms, loosest: @transport)
+  solution = transport.solve()
+  Attempt { choices: @choices + choices, terms, transport, solution }
+}
+
+fn Attempt.moves(self, problem: Problem) -> List<Move> { problem.moves(@solution, @terms) }
+
+// Something that keeps it from being a plan, and that no choice has settled yet. If a whole
+// conflict had been settled, one of its routes would have been ruled out.
+fn Attempt.clash(self, problem: Problem) -> Clash? {
+  _ = schedule.first_days(problem.road, @moves(problem)) catch conflict {
+    open = match conflict {
+      :late(chain, day) => {
+        site = chain.first_where(id => day < @terms.days[Int(id)].last)
+        site.map(id => Clash { site: id, deadline: :day(day) })
+      }
+      :circle(sites) => {
+        links = List.filled_by(sites.size, at => Clash {
+          site: sites[(at + 1) % sites.size],
+          deadline: :finish_of(sites[at]),
+        })
+
+        links.first_where(link => not @has_settled(link))
+      }
+    }
+
+    return open else panic("a conflict has a clash that isn't settled")
+  }
+
+  none
 }
 
 // A plan among those that strip the whole road first, which have far fewer clashes, or a dead end.
 // It's none if the road has no need of that, or can't be stripped first.
-fn Problem.stripped_first(self, root: Attempt) -> Attempt? {
-  if not @road.has_digging_order() or @clash(root) is none { return none }
+fn stripped_first(problem: Problem, root: Attempt) -> Attempt? {
+  road = problem.road
+  if not road.has_digging_order() or root.clash(problem) is none { return none }
 
-  var terms = Terms { ..root.terms, stages: Frozen.of(Stages.of(@road)) }
+  var terms = Terms { ..root.terms, stages: Frozen.of(Stages.of(road)) }
 
   // Every plan meets these deadlines, and each that's set now is a clash the less.
-  for id: SiteId, site in @road.sites {
-    terms.narrow(@road, :early(Clash { site: id, deadline: :day(site.window.last) }))
+  for id: SiteId, site in road.sites {
+    terms.narrow(road, :early(Clash { site: id, deadline: :day(site.window.last) }))
   }
 
-  var attempt = @solved(terms)
+  var attempt = Attempt.under(problem, terms)
   if attempt.solution.shortfall() > 0 { return none }
 
-  while attempt.solution.shortfall() == 0 and @clash(attempt) is some(clash) {
-    var better = @narrowed(attempt, [:early(clash)])
+  while attempt.solution.shortfall() == 0 and attempt.clash(problem) is some(clash) {
+    var better = attempt.narrowed(problem, [:early(clash)])
     if better.solution.rank() > attempt.solution.rank() {
-      late = @narrowed(attempt, [:late(clash)])
+      late = attempt.narrowed(problem, [:late(clash)])
       if late.solution.rank() < better.solution.rank() { better = late }
     }
 
@@ -302,55 +332,6 @@ fn Problem.stripped_first(self, root: Attempt) -> Attempt? {
   }
 
   attempt
-}
-
-fn Problem.solved(self, take terms: Terms) -> Attempt {
-  var transport = @transport(terms)
-  solution = transport.solve()
-  Attempt { choices: [], terms, transport, solution }
-}
-
-fn Problem.transport(self, timing: any Timing) -> Transport {
-  Transport(@parties(@sources), @parties(@sinks), (source, sink) => @cost(source, sink, timing))
-}
-
-// A pit or a dump with no limit gets one that the whole road couldn't use up.
-fn Problem.parties(self, ids: [SiteId]) -> List<Party> {
-  unlimited = @road.sites.filter_map(site => @road.capacity(site)).sum()
-  ids.map(id => Party {
-    amount: @road.capacity(@road.sites[id]) else unlimited,
-    is_required: @road.required_volume(@road.sites[id]) is not none,
-  })
-}
-
-fn Problem.narrowed(self, parent: Attempt, choices: [Choice]) -> Attempt {
-  var terms = parent.terms
-  for choice in choices { terms.narrow(@road, choice) }
-  var transport = parent.transport
-  @retime(edit transport, parent.terms, terms, loosest: parent.transport)
-  solution = transport.solve()
-  Attempt { choices: parent.choices + choices, terms, transport, solution }
-}
-
-// Changes the costs under one timing to those under another. Neither has a route that `loosest`
-// lacks.
-fn Problem.retime<T: Timing>(
-  self,
-  edit transport: Transport,
-  before: T,
-  after: T,
-  loosest: Transport,
-) {
-  sources = List.filled_by(@sources.size, at => at)
-  changed = sources.filter(source => after.differs_at(before, @sources[source]))
-  for sink, to in @sinks {
-    for source in if after.differs_at(before, to) { sources[..] } else { changed[..] } {
-      from = @sources[source]
-      if loosest.has_route(source, sink) and after.allowed(from, to) != before.allowed(from, to) {
-        transport.set_cost(source, sink, @cost(source, sink, after))
-      }
-    }
-  }
 }
 
 fn Choice.clash(self) -> Clash {
@@ -396,55 +377,6 @@ Terms is Timing {
       or not @order.has_same_start(other.order, site)
       or (@stages is none) != (other.stages is none)
   }
-}
-
-fn Problem.route(self, source: Size, sink: Size, timing: any Timing) -> Route? {
-  (from, to) = (@sources[source], @sinks[sink])
-  routes.cheapest(@road, @yards, @road.sites[from], @road.sites[to], try timing.allowed(from, to))
-}
-
-fn Problem.cost(self, source: Size, sink: Size, timing: any Timing) -> Cost? {
-  compacted_rate(@road, @sources[source], try @route(source, sink, timing))
-}
-
-// The rate for each compacted cubic meter, where a route's is for each one dug.
-fn compacted_rate(road: Project, source: SiteId, route: Route) -> Cost {
-  factor = road.soils[routes.soil_of(road.sites[source])].factor
-  route.rate.mul_div(1000, factor.units, :half_up) else panic("prices and distances are limited")
-}
-
-fn Problem.moves(self, solution: Solution, timing: any Timing) -> List<Move> {
-  solution.shipments.map(shipment => Move {
-    source: @sources[shipment.source],
-    sink: @sinks[shipment.sink],
-    placed: shipment.amount,
-    route: @route(shipment.source, shipment.sink, timing) else panic("a shipment has a route"),
-  })
-}
-
-// Something that keeps an attempt from being a plan, and that no choice has settled yet. If a whole
-// conflict had been settled, one of its routes would have been ruled out.
-fn Problem.clash(self, attempt: Attempt) -> Clash? {
-  _ = schedule.first_days(@road, @moves(attempt.solution, attempt.terms)) catch conflict {
-    open = match conflict {
-      :late(chain, day) => {
-        site = chain.first_where(id => day < attempt.terms.days[Int(id)].last)
-        site.map(id => Clash { site: id, deadline: :day(day) })
-      }
-      :circle(sites) => {
-        links = List.filled_by(sites.size, at => Clash {
-          site: sites[(at + 1) % sites.size],
-          deadline: :finish_of(sites[at]),
-        })
-
-        links.first_where(link => not attempt.has_settled(link))
-      }
-    }
-
-    return open else panic("a conflict has a clash that isn't settled")
-  }
-
-  none
 }
 
 // What some moves leave in the cuts, and short in the layers.

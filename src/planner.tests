@@ -247,8 +247,8 @@ fn ordered_world_with_a_clash(seed: u64) -> World {
     world = World.random_with_order(u64(rng.below(1 << 40)))
     road = reader.read(world.project_file())
     problem = Problem.of(road)
-    root = problem.first_attempt()
-    if root.solution.shortfall() == 0 and problem.clash(root) is not none { return world }
+    root = Attempt.root(problem)
+    if root.solution.shortfall() == 0 and root.clash(problem) is not none { return world }
   }
 }
 
@@ -326,7 +326,7 @@ fn world_with_a_choice(edit rng: random.Rng, neighbor: World) -> World {
     world = World.random(u64(rng.below(1 << 40))).with_vehicles_of(neighbor)
     road = reader.read(world.project_file())
     problem = Problem.of(road)
-    has_clash = problem.clash(problem.first_attempt()) is not none
+    has_clash = Attempt.root(problem).clash(problem) is not none
     if has_clash and cents_alone(world) is not none { return world }
   }
 }
@@ -494,7 +494,7 @@ test "a search that stops at a dead end doesn't say that the whole cost might be
 ) {
   road = reader.read(ordered_world_with_a_clash(each(1728, seed)).project_file())
   outcome = plan(road, 0) catch _ { return }
-  least = Problem.of(road).first_attempt().solution.cost
+  least = Attempt.root(Problem.of(road)).solution.cost
   expect outcome.possible_saving <= total_cents(outcome) * 1000 - least
 }
 
@@ -628,8 +628,8 @@ test "a draft that's been revised is the best under its timetable, and has no cl
     stripped_road(seed, "", "after=?"),
   )
   problem = Problem.of(road)
-  root = problem.first_attempt()
-  var drafts = Drafts.around(problem, problem.moves(root.solution, root.terms))
+  root = Attempt.root(problem)
+  var drafts = Drafts.around(problem, root.moves(problem))
   for _ in 0..10 {
     before = drafts.best.solution.rank()
     drafts.revise(problem, root)
@@ -646,7 +646,7 @@ fn world_with_soil_enough(edit rng: random.Rng, neighbor: World, has_plan: Bool)
     seed = u64(rng.below(1 << 40))
     drawn = if rng.chance(0.7) { World.random_with_order(seed) } else { World.random(seed) }
     world = drawn.with_vehicles_of(neighbor)
-    root = Problem.of(reader.read(world.project_file())).first_attempt()
+    root = Attempt.root(Problem.of(reader.read(world.project_file())))
     if root.solution.shortfall() == 0 and (cents_alone(world) is not none) == has_plan {
       return world
     }
