@@ -16,13 +16,12 @@ part drafts
 import random { Rng }
 import time { Date }
 import ./haul_list
-import ./order { Order, Stages }
 import ./problem { Problem, compacted_rate }
 import ./project { Project, Site, SiteId, Window, always, compacted, max_volume }
 import ./rerouting { piles_are_needed, rerouted }
-import ./routes { Allowed, Timing }
 import ./rules { Plan }
 import ./schedule { Days, Move }
+import ./terms { Choice, Clash, Terms }
 import ./timetable { Timetable }
 import ./transport { Aim, Solution, Transport }
 
@@ -41,17 +40,6 @@ pub type Obstacle =
 // If the obstacle is soil, no order of work leaves less than `gaps`. Otherwise there's a plan for
 // all but those.
 pub data NoPlan { obstacle: Obstacle, gaps: List<Gap> }
-
-// Some haul needs a site to be finished by a day, or before another site is, and it may not be.
-data Clash { site: SiteId, deadline: Deadline }
-type Deadline = day(Date) | finish_of(SiteId)
-
-// A choice that the search has made about a clash: whether its site is finished in time.
-type Choice = early(Clash) | late(Clash)
-
-// What some choices come to: an order of sites, and the days on which each site may be worked. With
-// `stages`, no soil goes direct to a site that its cut is stripped before.
-type Terms { order: Frozen<Order>, days: List<Window>, stages: Frozen<Stages>? = none }
 
 // The transportation problem under some choices, and its answer. No plan that keeps those choices
 // costs less.
@@ -255,13 +243,7 @@ fn Search.least_open_cost(self) -> i128? {
 fn is_cheaper(a: Branch, b: Branch) -> Bool { a.cost < b.cost }
 
 // The attempt that has made no choices.
-fn Attempt.root(problem: Problem) -> Attempt {
-  road = problem.road
-  Attempt.under(problem, Terms {
-    order: Frozen.of(Order.of(road)),
-    days: List.filled(road.sites.size, always),
-  })
-}
+fn Attempt.root(problem: Problem) -> Attempt { Attempt.under(problem, Terms.of(problem.road)) }
 
 fn Attempt.under(problem: Problem, take terms: Terms) -> Attempt {
   var transport = problem.transport(terms)
@@ -311,14 +293,7 @@ fn stripped_first(problem: Problem, root: Attempt) -> Attempt? {
   road = problem.road
   if not road.has_digging_order() or root.clash(problem) is none { return none }
 
-  var terms = Terms { ..root.terms, stages: Frozen.of(Stages.of(road)) }
-
-  // Every plan meets these deadlines, and each that's set now is a clash the less.
-  for id: SiteId, site in road.sites {
-    terms.narrow(road, :early(Clash { site: id, deadline: :day(site.window.last) }))
-  }
-
-  var attempt = Attempt.under(problem, terms)
+  var attempt = Attempt.under(problem, root.terms.stripping_first(road))
   if attempt.solution.shortfall() > 0 { return none }
 
   while attempt.solution.shortfall() == 0 and attempt.clash(problem) is some(clash) {
@@ -332,51 +307,6 @@ fn stripped_first(problem: Problem, root: Attempt) -> Attempt? {
   }
 
   attempt
-}
-
-fn Choice.clash(self) -> Clash {
-  match self {
-    :early(each) | :late(each) => each
-  }
-}
-
-// Every plan keeps one of a clash's two choices.
-fn Terms.narrow(edit self, road: Project, choice: Choice) {
-  Clash { site, deadline } = choice.clash()
-  match (choice, deadline) {
-    (:early(_), :finish_of(other)) => @order.edit_value(order => order.put_first(site, other))
-    (:late(_), :finish_of(other)) => @order.edit_value(order => order.put_first(other, site))
-    (:early(_), :day(day)) => for id: SiteId, _ in road.sites {
-      edit days = @days[Int(id)]
-      if @order.is_finished_first(id, site) { days.last = min(days.last, day) }
-    }
-    (:late(_), :day(day)) => {
-      next_day = day.plus_days(1) else panic("some haul is later than the deadline")
-      for id: SiteId, _ in road.sites {
-        edit days = @days[Int(id)]
-        if @order.is_finished_before_start(site, id) { days.first = max(days.first, next_day) }
-      }
-    }
-  }
-}
-
-Terms is Timing {
-  fn allowed(self, source: SiteId, sink: SiteId) -> Allowed? {
-    if @order.is_finished_before_start(sink, source) { return none }
-    is_dug_first = @order.is_finished_before_start(source, sink)
-      or (@stages is some(stages) and stages.is_stripped_before(source, sink))
-    Allowed {
-      digging: @days[Int(source)],
-      delivery: @days[Int(sink)],
-      may_go_direct: not is_dug_first,
-    }
-  }
-
-  fn differs_at(self, other: Terms, site: SiteId) -> Bool {
-    @days[Int(site)] != other.days[Int(site)]
-      or not @order.has_same_start(other.order, site)
-      or (@stages is none) != (other.stages is none)
-  }
 }
 
 // What some moves leave in the cuts, and short in the layers.

@@ -3,6 +3,7 @@ import ./costs
 import ./model { World }
 import ./project { SoilId }
 import ./reader
+import ./routes
 
 const header = """
   start 2027-03-01
