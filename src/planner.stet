@@ -15,6 +15,7 @@ part drafts
 
 import random { Rng }
 import time { Date }
+import ./attempts { Attempt }
 import ./haul_list
 import ./problem { Problem, compacted_rate }
 import ./project { Project, Site, SiteId, Window, always, compacted, max_volume }
@@ -40,10 +41,6 @@ pub type Obstacle =
 // If the obstacle is soil, no order of work leaves less than `gaps`. Otherwise there's a plan for
 // all but those.
 pub data NoPlan { obstacle: Obstacle, gaps: List<Gap> }
-
-// The transportation problem under some choices, and its answer. No plan that keeps those choices
-// costs less.
-type Attempt { choices: List<Choice>, terms: Terms, transport: Transport, solution: Solution }
 
 // An attempt that's been put aside. It's solved again when its turn comes, which saves memory.
 data Branch { choices: List<Choice>, cost: i128 }
@@ -110,7 +107,7 @@ pub fn plan(road: Project, max_tries: Size) -> Outcome fails NoPlan {
 // Follows the first line of search, which is all that a search with no tries does. A dive from the
 // root of a long stripped road can take minutes, so stripping first goes before that.
 fn Search.begin(edit self, problem: Problem, root: Attempt) {
-  stripped = stripped_first(problem, root)
+  stripped = attempts.stripped_first(problem, root)
   if stripped is not none {
     @branches.push(Branch { choices: [], cost: root.solution.cost }, is_cheaper)
   }
@@ -186,10 +183,8 @@ fn Search.dive(edit self, problem: Problem, take start: Attempt) -> Attempt {
     }
 
     clash = @unsettled_dead_end(attempt) else found
-    var better = attempt.narrowed(problem, [:early(clash)])
-    var worse = attempt.narrowed(problem, [:late(clash)])
+    (better, worse) = attempt.both_ways(problem, clash)
     @tries += 2
-    if worse.solution.rank() < better.solution.rank() { swap(edit better, edit worse) }
     if @is_promising(worse.solution) {
       @branches.push(Branch { choices: worse.choices, cost: worse.solution.cost }, is_cheaper)
     }
@@ -205,14 +200,6 @@ fn Search.dive(edit self, problem: Problem, take start: Attempt) -> Attempt {
 fn Search.unsettled_dead_end(self, attempt: Attempt) -> Clash? {
   if @best is not none { return none }
   @dead_ends.last_where(clash => not attempt.has_settled(clash))
-}
-
-fn Attempt.has_settled(self, clash: Clash) -> Bool {
-  match clash.deadline {
-    :day(_) => @choices.any(choice => choice.clash() == clash)
-    :finish_of(other) => @terms.order.is_finished_first(clash.site, other)
-      or @terms.order.is_finished_first(other, clash.site)
-  }
 }
 
 fn Search.note_dead_end(edit self, clash: Clash) {
@@ -241,73 +228,6 @@ fn Search.least_open_cost(self) -> i128? {
 }
 
 fn is_cheaper(a: Branch, b: Branch) -> Bool { a.cost < b.cost }
-
-// The attempt that has made no choices.
-fn Attempt.root(problem: Problem) -> Attempt { Attempt.under(problem, Terms.of(problem.road)) }
-
-fn Attempt.under(problem: Problem, take terms: Terms) -> Attempt {
-  var transport = problem.transport(terms)
-  solution = transport.solve()
-  Attempt { choices: [], terms, transport, solution }
-}
-
-fn Attempt.narrowed(self, problem: Problem, choices: [Choice]) -> Attempt {
-  var terms = @terms
-  for choice in choices { terms.narrow(problem.road, choice) }
-  var transport = @transport
-  problem.retime(edit transport, @terms, terms, loosest: @transport)
-  solution = transport.solve()
-  Attempt { choices: @choices + choices, terms, transport, solution }
-}
-
-fn Attempt.moves(self, problem: Problem) -> List<Move> { problem.moves(@solution, @terms) }
-
-// Something that keeps it from being a plan, and that no choice has settled yet. If a whole
-// conflict had been settled, one of its routes would have been ruled out.
-fn Attempt.clash(self, problem: Problem) -> Clash? {
-  _ = schedule.first_days(problem.road, @moves(problem)) catch conflict {
-    open = match conflict {
-      :late(chain, day) => {
-        site = chain.first_where(id => day < @terms.days[Int(id)].last)
-        site.map(id => Clash { site: id, deadline: :day(day) })
-      }
-      :circle(sites) => {
-        links = List.filled_by(sites.size, at => Clash {
-          site: sites[(at + 1) % sites.size],
-          deadline: :finish_of(sites[at]),
-        })
-
-        links.first_where(link => not @has_settled(link))
-      }
-    }
-
-    return open else panic("a conflict has a clash that isn't settled")
-  }
-
-  none
-}
-
-// A plan among those that strip the whole road first, which have far fewer clashes, or a dead end.
-// It's none if the road has no need of that, or can't be stripped first.
-fn stripped_first(problem: Problem, root: Attempt) -> Attempt? {
-  road = problem.road
-  if not road.has_digging_order() or root.clash(problem) is none { return none }
-
-  var attempt = Attempt.under(problem, root.terms.stripping_first(road))
-  if attempt.solution.shortfall() > 0 { return none }
-
-  while attempt.solution.shortfall() == 0 and attempt.clash(problem) is some(clash) {
-    var better = attempt.narrowed(problem, [:early(clash)])
-    if better.solution.rank() > attempt.solution.rank() {
-      late = attempt.narrowed(problem, [:late(clash)])
-      if late.solution.rank() < better.solution.rank() { better = late }
-    }
-
-    attempt = better
-  }
-
-  attempt
-}
 
 // What some moves leave in the cuts, and short in the layers.
 fn gaps_after(road: Project, moves: [Move]) -> List<Gap> {
