@@ -4,14 +4,11 @@ import ./model { World }
 import ./project { SoilId }
 import ./reader
 import ./routes
-
-const header = """
-  start 2027-03-01
-  soil clay factor=0.9 suitable=yes
-  soil loam factor=0.8 suitable=no
-  machine truck load=3 per_km=1
-
-  """
+import ./samples { header, total_cents }
+import ./worlds {
+  first_world, has_clash, has_plan, has_soil_enough, least_cents, next_seed,
+  ordered_world_with_a_clash, road_of,
+}
 
 // The hauls of the cheapest plan, or the obstacle and its gaps.
 fn planned(lines: Str, max_tries: Size = 100) -> List<Text> {
@@ -208,15 +205,11 @@ test default_tries {
   1 << 56 => 2000
 }
 
-fn total_cents(outcome: Outcome) -> i128 {
-  outcome.plan.hauls.sum(haul => costs.charges(outcome.plan.road, haul).total())
-}
-
 // Plans a world with a full search, and then with only its first line. Returns how the second did.
 fn compare_with_model(seed: u64) -> Text { compare_with_least(World.random(seed)) }
 
 fn compare_with_least(world: World) -> Text {
-  road = reader.read(world.project_file()) catch e { panic("line {e.line_number}: {e.message}") }
+  road = road_of(world)
   least = world.least_cost() else {
     expect plan(road, 1_000_000) fails NoPlan { obstacle: :soil | :order_of_work, .. }
     _ = plan(road, 0) catch e { return "no plan: {e.obstacle.name}" }
@@ -239,18 +232,6 @@ test "finds the same least cost as trying everything, and no plan only if there'
   seed: u64,
 ) {
   _ = compare_with_model(seed)
-}
-
-// Most worlds give the search nothing to do, so this goes on to one that does.
-fn ordered_world_with_a_clash(seed: u64) -> World {
-  var rng = random.new(seed)
-  loop {
-    world = World.random_with_order(u64(rng.below(1 << 40)))
-    road = reader.read(world.project_file())
-    problem = Problem.of(road)
-    root = Attempt.root(problem)
-    if root.solution.shortfall() == 0 and root.clash(problem) is not none { return world }
-  }
 }
 
 test "with an order of digging, it finds the same least cost as a crew that tries everything" (
@@ -301,7 +282,7 @@ test "worlds in which only the order of the layers rules out a plan" {
 
 // This world needs several more lines of search after the first.
 test "the search stops when its tries are used up, and more of them narrow the doubt" {
-  road = reader.read(World.random(5261).project_file())
+  road = road_of(World.random(5261))
   expect [6, 7, 12].map(tries => plan(road, tries).possible_saving) == [2_100_000, 1_100_000, 0]
   _ = compare_with_model(5261)
 }
@@ -309,26 +290,10 @@ test "the search stops when its tries are used up, and more of them narrow the d
 // A dive in this world comes to a dead end that's only one load short.
 test "with no plan, a longer search doesn't report an attempt that only seems nearer" {
   world = World.random(23_629)
-  road = reader.read(world.project_file())
+  road = road_of(world)
   expect plan(road, each(0, 1000)) fails NoPlan { gaps, .. } and gaps.sum(gap => gap.volume) == 20
   for site in road.sites {
     expect world.less(Map.of_pairs([(site.name, 1)])).least_cost() is none
-  }
-}
-
-// The cost of a world's cheapest plan, by a search that's never cut short.
-fn cents_alone(world: World) -> i128? {
-  total_cents(plan(reader.read(world.project_file()), 1_000_000) catch _ { return none })
-}
-
-// A world that has a plan, and in which the search has a choice to make.
-fn world_with_a_choice(edit rng: random.Rng, neighbor: World) -> World {
-  loop {
-    world = World.random(u64(rng.below(1 << 40))).with_vehicles_of(neighbor)
-    road = reader.read(world.project_file())
-    problem = Problem.of(road)
-    has_clash = Attempt.root(problem).clash(problem) is not none
-    if has_clash and cents_alone(world) is not none { return world }
   }
 }
 
@@ -337,19 +302,25 @@ test "easy sections don't keep the search from finding a plan, or that there's n
   set_time_limit(120s)
   var rng = random.new(seed)
   hard = World.random(each(14_934, 15_528, 79, 303, 1943, 4139))
-  var sections = List.filled_by(16, _ => world_with_a_choice(edit rng, hard))
+  var sections = List.filled_by(
+    16,
+    _ => first_world(
+      () => World.random(next_seed(edit rng)).with_vehicles_of(hard),
+      world => has_clash(world) and has_plan(world),
+    ),
+  )
   sections.insert(rng.between(0, sections.size), hard)
   var whole = copy sections[0]
   for section in sections[1..] { whole.add_section(section) }
 
-  road = reader.read(whole.project_file())
+  road = road_of(whole)
   if hard.least_cost() is none {
     expect plan(road, 300) fails NoPlan { obstacle: :order_of_work, .. }
     return
   }
 
   outcome = plan(road, 300)
-  least = sections.sum(section => cents_alone(section) else panic("each section has a plan"))
+  least = sections.sum(section => least_cents(section) else panic("each section has a plan"))
   expect 0 <= (total_cents(outcome) - least) * 1000 <= outcome.possible_saving
 }
 
@@ -380,7 +351,7 @@ fn own_days(road: Project, haul: rules.Haul) -> Window {
 }
 
 test "each haul has the earliest day and the latest deadline that its waits allow" (seed: u64) {
-  road = reader.read(ordered_world_with_a_clash(seed).project_file())
+  road = road_of(ordered_world_with_a_clash(seed))
   outcome = plan(road, each(0, 1000)) catch _ { return }
   list = outcome.plan.hauls
   var expected = list.map(haul => own_days(road, haul))
@@ -428,7 +399,7 @@ fn can_do(road: Project, left: [rules.Haul], haul: rules.Haul, day: Date) -> Boo
 
 // Loading and piling are free here, so that a pile on the way costs just what going direct does.
 test "no soil is piled that could go direct for no more, and keep the order" (seed: u64) {
-  var road = reader.read(ordered_world_with_a_clash(seed).project_file())
+  var road = road_of(ordered_world_with_a_clash(seed))
   if not road.has_digging_order() { return }
 
   road.machines = [project.Machine { name: "truck", load: 0, per_km: 1, reach: none }]
@@ -493,7 +464,7 @@ test "even the shortest search is no dearer than using dates to strip the whole 
 test "a search that stops at a dead end doesn't say that the whole cost might be saved" (
   seed: u64,
 ) {
-  road = reader.read(ordered_world_with_a_clash(each(1728, seed)).project_file())
+  road = road_of(ordered_world_with_a_clash(each(1728, seed)))
   outcome = plan(road, 0) catch _ { return }
   least = Attempt.root(Problem.of(road)).solution.cost
   expect outcome.possible_saving <= total_cents(outcome) * 1000 - least
@@ -579,7 +550,7 @@ test "hauls out of a pile are merged in the place of the first, unless soil is s
   var rng = random.new(seed)
   (has_order, has_late_soil) = (rng.chance(0.5), rng.chance(0.5))
   loop {
-    next = u64(rng.below(1 << 40))
+    next = next_seed(edit rng)
     world = if has_order { World.random_with_order(next) } else { World.random(next) }
     road = reader.read(world.project_file() + if has_late_soil { cheap_relay } else { "" })
     _ = plan(road, 100) catch _ { continue }
@@ -619,15 +590,12 @@ fn expect_no_harm_in_trying_more(road: Project) {
 test "more tries never give a dearer plan, or lose one" (seed: u64) {
   set_time_limit(120s)
   expect_no_harm_in_trying_more(stripped_road(seed, "", "after=?"))
-  expect_no_harm_in_trying_more(reader.read(ordered_world_with_a_clash(seed).project_file()))
-  expect_no_harm_in_trying_more(reader.read(World.random(seed).project_file()))
+  expect_no_harm_in_trying_more(road_of(ordered_world_with_a_clash(seed)))
+  expect_no_harm_in_trying_more(road_of(World.random(seed)))
 }
 
 test "a draft that's been revised is the best under its timetable, and has no clash" (seed: u64) {
-  road = each(
-    reader.read(ordered_world_with_a_clash(seed).project_file()),
-    stripped_road(seed, "", "after=?"),
-  )
+  road = each(road_of(ordered_world_with_a_clash(seed)), stripped_road(seed, "", "after=?"))
   problem = Problem.of(road)
   root = Attempt.root(problem)
   var drafts = Drafts.around(problem, root.moves(problem))
@@ -641,40 +609,35 @@ test "a draft that's been revised is the best under its timetable, and has no cl
   }
 }
 
-// A world that has soil enough, and either has a plan or has no order of work that gives one.
-fn world_with_soil_enough(edit rng: random.Rng, neighbor: World, has_plan: Bool) -> World {
-  loop {
-    seed = u64(rng.below(1 << 40))
-    drawn = if rng.chance(0.7) { World.random_with_order(seed) } else { World.random(seed) }
-    world = drawn.with_vehicles_of(neighbor)
-    root = Attempt.root(Problem.of(reader.read(world.project_file())))
-    if root.solution.shortfall() == 0 and (cents_alone(world) is not none) == has_plan {
-      return world
-    }
-  }
+// Most of these have an order of digging.
+fn any_world(edit rng: random.Rng) -> World {
+  seed = next_seed(edit rng)
+  if rng.chance(0.7) { World.random_with_order(seed) } else { World.random(seed) }
 }
 
 test "the nearest attempt lists all that's missing, and nothing in a sound section" (seed: u64) {
   set_time_limit(120s)
   var rng = random.new(seed)
   vehicles = World.random_with_order(seed)
-  var has_plans = List.filled_by(rng.below(5), _ => rng.chance(0.6))
-  has_plans.insert(rng.between(0, has_plans.size), false)
+  var are_sound = List.filled_by(rng.below(5), _ => rng.chance(0.6))
+  are_sound.insert(rng.between(0, are_sound.size), false)
+  sections = are_sound.map(
+    is_sound => first_world(
+      () => any_world(edit rng).with_vehicles_of(vehicles),
+      world => has_soil_enough(world) and has_plan(world) == is_sound,
+    )
+  )
 
-  var whole = world_with_soil_enough(edit rng, vehicles, has_plans[0]), blamable = Set<Text>()
-  var seen = Set<Text>()
-  for at, has_plan in has_plans {
-    if at > 0 {
-      whole.add_section(world_with_soil_enough(edit rng, vehicles, has_plan))
-    }
-
-    for site in reader.read(whole.project_file()).sites {
-      if not has_plan and not seen.has(site.name) { blamable.add(site.name) }
+  var whole = copy sections[0], blamable = Set<Text>(), seen = Set<Text>()
+  for at, section in sections {
+    if at > 0 { whole.add_section(section) }
+    for site in road_of(whole).sites {
+      if not are_sound[at] and not seen.has(site.name) { blamable.add(site.name) }
       seen.add(site.name)
     }
   }
 
-  road = reader.read(whole.project_file())
+  road = road_of(whole)
   var least_missing = Int.max_value()
   for tries in [0, 1000] {
     _ = plan(road, tries) catch e {
@@ -683,7 +646,7 @@ test "the nearest attempt lists all that's missing, and nothing in a sound secti
 
       missing = Map.of(e.gaps, gap => (road.sites[gap.site].name, gap.volume / 10))
       expect e.gaps.all(gap => gap.volume % 10 == 0)
-      expect cents_alone(whole.less(missing)) is not none
+      expect has_plan(whole.less(missing))
       expect missing.all((name, _) => blamable.has(name))
       continue
     }
