@@ -4,7 +4,7 @@ import ./model { World }
 import ./project { SoilId }
 import ./reader
 import ./routes
-import ./samples { header, total_cents }
+import ./samples { Stripping, header, stripped_4km, stripped_road, total_cents }
 import ./worlds {
   first_world, has_clash, has_plan, has_soil_enough, least_cents, next_seed,
   ordered_world_with_a_clash, road_of,
@@ -426,38 +426,12 @@ test "no soil is piled that could go direct for no more, and keep the order" (se
   }
 }
 
-// Strips and sections in a row, with a yard, a dump and pits. Each section is after its strip.
-fn stripped_road(seed: u64, strip_terms: Str, section_terms: Str) -> Project {
-  var rng = random.new(seed)
-  var text = header + """
-    yard Depot at={rng.below(1000)} price={rng.below(3)}
-    dump Tip at={rng.below(1000)} price={rng.below(9)}
-    pit Quarry at=0 soil=clay price={rng.below(9)}
-    pit Farm at=0 soil=loam price={rng.below(30)}
-
-    """
-  for n in 0..rng.between(2, 8) {
-    stretch = "from={n * 100} to={n * 100 + 100}"
-    terms = section_terms.replace("?", "Strip{n}")
-    text.add("cut Strip{n} {stretch} soil=loam volume={rng.between(1, 9)}0 {strip_terms}\n")
-    if rng.chance(0.4) {
-      text.add("cut Hill{n} {stretch} soil=clay volume={rng.between(1, 9)}00 {terms}\n")
-    } else {
-      text.add("fill Flat{n} {stretch} {terms}\n")
-      text.add("layer core volume={rng.between(1, 9) * 90} carries_road=yes\n")
-      text.add("layer cover volume={rng.between(1, 9) * 8} carries_road=no only=loam\n")
-    }
-  }
-
-  reader.read(text)
-}
-
 test "even the shortest search is no dearer than using dates to strip the whole road first" (
   seed: u64,
 ) {
-  by_dates = plan(stripped_road(seed, "by=2027-03-14", "ready=2027-03-15"), 1000)
+  by_dates = plan(stripped_road(seed, :by_dates), 1000)
   expect by_dates.possible_saving == 0
-  expect total_cents(plan(stripped_road(seed, "", "after=?"), 0)) <= total_cents(by_dates)
+  expect total_cents(plan(stripped_road(seed, :by_after), 0)) <= total_cents(by_dates)
 }
 
 // A dive in the first of these worlds comes to a dead end, and stripping first finds it a plan.
@@ -560,11 +534,8 @@ test "hauls out of a pile are merged in the place of the first, unless soil is s
 
 // Unlike a world's, these costs aren't whole cents.
 test "merging a stripped road's topsoil changes no volume or cost" (seed: u64) {
-  (strip_terms, section_terms) = each(("by=2027-03-14", "ready=2027-03-15"), ("", "after=?"))
-  _ = compare_with_listed_apart(stripped_road(seed, strip_terms, section_terms))
+  _ = compare_with_listed_apart(stripped_road(seed, each(Stripping.all)))
 }
-
-const stripped_4km: [u8] = embed "cases/stripped-4km.road"
 
 test "raising the tries doesn't make the stripped 4 km road dearer" {
   set_time_limit(120s)
@@ -589,13 +560,13 @@ fn expect_no_harm_in_trying_more(road: Project) {
 
 test "more tries never give a dearer plan, or lose one" (seed: u64) {
   set_time_limit(120s)
-  expect_no_harm_in_trying_more(stripped_road(seed, "", "after=?"))
+  expect_no_harm_in_trying_more(stripped_road(seed, :by_after))
   expect_no_harm_in_trying_more(road_of(ordered_world_with_a_clash(seed)))
   expect_no_harm_in_trying_more(road_of(World.random(seed)))
 }
 
 test "a draft that's been revised is the best under its timetable, and has no clash" (seed: u64) {
-  road = each(road_of(ordered_world_with_a_clash(seed)), stripped_road(seed, "", "after=?"))
+  road = each(road_of(ordered_world_with_a_clash(seed)), stripped_road(seed, :by_after))
   problem = Problem.of(road)
   root = Attempt.root(problem)
   var drafts = Drafts.around(problem, root.moves(problem))
