@@ -21,12 +21,12 @@ fn Attempt.under(problem: Problem, take terms: Terms) -> Attempt {
 }
 
 pub fn Attempt.narrowed(self, problem: Problem, choices: [Choice]) -> Attempt {
-  var terms = @terms
+  var terms = copy @terms
   for choice in choices { terms.narrow(problem.road, choice) }
-  var transport = @transport
+  var transport = copy @transport
   problem.retime(edit transport, @terms, terms, loosest: @transport)
   solution = transport.solve()
-  Attempt { choices: @choices + choices, terms, transport, solution }
+  Attempt { choices: copy @choices + choices, terms, transport, solution }
 }
 
 pub fn Attempt.moves(self, problem: Problem) -> List<Move> { problem.moves(@solution, @terms) }

@@ -3,11 +3,17 @@
 // A draft is the transportation problem's answer under a timetable. So it has no clash, and is a
 // plan for all the soil but its shortfall. Each revision changes the timetable to let in one route
 // that the draft could use, and solves the problem again.
-part of planner
+import random { Rng }
+import ./attempts { Attempt }
+import ./problem { Problem }
+import ./project { max_volume }
+import ./schedule { Move }
+import ./timetable { Timetable }
+import ./transport { Aim, Solution, Transport }
 
 type Draft { timetable: Timetable, transport: Transport, solution: Solution }
 
-type Drafts {
+pub type Drafts {
   current: Draft,
   best: Draft,
   is_best_new: Bool = true,
@@ -19,7 +25,7 @@ type Drafts {
 const patience = 200
 
 // The seed is fixed, so that a file has just one plan.
-fn Drafts.around(problem: Problem, moves: [Move]) -> Drafts {
+pub fn Drafts.around(problem: Problem, moves: [Move]) -> Drafts {
   var rng = random.new(1)
   timetable = Timetable.around(problem.road, moves, edit rng)
   var transport = problem.transport(timetable)
@@ -31,34 +37,24 @@ fn Drafts.around(problem: Problem, moves: [Move]) -> Drafts {
 fn Drafts.is_short(self) -> Bool { @best.solution.shortfall() > 0 }
 
 // The best draft's moves, if it's a plan and hasn't been taken before.
-fn Drafts.take_plan(edit self, problem: Problem) -> List<Move>? {
+pub fn Drafts.take_plan(edit self, problem: Problem) -> List<Move>? {
   if @is_short() or not @is_best_new { return none }
   @is_best_new = false
   @best.moves(problem)
 }
 
-// Moves that are a plan for a smaller road. A dive's dead end wouldn't do, since it hides clashes
-// behind its shortfall.
-fn Drafts.nearest_attempt(self, problem: Problem) -> List<Move> {
-  road = problem.road
-  moves = @best.moves(problem)
-  _ = schedule.first_days(road, moves) catch _ { panic("a draft has no clash") }
-
-  // No road has a cut of less than 1 m³ dug.
-  moves.filter(move => {
-    :cut(cut) = road.sites[move.source].role else return true
-    moved_at(moves, move.source) >= compacted(1, road.soils[cut.soil].factor)
-  })
-}
+// They're a plan for all the soil but their shortfall. That isn't so of a dive's dead end, which
+// hides clashes behind its shortfall.
+pub fn Drafts.best_moves(self, problem: Problem) -> List<Move> { @best.moves(problem) }
 
 fn Draft.moves(self, problem: Problem) -> List<Move> { problem.moves(@solution, @timetable) }
 
 // Revises until there's a plan, or its patience runs out.
-fn Drafts.repair(edit self, problem: Problem, root: Attempt) {
+pub fn Drafts.repair(edit self, problem: Problem, root: Attempt) {
   while @is_short() and @idle < patience { @revise(problem, root) }
 }
 
-fn Drafts.revise(edit self, problem: Problem, root: Attempt) {
+pub fn Drafts.revise(edit self, problem: Problem, root: Attempt) {
   @idle += 1
   wish = @wish(problem, root) else return
 

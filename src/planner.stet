@@ -11,27 +11,21 @@
 // plan, the search begins again after each new dead end, and settles those clashes first.
 //
 // That search is slow to find good plans on a long or tight road, so it takes turns with drafts.
-part drafts
-
-import random { Rng }
-import time { Date }
 import ./attempts { Attempt }
+import ./drafts { Drafts }
+import ./gaps { Gap }
 import ./haul_list
 import ./problem { Problem, compacted_rate }
-import ./project { Project, Site, SiteId, Window, always, compacted, max_volume }
+import ./project { Project }
 import ./rerouting { piles_are_needed, rerouted }
 import ./rules { Plan }
 import ./schedule { Days, Move }
 import ./terms { Choice, Clash, Terms }
-import ./timetable { Timetable }
-import ./transport { Aim, Solution, Transport }
+import ./transport { Solution }
 
 // If the search ran out of tries, another plan might cost up to `possible_saving` less, at a rate's
 // scale. It's 0 if this plan is the cheapest.
 pub data Outcome { plan: Plan, possible_saving: i128 }
-
-// A cut's soil that has nowhere to go, or a layer's volume that nothing fills, in compacted m³.
-pub data Gap { site: SiteId, volume: Int }
 
 pub type Obstacle =
   | soil           // There'd be no plan even if the work could be done in any order.
@@ -79,7 +73,7 @@ pub fn plan(road: Project, max_tries: Size) -> Outcome fails NoPlan {
   problem = Problem.of(road)
   root = Attempt.root(problem)
   if root.solution.shortfall() > 0 {
-    fail NoPlan { obstacle: :soil, gaps: gaps_after(road, root.moves(problem)) }
+    fail NoPlan { obstacle: :soil, gaps: gaps.left_by(road, root.moves(problem)) }
   }
 
   var search = Search { branches: Heap() }
@@ -92,7 +86,7 @@ pub fn plan(road: Project, max_tries: Size) -> Outcome fails NoPlan {
   Found { moves, days, cost, .. } = search.best else {
     drafts = search.drafts else panic("a search begins with a plan or drafts")
     obstacle: Obstacle = if open_cost is none { :order_of_work } else { :out_of_tries }
-    fail NoPlan { obstacle, gaps: gaps_after(road, drafts.nearest_attempt(problem)) }
+    fail NoPlan { obstacle, gaps: gaps.of_nearest_attempt(road, drafts.best_moves(problem)) }
   }
 
   checked = Plan.checked(road, haul_list.of_moves(road, moves, days)) catch rule {
@@ -228,19 +222,3 @@ fn Search.least_open_cost(self) -> i128? {
 }
 
 fn is_cheaper(a: Branch, b: Branch) -> Bool { a.cost < b.cost }
-
-// What some moves leave in the cuts, and short in the layers.
-fn gaps_after(road: Project, moves: [Move]) -> List<Gap> {
-  var gaps = List<Gap>()
-  for id: SiteId, site in road.sites {
-    required = road.required_volume(site) else continue
-    volume = required - moved_at(moves, id)
-    if volume > 0 { gaps.push(Gap { site: id, volume }) }
-  }
-
-  gaps
-}
-
-fn moved_at(moves: [Move], site: SiteId) -> Int {
-  moves.sum(move => if move.source == site or move.sink == site { move.placed } else { 0 })
-}

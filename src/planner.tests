@@ -1,7 +1,8 @@
 import random
+import time { Date }
 import ./costs
 import ./model { World }
-import ./project { SoilId }
+import ./project { Site, SiteId, SoilId, Window }
 import ./reader
 import ./routes
 import ./samples { Stripping, header, stripped_4km, stripped_road, total_cents }
@@ -563,21 +564,6 @@ test "more tries never give a dearer plan, or lose one" (seed: u64) {
   expect_no_harm_in_trying_more(stripped_road(seed, :by_after))
   expect_no_harm_in_trying_more(road_of(ordered_world_with_a_clash(seed)))
   expect_no_harm_in_trying_more(road_of(World.random(seed)))
-}
-
-test "a draft that's been revised is the best under its timetable, and has no clash" (seed: u64) {
-  road = each(road_of(ordered_world_with_a_clash(seed)), stripped_road(seed, :by_after))
-  problem = Problem.of(road)
-  root = Attempt.root(problem)
-  var drafts = Drafts.around(problem, root.moves(problem))
-  for _ in 0..10 {
-    before = drafts.best.solution.rank()
-    drafts.revise(problem, root)
-    var afresh = problem.transport(drafts.current.timetable)
-    expect drafts.current.solution.rank() == afresh.solve().rank()
-    expect schedule.first_days(road, drafts.current.moves(problem)) succeeds
-    expect drafts.best.solution.rank() == min(before, drafts.current.solution.rank())
-  }
 }
 
 // Most of these have an order of digging.

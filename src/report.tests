@@ -1,4 +1,4 @@
-import ./planner { Gap }
+import ./gaps { Gap }
 import ./project { Factor }
 import ./reader
 
