@@ -93,20 +93,15 @@ pub fn plan(road: Project, max_tries: Size) -> Outcome fails NoPlan {
     panic("the planner broke the rule {rule.name}")
   }
 
-  // The branch that begins again after a dead end has no cost of its own, but it has the root's.
-  least = max(open_cost else cost, root.solution.cost)
-  Outcome { plan: checked, possible_saving: cost - least }
+  Outcome { plan: checked, possible_saving: cost - (open_cost else cost) }
 }
 
 // Follows the first line of search, which is all that a search with no tries does. A dive from the
 // root of a long stripped road can take minutes, so stripping first goes before that.
 fn Search.begin(edit self, problem: Problem, root: Attempt) {
   stripped = attempts.stripped_first(problem, root)
-  if stripped is not none {
-    @branches.push(Branch { choices: [], cost: root.solution.cost }, is_cheaper)
-  }
-
-  attempt = stripped else @dive(problem, root)
+  if stripped is not none { @begin_again(root) }
+  attempt = stripped else @dive(problem, root, root)
   if @best is not none { return }
 
   moves = attempt.moves(problem)
@@ -128,7 +123,7 @@ fn Search.go_on(edit self, problem: Problem, root: Attempt) {
   branch = @branches.pop(is_cheaper) else panic("a branch is open")
   before = @tries
   @tries += 1
-  _ = @dive(problem, root.narrowed(problem, branch.choices))
+  _ = @dive(problem, root, root.narrowed(problem, branch.choices))
 
   // A revision takes as long as several tries.
   tries_per_revision = if @best is none { 4 } else { 20 }
@@ -165,7 +160,7 @@ fn Found.of(road: Project, first_moves: [Move]) -> Found {
 
 // Settles one clash after another, each in the better way, and puts the other way aside. Returns
 // the attempt that it stopped at.
-fn Search.dive(edit self, problem: Problem, take start: Attempt) -> Attempt {
+fn Search.dive(edit self, problem: Problem, root: Attempt, take start: Attempt) -> Attempt {
   var attempt = start
   while @is_promising(attempt.solution) {
     found = attempt.clash(problem) else {
@@ -179,11 +174,9 @@ fn Search.dive(edit self, problem: Problem, take start: Attempt) -> Attempt {
     clash = @unsettled_dead_end(attempt) else found
     (better, worse) = attempt.both_ways(problem, clash)
     @tries += 2
-    if @is_promising(worse.solution) {
-      @branches.push(Branch { choices: worse.choices, cost: worse.solution.cost }, is_cheaper)
-    }
+    if @is_promising(worse.solution) { @branches.push(Branch.of(worse), is_cheaper) }
 
-    if better.solution.shortfall() > 0 { @note_dead_end(clash) }
+    if better.solution.shortfall() > 0 { @note_dead_end(root, clash) }
     attempt = better
   }
 
@@ -196,14 +189,23 @@ fn Search.unsettled_dead_end(self, attempt: Attempt) -> Clash? {
   @dead_ends.last_where(clash => not attempt.has_settled(clash))
 }
 
-fn Search.note_dead_end(edit self, clash: Clash) {
+fn Search.note_dead_end(edit self, root: Attempt, clash: Clash) {
   if @best is not none { return }
 
-  // With no branch left the search is over. Otherwise one with no choices stands for them all.
+  // With no branch left the search is over.
   if @branches.is_empty() or @dead_ends.has(clash) { return }
   @dead_ends.push(clash)
+  @begin_again(root)
+}
+
+// Has the next dive begin at the root, whose branch covers every other.
+fn Search.begin_again(edit self, root: Attempt) {
   @branches = Heap()
-  @branches.push(Branch { choices: [], cost: 0 }, is_cheaper)
+  @branches.push(Branch.of(root), is_cheaper)
+}
+
+fn Branch.of(attempt: Attempt) -> Branch {
+  Branch { choices: attempt.choices, cost: attempt.solution.cost }
 }
 
 fn Search.is_promising(self, solution: Solution) -> Bool {
