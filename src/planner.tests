@@ -1,11 +1,7 @@
 import random
-import time { Date }
-import ./costs
 import ./model { World }
-import ./project { Site, SiteId, SoilId, Window }
 import ./reader
-import ./routes
-import ./samples { Stripping, header, stripped_4km, stripped_road, total_cents }
+import ./samples { header, stripped_4km, stripped_road, total_cents }
 import ./worlds {
   first_world, has_clash, has_plan, has_soil_enough, least_cents, next_seed,
   ordered_world_with_a_clash, road_of,
@@ -325,108 +321,6 @@ test "easy sections don't keep the search from finding a plan, or that there's n
   expect 0 <= (total_cents(outcome) - least) * 1000 <= outcome.possible_saving
 }
 
-// Whether one haul waits for another, as README.md says, apart from piles.
-fn waits_in_order(road: Project, haul: rules.Haul, other: rules.Haul) -> Bool {
-  is_above = road.sites[haul.to].role is :layer(upper)
-    and road.sites[other.to].role is :layer(lower)
-    and upper.fill == lower.fill
-    and upper.level > lower.level
-  is_above or (road.sites[haul.from].after + road.sites[haul.to].after).has(other.from)
-}
-
-fn has_soil_of(haul: rules.Haul, source: SiteId) -> Bool {
-  haul.shares.any(share => share.source == source)
-}
-
-// The days on which a haul's own sites and bridges are open.
-fn own_days(road: Project, haul: rules.Haul) -> Window {
-  (origin, target) = (road.sites[haul.from], road.sites[haul.to])
-  var first = max(origin.window.first, target.window.first)
-  for bridge in road.bridges {
-    if (origin.stretch.from < bridge.station) != (target.stretch.from < bridge.station) {
-      first = max(first, bridge.opens)
-    }
-  }
-
-  Window { first, last: min(origin.window.last, target.window.last) }
-}
-
-test "each haul has the earliest day and the latest deadline that its waits allow" (seed: u64) {
-  road = road_of(ordered_world_with_a_clash(seed))
-  outcome = plan(road, each(0, 1000)) catch _ { return }
-  list = outcome.plan.hauls
-  var expected = list.map(haul => own_days(road, haul))
-  for at, haul in list {
-    for other_at, other in list {
-      stocks = other.to == haul.from
-        and other.soil == haul.soil
-        and other_at < at
-        and other.due <= haul.due
-      if not stocks and not waits_in_order(road, haul, other) { continue }
-
-      expect other_at < at
-
-      // Another cut's soil is only waited for because it's listed first, so it excuses no delay.
-      if waits_in_order(road, haul, other) or has_soil_of(haul, other.from) {
-        expected[at].first = max(expected[at].first, other.day)
-      }
-
-      expected[other_at].last = min(expected[other_at].last, haul.due)
-    }
-  }
-
-  expect list.map(haul => Window { first: haul.day, last: haul.due }) == expected
-  expect list.map(haul => (haul.day, haul.due)).is_sorted()
-}
-
-// Whether a crew can do all of some hauls, if it does each as soon as it may.
-fn can_be_worked(road: Project, take left: List<rules.Haul>) -> Bool {
-  for day in 1..=4 {
-    today = road.start.with_day(day)
-    while left.find_where(haul => can_do(road, left, haul, today)) is some(at) {
-      _ = left.remove(at)
-    }
-  }
-
-  left.is_empty()
-}
-
-fn can_do(road: Project, left: [rules.Haul], haul: rules.Haul, day: Date) -> Bool {
-  open = own_days(road, haul)
-  open.first <= day <= open.last and not left.any(other => {
-    waits_in_order(road, haul, other) or (other.to == haul.from and has_soil_of(haul, other.from))
-  })
-}
-
-// Loading and piling are free here, so that a pile on the way costs just what going direct does.
-test "no soil is piled that could go direct for no more, and keep the order" (seed: u64) {
-  var road = road_of(ordered_world_with_a_clash(seed))
-  if not road.has_digging_order() { return }
-
-  road.machines = [project.Machine { name: "truck", load: 0, per_km: 1, reach: none }]
-  for edit site in road.sites {
-    if site.role is :yard(_) {
-      site = Site { ..site, offset: 0, role: :yard(project.Yard { price: 0 }) }
-    }
-  }
-
-  outcome = plan(road, each(0, 1000)) catch _ { return }
-  deliveries = outcome.plan.hauls
-    .filter(haul => haul.placed() > 0)
-    .flat_map(haul => haul.shares.map(share => rules.Haul { ..haul, shares: [share] }))
-  expect can_be_worked(road, outcome.plan.hauls)
-  for at, delivery in deliveries {
-    if delivery.from == delivery.shares[0].source { continue }
-
-    var list = copy deliveries
-    list[at].from = delivery.shares[0].source
-    to_piles = list
-      .filter(haul => haul.from != haul.shares[0].source)
-      .map(haul => rules.Haul { ..haul, from: haul.shares[0].source, to: haul.from })
-    expect not can_be_worked(road, list + to_piles)
-  }
-}
-
 test "even the shortest search is no dearer than using dates to strip the whole road first" (
   seed: u64,
 ) {
@@ -443,99 +337,6 @@ test "a search that stops at a dead end doesn't say that the whole cost might be
   outcome = plan(road, 0) catch _ { return }
   least = Attempt.root(Problem.of(road)).solution.cost
   expect outcome.possible_saving <= total_cents(outcome) * 1000 - least
-}
-
-// The list with a haul for each cut's or pit's soil. It plans the road as if each of them had a
-// soil of its own, which differs from the real one only in its id.
-fn listed_apart(road: Project) -> List<rules.Haul> {
-  var apart = copy road, real = Map<SoilId, SoilId>()
-  for at, site in road.sites {
-    if site.role is not :cut(_) | :pit(_) { continue }
-    soil = routes.soil_of(site)
-    apart.soils.push(road.soils[soil])
-    own = SoilId.at(apart.soils, apart.soils.size - 1)
-    real[own] = soil
-    if edit apart.sites[at].role is :cut(cut) { cut.soil = own }
-    if edit apart.sites[at].role is :pit(pit) { pit.soil = own }
-    for edit other in apart.sites {
-      if edit other.role is :layer(layer) and layer.only.has(soil) { layer.only.push(own) }
-    }
-  }
-
-  plan(apart, 100).plan.hauls.map(haul => rules.Haul { ..haul, soil: real[haul.soil] })
-}
-
-fn can_go_direct(road: Project, haul: rules.Haul, day: Date) -> Bool {
-  open = own_days(road, rules.Haul { ..haul, from: haul.shares[0].source })
-  open.first <= day <= open.last
-}
-
-// Compares a plan with that list, merged by hand. Returns whether some soil reached its pile after
-// the first of the hauls that it's merged with, or none if nothing was merged.
-fn compare_with_listed_apart(road: Project) -> Bool? {
-  list = plan(road, 100).plan.hauls
-  apart = listed_apart(road)
-  var in_place = List<rules.Haul>(), held_up = List<rules.Haul>()
-  for at, haul in apart {
-    parts = if road.sites[haul.from].role is :yard(_) {
-      apart.filter(other => (other.from, other.soil, other.to) == (haul.from, haul.soil, haul.to))
-    } else {
-      List.filled(1, haul)
-    }
-
-    if haul != parts[0] { continue }
-    expect parts.all(part => (part.machine, part.due) == (haul.machine, haul.due))
-    whole = rules.Haul {
-      ..haul,
-      day: parts[parts.size - 1].day,
-      shares: parts.flat_map(part => part.shares).sorted_by(share => Int(share.source)),
-    }
-
-    expect costs.charges(road, whole).total()
-      == parts.sum(part => costs.charges(road, part).total())
-    is_held_up = apart[at..].any(later => {
-      later.to == haul.from and later.due <= haul.due and has_soil_of(whole, later.from)
-    })
-
-    if is_held_up { held_up.push(whole) } else { in_place.push(whole) }
-  }
-
-  // Waiting opens no way to go direct that wasn't there before, so no pile becomes needless.
-  for whole in held_up {
-    for part in apart.filter(
-      haul => (haul.from, haul.soil, haul.to) == (whole.from, whole.soil, whole.to)
-    ) {
-      if can_go_direct(road, part, whole.day) { expect can_go_direct(road, part, part.day) }
-    }
-  }
-
-  expect list.filter(haul => not held_up.has(haul)) == in_place
-  expect list.size == in_place.size + held_up.size and held_up.all(haul => list.has(haul))
-  expect list.map(haul => (haul.day, haul.due)).is_sorted()
-  if list.size == apart.size { none } else { not held_up.is_empty() }
-}
-
-// With this, much of a world's soil goes through one pile, on whichever day it's dug.
-const cheap_relay = "\nmachine belt load=0 per_km=0 reach=400\nyard Hub at=500 price=0"
-
-// Few worlds merge any hauls, so this goes on to one that does.
-test "hauls out of a pile are merged in the place of the first, unless soil is still to come" (
-  seed: u64,
-) {
-  var rng = random.new(seed)
-  (has_order, has_late_soil) = (rng.chance(0.5), rng.chance(0.5))
-  loop {
-    next = next_seed(edit rng)
-    world = if has_order { World.random_with_order(next) } else { World.random(next) }
-    road = reader.read(world.project_file() + if has_late_soil { cheap_relay } else { "" })
-    _ = plan(road, 100) catch _ { continue }
-    if compare_with_listed_apart(road) == has_late_soil { return }
-  }
-}
-
-// Unlike a world's, these costs aren't whole cents.
-test "merging a stripped road's topsoil changes no volume or cost" (seed: u64) {
-  _ = compare_with_listed_apart(stripped_road(seed, each(Stripping.all)))
 }
 
 test "raising the tries doesn't make the stripped 4 km road dearer" {

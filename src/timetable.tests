@@ -1,5 +1,5 @@
 import ./model { World }
-import ./reader
+import ./worlds { road_of }
 
 // A move for each source and sink, if it has a route under the terms that `allowed` gives.
 fn every_move(road: Project, allowed: fn(SiteId, SiteId) -> Allowed?) -> List<Move> {
@@ -28,7 +28,7 @@ fn Timetable.allows(self, road: Project, move: Move) -> Bool {
 
 fn drawn_road(seed: u64) -> Project {
   world = if seed % 3 == 0 { World.random(seed) } else { World.random_with_order(seed) }
-  reader.read(world.project_file())
+  road_of(world)
 }
 
 test "all the moves that a timetable allows can be made together, however it came about" (
