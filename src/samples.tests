@@ -4,6 +4,7 @@ import ./costs
 import ./planner { Outcome }
 import ./project { Project }
 import ./reader
+import ./rules { Haul }
 
 pub const header = """
   start 2027-03-01
@@ -12,6 +13,20 @@ pub const header = """
   machine truck load=3 per_km=1
 
   """
+
+// The hauls of the cheapest plan, or the obstacle and its gaps.
+pub fn planned(lines: Str, max_tries: Size = 100) -> List<Text> {
+  road = reader.read("{header}{lines}") catch e { panic("line {e.line_number}: {e.message}") }
+  outcome = planner.plan(road, max_tries) catch e {
+    return e.gaps.map(gap => "{e.obstacle.name}: {road.sites[gap.site].name} {gap.volume}")
+  }
+
+  outcome.plan.hauls.map(haul => describe(road, haul))
+}
+
+pub fn describe(road: Project, haul: Haul) -> Text {
+  "{haul.day} {road.sites[haul.from].name} {road.sites[haul.to].name} {haul.dug()} {haul.placed()}"
+}
 
 pub fn total_cents(outcome: Outcome) -> i128 {
   outcome.plan.hauls.sum(haul => costs.charges(outcome.plan.road, haul).total())
