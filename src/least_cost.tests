@@ -1,20 +1,25 @@
 // Compares the planner's answers with the model's, which tries everything.
 import random
+import ./attempts { Attempt }
+import ./dives { Dives }
 import ./model { World }
-import ./planner { NoPlan }
+import ./planner { NoPlan, Obstacle }
+import ./problem { Problem }
+import ./project { rate_per_cent }
 import ./samples { total_cents }
 import ./worlds {
   first_world, has_clash, has_plan, least_cents, next_seed, ordered_world_with_a_clash, road_of,
 }
 
-// Plans a world with a full search, and then with only its first line. Returns how the second did.
-pub fn compare_with_model(seed: u64) -> Text { compare_with_least(World.random(seed)) }
+// How a search with no tries does. It has missed a plan if it gives none, though there is one.
+type FirstAnswer = cheapest | dearer | missed | no_plan(Obstacle)
 
-fn compare_with_least(world: World) -> Text {
+// Plans a world with a full search and then with no tries, and checks both against the model.
+fn compare_with_model(world: World) -> FirstAnswer {
   road = road_of(world)
   least = world.least_cost() else {
     expect planner.plan(road, 1_000_000) fails NoPlan { obstacle: :soil | :order_of_work, .. }
-    _ = planner.plan(road, 0) catch e { return "no plan: {e.obstacle.name}" }
+    _ = planner.plan(road, 0) catch e { return :no_plan(e.obstacle) }
     panic("a short search found a plan where there's none")
   }
 
@@ -23,17 +28,17 @@ fn compare_with_least(world: World) -> Text {
 
   hasty = planner.plan(road, 0) catch e {
     expect e.obstacle == :out_of_tries
-    return "missed"
+    return :missed
   }
 
   expect 0 <= (total_cents(hasty) - least) * 1000 <= hasty.possible_saving
-  if total_cents(hasty) > least { "dearer" } else { "cheapest" }
+  if total_cents(hasty) > least { :dearer } else { :cheapest }
 }
 
 test "finds the same least cost as trying everything, and no plan only if there's none" (
   seed: u64,
 ) {
-  _ = compare_with_model(seed)
+  _ = compare_with_model(World.random(seed))
 }
 
 test "with an order of digging, it finds the same least cost as a crew that tries everything" (
@@ -46,43 +51,92 @@ test "with an order of digging, it finds the same least cost as a crew that trie
     ordered_world_with_a_clash(seed)
   }
 
-  _ = compare_with_least(world)
+  _ = compare_with_model(world)
 }
 
-// These were picked from 2,000. One begins with a circle of waits, and one with a date.
-test "ordered worlds in which the first line of search isn't the last word" {
-  expect compare_with_least(ordered_world_with_a_clash(each(67, 434))) == "dearer"
+// Few seeds make the search do any of the following, so they were picked from many thousands. Each
+// test expects what its seeds were picked for. If a change to the search ends that, pick others.
+
+// Where one way of beginning a search leads by itself, with no drafts.
+type Start = cheapest | dearer | dead_end | impossible
+
+fn first_dive(world: World) -> Start {
+  road = road_of(world)
+  problem = Problem.of(road)
+  var dives = Dives()
+  :plan(found) = dives.first(problem, Attempt.root(problem)) else return :dead_end
+  start_at(world, found.cost)
 }
 
-test "ordered worlds in which a dive by itself goes astray" {
-  (seed, outcome) = each(
-    (2, "cheapest"),
-    (25, "cheapest"),
-    (242, "cheapest"),
-    (3, "cheapest"),
-    (2558, "cheapest"),
-    (1728, "cheapest"),
-    (34, "no plan: out_of_tries"),
-    (452, "no plan: out_of_tries"),
-  )
-  expect compare_with_least(ordered_world_with_a_clash(u64(seed))) == outcome
+fn stripping_first(world: World) -> Start {
+  road = road_of(world)
+  problem = Problem.of(road)
+  end = attempts.stripped_first(problem, Attempt.root(problem)) else return :impossible
+  if end.solution.shortfall() > 0 { :dead_end } else { start_at(world, end.solution.cost) }
 }
 
-// Few seeds make the search go back on a choice, so these were picked from 40,000.
-test "worlds in which the first line of search isn't the last word" {
-  expect compare_with_model(each(438, 649, 1159, 1545)) == "dearer"
+fn start_at(world: World, cost: i128) -> Start {
+  least = least_cents(world) else panic("the world has a plan")
+  if cost > least * rate_per_cent { :dearer } else { :cheapest }
 }
 
-test "worlds in which the first dive comes to a dead end, and a draft is the plan" {
-  expect compare_with_model(each(14_934, 15_528)) == "cheapest"
+test "worlds in which the first dive's plan is dearer, and only a later dive finds the cheapest" {
+  world = World.random(each(438, 649, 1159, 1545))
+  expect first_dive(world) == :dearer
+  expect compare_with_model(world) == :dearer
 }
 
-test "worlds in which only the order of the layers rules out a plan" {
-  expect compare_with_model(each(79, 303)) == "no plan: order_of_work"
-  expect compare_with_model(each(1943, 4139)) == "no plan: out_of_tries"
+test "worlds in which the first dive comes to a dead end, and a draft is the cheapest plan" {
+  world = World.random(each(14_934, 15_528))
+  expect first_dive(world) == :dead_end
+  expect compare_with_model(world) == :cheapest
 }
 
-// The hard worlds are those above whose first dive fails. Two of them have a plan.
+test "worlds in which the first dive shows that the order of the layers rules out a plan" {
+  expect compare_with_model(World.random(each(79, 303))) == :no_plan(:order_of_work)
+}
+
+test "worlds in which it takes more dives to show that there's no plan" {
+  expect compare_with_model(World.random(each(1943, 4139))) == :no_plan(:out_of_tries)
+}
+
+test "a world in which it takes several more dives to show that the first plan is the cheapest" {
+  world = World.random(5261)
+  expect compare_with_model(world) == :cheapest
+
+  // The search stops when its tries are used up, and more of them narrow the doubt.
+  expect [6, 7, 12].map(tries => planner.plan(road_of(world), tries).possible_saving)
+    == [2_100_000, 1_100_000, 0]
+}
+
+test "ordered worlds in which stripping first finds the cheapest plan, and a dive wouldn't" {
+  (seed, dive) = each((242, Start.dearer), (2558, Start.dead_end))
+  world = ordered_world_with_a_clash(u64(seed))
+  expect stripping_first(world) == :cheapest and first_dive(world) == dive
+  expect compare_with_model(world) == :cheapest
+}
+
+test "ordered worlds in which stripping first is dearer, and the first drafts make up for it" {
+  world = ordered_world_with_a_clash(each(2, 3, 25, 1728))
+  expect stripping_first(world) == :dearer
+  expect compare_with_model(world) == :cheapest
+}
+
+// One begins with a circle of waits, and one with a date.
+test "ordered worlds in which stripping first is dearer, and it takes more tries to make up for it" {
+  world = ordered_world_with_a_clash(each(67, 434))
+  expect stripping_first(world) == :dearer
+  expect compare_with_model(world) == :dearer
+}
+
+test "ordered worlds in which stripping first fails, which doesn't show that there's no plan" {
+  (seed, stripping) = each((34, Start.dead_end), (452, Start.impossible))
+  world = ordered_world_with_a_clash(u64(seed))
+  expect stripping_first(world) == stripping
+  expect compare_with_model(world) == :no_plan(:out_of_tries)
+}
+
+// The hard worlds are those above whose first dive comes to a dead end. Two of them have a plan.
 test "easy sections don't keep the search from finding a plan, or that there's none" (seed: u64) {
   set_time_limit(120s)
   var rng = random.new(seed)

@@ -1,18 +1,9 @@
 // What a search finds with few tries, and with more.
-import ./least_cost { compare_with_model }
 import ./model { World }
 import ./planner
 import ./reader
 import ./samples { header, stripped_4km, stripped_road, total_cents }
 import ./worlds { ordered_world_with_a_clash, road_of }
-
-// This world needs several more lines of search after the first.
-test "the search stops when its tries are used up, and more of them narrow the doubt" {
-  road = road_of(World.random(5261))
-  expect [6, 7, 12].map(tries => planner.plan(road, tries).possible_saving)
-    == [2_100_000, 1_100_000, 0]
-  _ = compare_with_model(5261)
-}
 
 test "even the shortest search is no dearer than using dates to strip the whole road first" (
   seed: u64,
@@ -22,11 +13,12 @@ test "even the shortest search is no dearer than using dates to strip the whole 
   expect total_cents(planner.plan(stripped_road(seed, :by_after), 0)) <= total_cents(by_dates)
 }
 
-// A dive in the first of these worlds comes to a dead end, and stripping first finds it a plan.
-test "a search that stops at a dead end doesn't say that the whole cost might be saved" (
-  seed: u64,
-) {
-  road = road_of(ordered_world_with_a_clash(each(1728, seed)))
+// In the first world the dives are about to begin again after a dead end, and in the second after
+// stripping first. least_cost.tests checks that.
+test "a search that stops at the root doesn't say that the whole cost might be saved" (seed: u64) {
+  road = road_of(
+    each(World.random(14_934), ordered_world_with_a_clash(1728), ordered_world_with_a_clash(seed))
+  )
   outcome = planner.plan(road, 0) catch _ { return }
   least = Attempt.root(Problem.of(road)).solution.cost
   expect outcome.possible_saving <= total_cents(outcome) * 1000 - least
