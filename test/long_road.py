@@ -3,14 +3,14 @@
 
 The audit knows only the rules in NOTES.md. An argument sets the length in km.
 """
-import os
 import random
 import re
-import subprocess
 import sys
 from collections import Counter, defaultdict
 from datetime import date, timedelta
 from fractions import Fraction
+
+from program import number, plan
 
 START = date(2027, 3, 1)
 SOILS = {"clay": "0.9", "sand": "0.937", "rock": "1.25", "loam": "0.85", "peat": "0.6"}
@@ -60,10 +60,6 @@ def make_road(km, rng):
             add(f"fill{low}/cover", "layer", low, high, "", volume=60, carries_road="no", only="loam")
             sites[f"fill{low}/core"]["ready"] = ready
     return lines, bridges, sites
-
-
-def number(text):
-    return Fraction(str(text).replace(",", ""))
 
 
 def claim(pile, dug, due):
@@ -171,14 +167,11 @@ def audit(output, bridges, sites):
 def main():
     km = int(sys.argv[1]) if len(sys.argv) > 1 else 20
     lines, bridges, sites = make_road(km, random.Random(km))
-    with open("long.road", "w") as project:
-        project.write("\n".join(lines))
-    run = subprocess.run([os.environ["PROGRAM"], "long.road"], capture_output=True, encoding="utf-8")
-    assert run.returncode == 0, run.stderr
-    assert "\nPILES\n" in run.stdout, "this road is meant to need piles"
-    audit(run.stdout, bridges, sites)
-    if len(sites) >= 1000 and "raise --tries" in run.stdout:
-        assert "(this run allowed 2000)" in run.stdout
+    printed = plan("\n".join(lines), file="long.road")
+    assert "\nPILES\n" in printed, "this road is meant to need piles"
+    audit(printed, bridges, sites)
+    if len(sites) >= 1000 and "raise --tries" in printed:
+        assert "(this run allowed 2000)" in printed
 
 
 if __name__ == "__main__":

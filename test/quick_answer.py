@@ -5,7 +5,7 @@ import re
 from datetime import timedelta
 
 from long_road import START
-from program import run, total
+from program import plan, total
 from stripped_road import make_road
 
 
@@ -82,14 +82,14 @@ def shaped_road(seed, uses_after, has_yards, span, strip="loam", has_sod=False, 
 
 
 def expect_quick_answer(ordered, dated):
-    quick = run("\n".join(ordered), "--tries", "0", seconds=10)
-    assert total(quick) <= total(run("\n".join(dated), "--tries", "0", seconds=10))
-    return quick.stdout
+    quick = plan("\n".join(ordered), "--tries", "0", seconds=10)
+    assert total(quick) <= total(plan("\n".join(dated), "--tries", "0", seconds=10))
+    return quick
 
 
 def main():
-    plan = expect_quick_answer(with_long_lists(make_road(40, 1, True)[0]), make_road(40, 1, False)[0])
-    assert "Another plan might save up to" in plan
+    printed = expect_quick_answer(with_long_lists(make_road(40, 1, True)[0]), make_road(40, 1, False)[0])
+    assert "Another plan might save up to" in printed
 
     for seed, shape in enumerate(SHAPES):
         for has_yards, span in [(True, 500), (False, 0)]:

@@ -4,14 +4,13 @@
 Each plan has to cost no more than using dates to strip the whole road first. An argument sets the
 length in km.
 """
-import os
 import random
-import subprocess
 import sys
 import time
 from datetime import timedelta
 
 from long_road import MACHINES, SOILS, START, UNSUITABLE, audit
+from program import plan
 
 STRIPPED_BY = START + timedelta(14)
 
@@ -75,12 +74,11 @@ def make_road(km, seed, uses_after):
 def audited_cost(km, seed, uses_after, options=()):
     lines, bridges, sites = make_road(km, seed, uses_after)
     began = time.monotonic()
-    run = subprocess.run([os.environ["PROGRAM"], "-", *options], input="\n".join(lines), capture_output=True, encoding="utf-8")
-    assert run.returncode == 0, run.stderr
+    printed = plan("\n".join(lines), *options)
     if options or not uses_after:  # A full search may find an order that needs none.
-        assert "\nPILES\n" in run.stdout, "this road is meant to need piles"
+        assert "\nPILES\n" in printed, "this road is meant to need piles"
     print(f"{time.monotonic() - began:.1f} s, ", end="")
-    return audit(run.stdout, bridges, sites)
+    return audit(printed, bridges, sites)
 
 
 def main():

@@ -5,17 +5,16 @@ from concurrent.futures import ThreadPoolExecutor
 from datetime import date, timedelta
 from pathlib import Path
 
-from long_road import number
-from program import run, total
+from program import number, plan, total
 from stripped_road import make_road
 
 
 def tight_road(km, seed, spare_days, spare_share, spare_volume):
     """Plans a stripped road with no yard, and then gives it dates and limits that the plan just fits."""
     lines = [line for line in make_road(km, seed, True)[0] if not line.startswith("yard")]
-    plan = run("\n".join(lines), "--tries", "1000", seconds=30).stdout
+    printed = plan("\n".join(lines), "--tries", "1000", seconds=30)
     last_days, handled = {}, Counter()
-    for line in plan[: plan.index("\nORDER OF DIGGING\n")].splitlines()[2:]:
+    for line in printed[: printed.index("\nORDER OF DIGGING\n")].splitlines()[2:]:
         if line.startswith("From "):
             today = date.fromisoformat(line[5:15])
         elif line:
@@ -38,14 +37,14 @@ def tight_road(km, seed, spare_days, spare_share, spare_volume):
 def expect_plan_for_drawn_road(seed):
     spare = (14, 0.1, 100) if seed % 4 < 2 else (0, 0, 3)
     road = tight_road(8 if seed % 3 == 0 else 4, seed, *spare)
-    total(run(road, "--tries", "2000", seconds=30))
+    total(plan(road, "--tries", "2000", seconds=30))
 
 
 def main():
     roads = sorted((Path(__file__).parent / "roads").glob("tight-*.road"))
     assert len(roads) == 9
     with ThreadPoolExecutor(3) as pool:
-        list(pool.map(lambda road: total(run(road.read_text(), seconds=30)), roads))
+        list(pool.map(lambda road: total(plan(road.read_text(), seconds=30)), roads))
         list(pool.map(expect_plan_for_drawn_road, range(24)))
 
 
