@@ -3,63 +3,14 @@
 
 The audit knows only the rules in NOTES.md. An argument sets the length in km.
 """
-import random
 import re
 import sys
 from collections import Counter, defaultdict
-from datetime import date, timedelta
+from datetime import date
 from fractions import Fraction
 
+from made_up import MACHINES, SOILS, START, UNSUITABLE, dated_road
 from program import number, plan
-
-START = date(2027, 3, 1)
-SOILS = {"clay": "0.9", "sand": "0.937", "rock": "1.25", "loam": "0.85", "peat": "0.6"}
-UNSUITABLE = {"loam", "peat"}
-MACHINES = {"dozer": ("0.9", "7", 150), "scraper": ("1.8", "2.4", 1500), "truck": ("3.4", "0.85", 10**6)}
-
-
-def make_road(km, rng):
-    """Returns the project's lines, its bridges and its sites. It has a section every 50 m."""
-    lines, bridges, sites = [f"start {START}"], [], {}
-
-    def some_day(days=200):
-        return START + timedelta(rng.randrange(days))
-
-    def add(name, kind, low, high, words, **facts):
-        sites[name] = {"kind": kind, "low": low, "high": high, "off": 0, "price": 0, **facts}
-        fields = "".join(f" {key}={value}" for key, value in facts.items())
-        lines.append(f"{kind} {name.split('/')[-1]} {words}{fields}")
-
-    for name, factor in SOILS.items():
-        lines.append(f"soil {name} factor={factor} suitable={'no' if name in UNSUITABLE else 'yes'}")
-    for name, (load, per_km, reach) in MACHINES.items():
-        lines.append(f"machine {name} load={load} per_km={per_km} reach={reach}")
-    for at in range(4000, km * 1000, 4000):
-        bridges.append((at, some_day()))
-        lines.append(f"bridge b{at} at={at} opens={bridges[-1][1]}")
-    for at in range(2000, km * 1000, 4000):
-        add(f"yard{at}", "yard", at, at, f"at={at}", off=40, price="0.6")
-        add(f"dump{at}", "dump", at, at, f"at={at}", off=900, price=4, limit=60000)
-        add(f"pit{at}", "pit", at, at, f"at={at}", off=1500, price=9, limit=60000, soil="sand")
-        add(f"farm{at}", "pit", at, at, f"at={at}", off=3000, price=25, soil="loam")
-
-    is_hill = True
-    for low in range(0, km * 1000, 50):
-        is_hill ^= rng.random() < 0.12
-        high, stretch = low + 50, f"from={low} to={low + 50}"
-        if is_hill:
-            add(f"strip{low}", "cut", low, high, stretch, soil="loam", volume=rng.randint(40, 100), by=some_day(60))
-            dates = {"by": some_day()} if rng.random() < 0.5 else {}
-            soil = rng.choice(["clay", "clay", "sand", "rock", "peat"])
-            add(f"cut{low}", "cut", low, high, stretch, soil=soil, volume=rng.randint(1000, 30000) / 10, **dates)
-        else:
-            ready = some_day(40)
-            lines.append(f"fill fill{low} {stretch} ready={ready}")
-            add(f"fill{low}/core", "layer", low, high, "", volume=rng.randint(100, 2000), carries_road="yes")
-            add(f"fill{low}/cap", "layer", low, high, "", volume=150, carries_road="yes", only="sand,rock")
-            add(f"fill{low}/cover", "layer", low, high, "", volume=60, carries_road="no", only="loam")
-            sites[f"fill{low}/core"]["ready"] = ready
-    return lines, bridges, sites
 
 
 def claim(pile, dug, due):
@@ -166,11 +117,11 @@ def audit(output, bridges, sites):
 
 def main():
     km = int(sys.argv[1]) if len(sys.argv) > 1 else 20
-    lines, bridges, sites = make_road(km, random.Random(km))
-    printed = plan("\n".join(lines), file="long.road")
+    road = dated_road(km)
+    printed = plan(road.text(), file="long.road")
     assert "\nPILES\n" in printed, "this road is meant to need piles"
-    audit(printed, bridges, sites)
-    if len(sites) >= 1000 and "raise --tries" in printed:
+    audit(printed, road.bridges, road.sites)
+    if len(road.sites) >= 1000 and "raise --tries" in printed:
         assert "(this run allowed 2000)" in printed
 
 

@@ -4,9 +4,8 @@ import random
 import re
 from datetime import timedelta
 
-from long_road import START
+from made_up import START, stripped_road
 from program import plan, total
-from stripped_road import make_road
 
 
 def with_long_lists(lines):
@@ -41,7 +40,7 @@ def shaped_road(seed, uses_after, has_yards, span, strip="loam", has_sod=False, 
     a hill is dug in two benches, and that a fill is one layer that takes any soil.
     """
     rng = random.Random(seed)
-    lines = [line for line in make_road(20, seed, True)[0] if not line.startswith(("cut", "fill", "layer"))]
+    lines = [line for line in stripped_road(20, seed, uses_after=True).lines if not line.startswith(("cut", "fill", "layer"))]
     lines = [line for line in lines if has_yards or not line.startswith("yard")]
     stations = range(0, 20_000, 100)
 
@@ -88,7 +87,8 @@ def expect_quick_answer(ordered, dated):
 
 
 def main():
-    printed = expect_quick_answer(with_long_lists(make_road(40, 1, True)[0]), make_road(40, 1, False)[0])
+    ordered, dated = (stripped_road(40, 1, uses_after).lines for uses_after in (True, False))
+    printed = expect_quick_answer(with_long_lists(ordered), dated)
     assert "Another plan might save up to" in printed
 
     for seed, shape in enumerate(SHAPES):

@@ -5,13 +5,13 @@ from concurrent.futures import ThreadPoolExecutor
 from datetime import date, timedelta
 from pathlib import Path
 
+from made_up import stripped_road
 from program import number, plan, total
-from stripped_road import make_road
 
 
 def tight_road(km, seed, spare_days, spare_share, spare_volume):
     """Plans a stripped road with no yard, and then gives it dates and limits that the plan just fits."""
-    lines = [line for line in make_road(km, seed, True)[0] if not line.startswith("yard")]
+    lines = [line for line in stripped_road(km, seed, uses_after=True).lines if not line.startswith("yard")]
     printed = plan("\n".join(lines), "--tries", "1000", seconds=30)
     last_days, handled = {}, Counter()
     for line in printed[: printed.index("\nORDER OF DIGGING\n")].splitlines()[2:]:
