@@ -2,8 +2,12 @@
 import os
 import re
 import subprocess
+from collections import namedtuple
+from datetime import date
 from fractions import Fraction
 from pathlib import Path
+
+Haul = namedtuple("Haul", "number day source sink soil dug placed meters way machine due cost")
 
 
 def plan(road, *options, seconds=None, file=None):
@@ -25,6 +29,20 @@ def plan(road, *options, seconds=None, file=None):
 
 def number(text):
     return Fraction(str(text).replace(",", ""))
+
+
+def hauls_in(printed):
+    """Reads the haul list. A haul to a pile has None as its placed volume."""
+    hauls, day = [], None
+    for line in re.split("\n(?:ORDER OF DIGGING|PILES|COSTS)\n", printed)[0].splitlines()[2:]:
+        if line.startswith("From "):
+            day = date.fromisoformat(line[5:15])
+        elif line:
+            position, source, sink, soil, dug, placed, meters, way, machine, due, cost = line.split()
+            placed = None if placed == "piled" else number(placed)
+            due = date.max if due == "-" else date.fromisoformat(due)
+            hauls.append(Haul(position, day, source, sink, soil, number(dug), placed, number(meters), way, machine, due, number(cost)))
+    return hauls
 
 
 def total(printed):

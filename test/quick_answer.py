@@ -97,4 +97,5 @@ def main():
             expect_quick_answer(*(shaped_road(seed, uses_after, has_yards, span, **shape) for uses_after in (True, False)))
 
 
-main()
+if __name__ == "__main__":
+    main()

@@ -1,5 +1,5 @@
 #!/usr/bin/env python3
-"""Plans made-up roads whose every section is stripped first, and audits them as long_road.py does.
+"""Plans made-up roads whose every section is stripped first, and audits their haul lists.
 
 Each plan has to cost no more than using dates to strip the whole road first. An argument sets the
 length in km.
@@ -7,7 +7,7 @@ length in km.
 import sys
 import time
 
-from long_road import audit
+from audit import audit
 from made_up import stripped_road
 from program import plan
 
@@ -19,7 +19,7 @@ def audited_cost(km, seed, uses_after, options=()):
     if options or not uses_after:  # A full search may find an order that needs none.
         assert "\nPILES\n" in printed, "this road is meant to need piles"
     print(f"{time.monotonic() - began:.1f} s, ", end="")
-    return audit(printed, road.bridges, road.sites)
+    return audit(road, printed)
 
 
 def main():

@@ -2,11 +2,11 @@
 """Roads with no yard, whose dates and limits were drawn closely around a plan, have to get one."""
 from collections import Counter
 from concurrent.futures import ThreadPoolExecutor
-from datetime import date, timedelta
+from datetime import timedelta
 from pathlib import Path
 
 from made_up import stripped_road
-from program import number, plan, total
+from program import hauls_in, plan, total
 
 
 def tight_road(km, seed, spare_days, spare_share, spare_volume):
@@ -14,14 +14,10 @@ def tight_road(km, seed, spare_days, spare_share, spare_volume):
     lines = [line for line in stripped_road(km, seed, uses_after=True).lines if not line.startswith("yard")]
     printed = plan("\n".join(lines), "--tries", "1000", seconds=30)
     last_days, handled = {}, Counter()
-    for line in printed[: printed.index("\nORDER OF DIGGING\n")].splitlines()[2:]:
-        if line.startswith("From "):
-            today = date.fromisoformat(line[5:15])
-        elif line:
-            _, source, sink, _, dug, placed, *_ = line.split()
-            last_days[source] = last_days[sink.split("/")[0]] = today
-            handled[source] += number(dug)
-            handled[sink] += number(placed)
+    for haul in hauls_in(printed):
+        last_days[haul.source] = last_days[haul.sink.split("/")[0]] = haul.day
+        handled[haul.source] += haul.dug
+        handled[haul.sink] += haul.placed
 
     def tightened(line):
         kind, name, *_ = line.split()
