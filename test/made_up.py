@@ -33,12 +33,13 @@ class Road:
         self.note(kind, name, at, at, **facts)
 
     def add_rivers(self, km, spacing, opening_day, dump_off, dump_price, **limit):
-        """Adds a bridge every `spacing` meters, and a yard, a dump and two pits between them."""
+        """Adds a bridge every `spacing` meters, and a yard, a dump and two pits in the middle of each bank."""
         for at in range(spacing, km * 1000, spacing):
             opens = opening_day()
             self.write("bridge", f"b{at}", at=at, opens=opens)
             self.bridges.append((at, opens))
-        for at in range(spacing // 2, km * 1000, spacing):
+        for low in range(0, km * 1000, spacing):
+            at = (low + min(low + spacing, km * 1000)) // 2
             self.add_roadside("yard", f"yard{at}", at, off=40, price="0.6")
             self.add_roadside("dump", f"dump{at}", at, off=dump_off, price=dump_price, **limit)
             self.add_roadside("pit", f"pit{at}", at, off=1500, price=9, **limit, soil="sand")
