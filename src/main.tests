@@ -114,6 +114,23 @@ test "the example gives the plan that's kept beside it" with scenarios {
   })
 }
 
+const readme: [u8] = embed "../README.md"
+const readme_example: [u8] = embed "../examples/one-hill.road"
+
+fn is_shown_in_readme(text: Str) -> Bool {
+  indented = text.lines().map(line => if line.is_empty() { Text("") } else { "    {line}" })
+  readme.contains(indented.join("\n"))
+}
+
+test "README.md shows its example, and what that prints before the chart" with scenarios {
+  with_tool(() => {
+    run = run_command("-", input: readme_example)
+    expect run.exit_code == 0
+    expect is_shown_in_readme(readme_example.utf8_lossy())
+    expect is_shown_in_readme(run.stdout.cut_text("RUNNING SURPLUS").0)
+  })
+}
+
 test "a layer that doesn't carry the road can't lie beneath one that does" with scenarios {
   input = """
     start 2027-03-01
