@@ -41,11 +41,14 @@ pub fn Search.begin(problem: Problem, root: Attempt) -> Search {
 }
 
 // Begins the drafts from a plan or a dead end.
-fn first_drafts(problem: Problem, root: Attempt, start: Attempt) -> Progress {
+fn first_drafts(problem: Problem, root: Attempt, take start: Attempt) -> Progress {
   moves = start.moves(problem)
+  is_plan = start.solution.shortfall() == 0
+  _ = take start  // It has a cost for each source and sink, which takes much memory on a long road.
+
   var drafts = Drafts.around(problem, moves)
   drafts.repair(problem, root)
-  var progress: Progress = if start.solution.shortfall() == 0 {
+  var progress: Progress = if is_plan {
     :plan(Candidate.stand_in(problem.road, moves), drafts)
   } else {
     :no_plan(drafts)
